@@ -1,0 +1,23 @@
+import server/scenarios { anonymous, kill, start }
+import ./scenes { logged_in, joined, with_server }
+
+with scenarios
+
+test "the first admin comes from the settings, and someone who joins has no role" {
+  with_server(() => {
+    expect logged_in("admin").get("/me").text_at("role") == "admin"
+    expect joined("ann").get("/me").text_at("role") == "unassigned"
+  })
+}
+
+test "a token works after a crash, and until its owner logs out" {
+  with_server(() => {
+    expect anonymous().get("/me").status() == 401
+    ann = joined("ann")
+    kill()
+    start([])
+    expect ann.get("/me").text_at("name") == "ann"
+    expect ann.post("/logout", "").status() == 204
+    expect ann.get("/me").status() == 401
+  })
+}

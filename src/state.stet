@@ -1,0 +1,38 @@
+// The stored data, and the rules that it follows. Rows are kept in memory, and each change is
+// synced to a log on disk before its response is sent.
+import server/saved_state { Tx }
+import server/store
+
+// Anyone can make an account, but it can do nothing while its role is `unassigned`.
+pub type Role = admin | dispatcher | agent | pilot | unassigned
+
+pub type State {
+  pub roles: store.Table<Text, Role> = store.Table(),  // by member
+}
+
+pub State is store.Tables
+
+pub const database = saved_state.Database<State>.new()
+
+pub fn State.role_of(self, member: Str) -> Role { @roles.get(member) else :unassigned }
+
+pub State is saved_state.Stored {
+  keeps_members = true
+
+  // This runs after every change, whichever route made it. If a rule is broken, nothing is saved.
+  fn rules(before: State, after: State, edit tx: Tx) {
+    // A new table won't compile until it's listed here.
+    State { roles } = after
+
+    // Only an admin who comes from the settings has a role in the library's sense.
+    roles_from_admins = roles.all_changes(before.roles, (member, was, _) => {
+      if member == tx.user_id {
+        was is none and tx.role > 0
+      } else {
+        before.role_of(tx.user_id) is :admin
+      }
+    })
+
+    tx.guard_rule("only an admin gives roles, and only to other people", roles_from_admins)
+  }
+}

@@ -1,0 +1,21 @@
+// These tests break each rule in `State.rules` on purpose. The routes never do, so nothing else
+// would notice if a rule were weakened or removed.
+
+// Returns the name of the first rule that this edit breaks, or "" if it's allowed.
+fn broken_rule(before: State, user_id: Str, make_edit: fn(edit State)) -> Text {
+  var after = copy before, tx = saved_state.fake_tx(user_id, Moment.epoch())
+  make_edit(edit after)
+  saved_state.run_rules(before, after, edit tx)
+  if tx.broken_rule is some(broken) { "{broken.text()}" } else { "" }
+}
+
+test "only an admin gives roles, and only to other people" {
+  var before = State {}
+  before.roles.put("boss", :admin)
+  before.roles.put("dee", :dispatcher)
+  rule = "only an admin gives roles, and only to other people"
+  expect broken_rule(before, "boss", state => state.roles.put("ann", :agent)) == ""
+  expect broken_rule(before, "dee", state => state.roles.put("ann", :agent)) == rule
+  expect broken_rule(before, "ann", state => state.roles.put("ann", :admin)) == rule
+  expect broken_rule(before, "boss", state => state.roles.put("boss", :pilot)) == rule
+}
