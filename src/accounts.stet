@@ -1,10 +1,11 @@
-// Signing up, logging in and logging out.
+// Signing up, logging in and out, and changing a password.
 import error
 import json { Json }
+import server/account
 import server/http { Anyone, NoLimit, Request, Response, SignedIn }
 import server/members
 import server/verbs { Verbs }
-import ./state { database, Role }
+import ./state { database, Role, State }
 
 pub fn add_routes(edit router: http.Router<Text>) {
   router.read("GET /me", show_caller)
@@ -14,14 +15,18 @@ pub fn add_routes(edit router: http.Router<Text>) {
   router.with(members.slow, group => {
     group.write("POST /join", join)
     group.write("POST /login", log_in)
+    group.write("PUT /me/password", change_password)
   })
 }
 
-data Person is Json { id: Text, name: Text, role: Role }
+pub data Person is Json { id: Text, name: Text, role: Role }
+
+pub fn Person.of(state: State, member: members.Member) -> Person {
+  Person { id: member.id, name: member.name, role: state.role_of(member.id) }
+}
 
 fn show_caller(caller: SignedIn<Text>) -> Person {
-  member = error.found(database.members().get(caller.id))
-  Person { id: member.id, name: member.name, role: database.state().role_of(caller.id) }
+  Person.of(database.state(), error.found(database.members().get(caller.id)))
 }
 
 // server/members limits the rate of these two itself.
@@ -35,4 +40,18 @@ fn log_in(_: Anyone<NoLimit>, request: Request) -> Response {
 
 fn log_out(caller: SignedIn<Text>, request: Request) -> Response {
   members.log_out(request, caller, database)
+}
+
+data PasswordChange is Json { old_password: account.Password, password: account.Password }
+
+// This ends all of the caller's sessions, and the response has a new token.
+fn change_password(caller: SignedIn<Text>, request: Request, change: PasswordChange) -> Response {
+  members.new_password(
+    request,
+    caller,
+    change.old_password,
+    change.password,
+    database,
+    (_, member) => member.to_response(),
+  )
 }

@@ -21,3 +21,14 @@ test "a token works after a crash, and until its owner logs out" {
     expect ann.get("/me").status() == 401
   })
 }
+
+test "a new password ends the old tokens" {
+  with_server(() => {
+    ann = joined("ann")
+    expect ann.put("/me/password", `{"old_password":"a guess","password":"quite another"}`).status()
+      == 403
+    changed = ann.put("/me/password", `{"old_password":"ann password","password":"quite another"}`)
+    expect ann.get("/me").status() == 401
+    expect anonymous().with_login(changed).get("/me").status() == 200
+  })
+}

@@ -1,0 +1,49 @@
+// The routes by which an admin says who is a dispatcher, an agent or a pilot.
+import error
+import json { Json }
+import server/http { Request, Response, SignedIn }
+import server/verbs { Verbs }
+import ./access
+import ./accounts { Person }
+import ./paging { Page, PageSize }
+import ./state { database, Role }
+
+pub fn add_routes(edit router: http.Router<Text>) {
+  router.read("GET /people", list)
+  router.write("PUT /people/:id/role", appoint)
+}
+
+data Wanted is http.Query { from: Text = "", limit: PageSize = 50 }
+
+fn list(caller: SignedIn<Text>, wanted: Wanted) -> Page<Person> {
+  state = database.state()
+  _ = access.permit(state, caller.id, :manage_people)
+  page = database.members().list(wanted.from, wanted.limit)
+  Page { items: page.items.map(member => Person.of(state, member)), next: page.next }
+}
+
+data Appointment is Json { role: Role }
+
+fn appoint(
+  caller: SignedIn<Text>,
+  request: Request,
+  id: Str,
+  appointment: Appointment,
+) -> Response {
+  database.write(request, caller, (state, tx) => {
+    _ = access.permit(state, tx.user_id, :manage_people)
+    member = error.found(tx.members.get(id))
+
+    // This also means that there's always an admin left.
+    if id == tx.user_id {
+      fail error.conflict("you can't change your own role", code: "own_role")
+    }
+
+    // Otherwise they could repeat an old request, and be sent what their old role let them see.
+    if state.role_of(id) != appointment.role { tx.withhold_stored_responses(id) }
+
+    tx.allow_when_full()
+    state.roles.put(id, appointment.role)
+    http.json_of(200, Person.of(state, member))
+  })
+}
