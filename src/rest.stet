@@ -1,0 +1,146 @@
+// The port's rest rules, and whether a pilot's past work leaves room for another job.
+import json { Json }
+
+// No rule may look back further than this, since a WorkLog forgets older work.
+const longest_rule_minutes = 31 * 24 * 60
+
+const micros_per_minute = 60_000_000
+
+pub type Minutes = Int where 1 <= it <= longest_rule_minutes
+
+// At most this much work in any period of this length, wherever the period starts.
+pub data WorkLimit is Json { max_work_minutes: Minutes, period_minutes: Minutes }
+  where max_work_minutes <= period_minutes
+
+pub data RestRules is Json { minutes_after_job: Minutes, work_limits: List<WorkLimit> }
+
+// The time that a pilot spent on one ship.
+pub data Spell { from: Moment, to: Moment } where from <= to
+
+// A pilot's recent work, oldest first.
+pub data WorkLog { spells: List<Spell> = [] }
+  where every i in 1..spells.size { spells[i - 1].to <= spells[i].from }
+
+// In microseconds, as are the other Ints here, since a Moment's arithmetic isn't exact at its ends.
+fn Spell.time_after(self, since: Int) -> Int { max(@to.micros() - max(@from.micros(), since), 0) }
+
+// Of all the periods that include part of a job, the one that ends with it has the most work.
+fn WorkLimit.allows(self, work: WorkLog, start: Moment, length: Minutes) -> Bool {
+  period_start = start.micros() + (length - @period_minutes) * micros_per_minute
+  worked = work.spells.sum(spell => spell.time_after(period_start))
+  worked <= (@max_work_minutes - length) * micros_per_minute
+}
+
+// Whether a pilot who has done this work may start a job of this length.
+pub fn RestRules.allow(self, work: WorkLog, start: Moment, length: Minutes) -> Bool {
+  spec ends = start.micros() + length * 60_000_000
+  claim result
+    == ((every spell in work.spells {
+      start.micros() - spell.to.micros() >= @minutes_after_job * 60_000_000
+    })
+      and (every limit in @work_limits {
+        work_in(work.spells, ends - limit.period_minutes * 60_000_000, ends) + length * 60_000_000
+          <= limit.max_work_minutes * 60_000_000
+      }))
+
+  work.spells.all(spell => start - spell.to >= 1m * @minutes_after_job)
+    and @work_limits.all(limit => limit.allows(work, start, length))
+}
+
+// Returns the first moment that `allow` accepts, counting from `now`. It's none if the job by
+// itself is over a work limit. This is only for telling people, and doesn't decide anything.
+pub fn RestRules.earliest_start(self, work: WorkLog, now: Moment, length: Minutes) -> Moment? {
+  var earliest = now
+  if work.spells.last() is some(last) {
+    earliest = max(earliest, last.to + 1m * @minutes_after_job)
+  }
+
+  for limit in @work_limits {
+    if length > limit.max_work_minutes { return none }
+
+    // Keep as much of the latest work as fits beside the job. The rest has to leave the period.
+    var room = 1m * (limit.max_work_minutes - length)
+    for spell in reverse work.spells {
+      if spell.to - spell.from > room {
+        earliest = max(earliest, spell.to - room + 1m * (limit.period_minutes - length))
+        break
+      }
+
+      room -= spell.to - spell.from
+    }
+  }
+
+  earliest
+}
+
+// Returns the log with one more spell, and without those that no rule can look back to any more.
+pub fn WorkLog.plus(self, latest: Spell) -> WorkLog {
+  claim result.spells.last() == latest
+  claim every spell in @spells {
+    result.spells.has(spell) or latest.to - spell.to >= 1m * longest_rule_minutes
+  }
+
+  recent = @spells.filter(spell => latest.to - spell.to < 1m * longest_rule_minutes)
+  WorkLog { spells: recent + [latest] }
+}
+
+// How much of the time from `from` to `to` falls in the period from `opens` to `closes`.
+spec fn overlap(from: Int, to: Int, opens: Int, closes: Int) -> Int {
+  max(min(to, closes) - max(from, opens), 0)
+}
+
+spec fn work_in(spells: [Spell], opens: Int, closes: Int) -> Int {
+  spells.sum(spell => overlap(spell.from.micros(), spell.to.micros(), opens, closes))
+}
+
+// A pilot who was allowed a job has had their rest, however much later they board.
+pub proof fn rest_is_never_cut_short(
+  rules: RestRules,
+  work: WorkLog,
+  now: Moment,
+  length: Minutes,
+  boards: Moment,
+) {
+  require rules.allow(work, now, length) and boards >= now
+  claim every spell in work.spells {
+    boards.micros() - spell.to.micros() >= rules.minutes_after_job * 60_000_000
+  }
+}
+
+// If the job takes no longer than expected, no period that includes any of it is over a limit.
+pub proof fn no_period_is_overworked(
+  rules: RestRules,
+  work: WorkLog,
+  now: Moment,
+  length: Minutes,
+  job: Spell,
+  limit: WorkLimit,
+  opens: Int,
+) {
+  require rules.allow(work, now, length) and rules.work_limits.has(limit)
+  require job.from >= now and job.to.micros() - job.from.micros() <= length * 60_000_000
+
+  spec closes = opens + limit.period_minutes * 60_000_000
+
+  require closes >= job.from.micros()
+
+  claim work_in(work.spells, opens, closes)
+      + overlap(job.from.micros(), job.to.micros(), opens, closes)
+    <= limit.max_work_minutes * 60_000_000
+
+  spec judged = now.micros() + (length - limit.period_minutes) * micros_per_minute
+  earlier_work_fits(work.spells, opens, closes, judged)
+}
+
+// Spells don't overlap, so opening a period earlier adds no more work than it adds time.
+proof fn earlier_work_fits(spells: [Spell], opens: Int, closes: Int, judged: Int) {
+  require every i in 1..spells.size { spells[i - 1].to <= spells[i].from }
+  claim work_in(spells, opens, closes)
+    <= spells.sum(
+      spell => overlap(spell.from.micros(), spell.to.micros(), judged, spell.to.micros())
+    ) + if spells.last() is some(last) { max(min(judged, last.to.micros()) - opens, 0) } else { 0 }
+
+  if not spells.is_empty() {
+    earlier_work_fits(spells[..spells.size - 1], opens, closes, judged)
+  }
+}
