@@ -2,11 +2,13 @@
 import error
 import ./state { Role, State }
 
-pub type Action = manage_people
+pub type Action = manage_people | see_rules
 
 table may(role: Role, action: Action) -> Bool {
-  :admin | :manage_people => true
-  _      | _              => false
+  :unassigned | _              => false
+  _           | :see_rules     => true
+  :admin      | :manage_people => true
+  _           | _              => false
 }
 
 // Someone whose role allows what they asked to do.

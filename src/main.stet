@@ -8,14 +8,18 @@ import server/auth
 import server/config
 import server/http
 import server/members
+import server/rules
 import server/saved_state
 import ./accounts
+import ./board_routes
 import ./people
+import ./port_rules
 import ./state { database }
 
 fn add_routes(edit router: http.Router<Text>) {
   accounts.add_routes(edit router)
   people.add_routes(edit router)
+  board_routes.add_routes(edit router)
   router.health("/healthz", () => true)
 }
 
@@ -34,7 +38,13 @@ pub fn main() {
 
   // Check the settings first, since opening the data may upgrade it, and that can't be undone.
   http_config.validate(host)
+  supplied = port_rules.load()
   with saved_state.Store = database.open() {
+    database.change(rules.no_caller(), (state, tx) => {
+      tx.allow_when_full()
+      state.adopt(supplied)
+    })
+
     members.add_admin_from_env_with("ADMIN_NAME", "ADMIN_PASSWORD", database, (draft, admin) => {
       draft.state.roles.put(admin.id, :admin)
     })

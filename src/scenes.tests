@@ -3,8 +3,26 @@ import json
 import server/scenarios { TestClient, anonymous, as_user }
 import ./main
 
+// Two hours' rest after a job, and at most ten hours' work in a day.
+const usual_rules = `
+  {
+    "rest": {
+      "minutes_after_job": 120,
+      "work_limits": [{"max_work_minutes": 600, "period_minutes": 1440}]
+    },
+    "license_classes": [{"name": "junior", "max_length_m": 150}, {"name": "senior"}]
+  }
+  `
+
 pub fn with_server(scene: fn()) {
-  scenarios.run(main.main, settings: ["ADMIN_NAME=admin", "ADMIN_PASSWORD=admin password"], scene)
+  // Eight hours' rest, and no junior class.
+  stricter = usual_rules.replace("120", "480").replace("junior", "cadet")
+  scenarios.run(
+    main.main,
+    settings: ["ADMIN_NAME=admin", "ADMIN_PASSWORD=admin password"],
+    files: [("port-rules.json", usual_rules), ("stricter.json", stricter)],
+    scene,
+  )
 }
 
 pub fn joined(name: Str) -> TestClient {

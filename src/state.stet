@@ -2,17 +2,23 @@
 // synced to a log on disk before its response is sent.
 import server/saved_state { Tx }
 import server/store
+import ./port_rules { PortRules }
 
 // Anyone can make an account, but it can do nothing while its role is `unassigned`.
 pub type Role = admin | dispatcher | agent | pilot | unassigned
 
 pub type State {
+  // A copy of the port's file, so that the rules below can check changes against it.
+  pub readonly port: PortRules = port_rules.unset,
   pub roles: store.Table<Text, Role> = store.Table(),  // by member
 }
 
 pub State is store.Tables
 
 pub const database = saved_state.Database<State>.new()
+
+// package.stet lets only main call this.
+pub fn State.adopt(edit self, take port: PortRules) { @port = port }
 
 pub fn State.role_of(self, member: Str) -> Role { @roles.get(member) else :unassigned }
 
@@ -22,7 +28,9 @@ pub State is saved_state.Stored {
   // This runs after every change, whichever route made it. If a rule is broken, nothing is saved.
   fn rules(before: State, after: State, edit tx: Tx) {
     // A new table won't compile until it's listed here.
-    State { roles } = after
+    State { port, roles } = after
+
+    tx.guard_rule("no caller changes the port's rules", tx.user_id == "" or port == before.port)
 
     // Only an admin who comes from the settings has a role in the library's sense.
     roles_from_admins = roles.all_changes(before.roles, (member, was, _) => {

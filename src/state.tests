@@ -1,5 +1,6 @@
 // These tests break each rule in `State.rules` on purpose. The routes never do, so nothing else
 // would notice if a rule were weakened or removed.
+import ./licenses { LicenseClass }
 
 // Returns the name of the first rule that this edit breaks, or "" if it's allowed.
 fn broken_rule(before: State, user_id: Str, make_edit: fn(edit State)) -> Text {
@@ -18,4 +19,11 @@ test "only an admin gives roles, and only to other people" {
   expect broken_rule(before, "dee", state => state.roles.put("ann", :agent)) == rule
   expect broken_rule(before, "ann", state => state.roles.put("ann", :admin)) == rule
   expect broken_rule(before, "boss", state => state.roles.put("boss", :pilot)) == rule
+}
+
+test "no caller changes the port's rules" {
+  other = PortRules { ..port_rules.unset, license_classes: [LicenseClass { name: "any" }] }
+  expect broken_rule(State {}, "", state => state.adopt(other)) == ""
+  expect broken_rule(State {}, "boss", state => state.adopt(other))
+    == "no caller changes the port's rules"
 }

@@ -1,6 +1,7 @@
 // Runs the built server, for what a simulation can't show: real sockets and files, and speed.
 // It starts in an empty folder, with the program's path in PROGRAM and its address in URL.
 import exec
+import io
 import json { Json }
 import settings
 import unix
@@ -9,6 +10,8 @@ import web
 data Login is Json { name: Text, password: Text }
 data Joined is Json { token: Text }
 data Person is Json { name: Text }
+
+const port_rules: [u8] = embed "../port-rules.json"
 
 // Starts the server, and waits until it says that it's ready.
 fn start() -> exec.Child {
@@ -20,6 +23,7 @@ fn start() -> exec.Child {
 }
 
 fn main() {
+  io.save("port-rules.json", port_rules)
   url = settings.url("URL") else panic("URL isn't set")
   var api = web.Client { site: web.site(url) }, server = start()
   login = Login { name: "ann", password: "a long password" }
