@@ -2,13 +2,15 @@
 import error
 import ./state { Role, State }
 
-pub type Action = manage_people | see_rules
+pub type Action = manage_people | see_rules | see_line | set_leave
 
 table may(role: Role, action: Action) -> Bool {
-  :unassigned | _              => false
-  _           | :see_rules     => true
-  :admin      | :manage_people => true
-  _           | _              => false
+  :unassigned                     | _              => false
+  _                               | :see_rules     => true
+  :admin                          | :manage_people => true
+  :admin or :dispatcher or :pilot | :see_line      => true
+  :dispatcher                     | :set_leave     => true
+  _                               | _              => false
 }
 
 // Someone whose role allows what they asked to do.

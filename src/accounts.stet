@@ -25,6 +25,12 @@ pub fn Person.of(state: State, member: members.Member) -> Person {
   Person { id: member.id, name: member.name, role: state.role_of(member.id) }
 }
 
+// Outside a change, read `everyone` after the State that the id came from, so that it's as new.
+pub fn name_of(everyone: members.Members, id: Str) -> Text {
+  member = everyone.get(id) else panic("accounts are never removed")
+  member.name
+}
+
 fn show_caller(caller: SignedIn<Text>) -> Person {
   Person.of(database.state(), error.found(database.members().get(caller.id)))
 }

@@ -1,14 +1,52 @@
-// The routes that show the board.
-import server/http { SignedIn }
+// The routes for the port's rules and the line of pilots.
+import error
+import json { Json }
+import server/http { Request, Response, SignedIn }
 import server/verbs { Verbs }
 import ./access
+import ./accounts
 import ./port_rules { PortRules }
+import ./rotation
 import ./state { database }
 
-pub fn add_routes(edit router: http.Router<Text>) { router.read("GET /rules", show_rules) }
+pub fn add_routes(edit router: http.Router<Text>) {
+  router.read("GET /rules", show_rules)
+  router.read("GET /pilots", show_line)
+  router.write("PUT /pilots/:id/leave", set_leave)
+}
 
 fn show_rules(caller: SignedIn<Text>) -> PortRules {
   state = database.state()
   _ = access.permit(state, caller.id, :see_rules)
   state.port
+}
+
+data PilotView { id: Text, name: Text, license: Text, on_leave: Bool }
+data LineView is Json { pilots: List<PilotView> }
+
+fn show_line(caller: SignedIn<Text>) -> LineView {
+  state = database.state()
+  _ = access.permit(state, caller.id, :see_line)
+  everyone = database.members()
+  LineView {
+    pilots: rotation.line(state).map(((id, pilot)) => PilotView {
+      id,
+      name: accounts.name_of(everyone, id),
+      license: pilot.license,
+      on_leave: pilot.is_on_leave,
+    }),
+  }
+}
+
+data Leave is Json { on_leave: Bool }
+
+fn set_leave(caller: SignedIn<Text>, request: Request, id: Str, leave: Leave) -> Response {
+  database.write(request, caller, (state, tx) => {
+    _ = access.permit(state, tx.user_id, :set_leave)
+    if not state.pilots.update(id, pilot => { pilot.is_on_leave = leave.on_leave }) {
+      fail error.not_found()
+    }
+
+    http.empty(204)
+  })
 }

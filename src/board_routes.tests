@@ -1,5 +1,7 @@
 import server/scenarios { kill, start }
-import ./scenes { appointed, joined, with_server }
+import ./scenes {
+  appointed, id_of, joined, license, licensed, line_seen_by, logged_in, mark_leave, with_server,
+}
 
 with scenarios
 
@@ -12,5 +14,37 @@ test "the port's rules come from its file, each time the server starts" {
     kill()
     start(["PORT_RULES=stricter.json"])
     expect agent.get("/rules").int_at("rest.minutes_after_job") == 480
+  })
+}
+
+test "pilots join at the back, and keep their places through leave or a new license" {
+  with_server(() => {
+    dispatcher = appointed("dee", "dispatcher")
+    (zed, amy) = (licensed("zed", "junior"), licensed("amy", "senior"))
+    mark_leave(dispatcher, zed, true)
+    expect license(zed, "senior").status() == 200
+    _ = licensed("max", "junior")
+    expect line_seen_by(amy) == "zed amy max"
+    expect amy.get("/pilots").json_at("pilots.0.on_leave") == "true"
+    expect amy.get("/pilots").text_at("pilots.0.license") == "senior"
+  })
+}
+
+test "someone is in the line only while their role is pilot" {
+  with_server(() => {
+    (admin, zed, amy) = (logged_in("admin"), licensed("zed", "junior"), licensed("amy", "senior"))
+    expect admin.put("/people/{id_of(zed)}/role", `{"role":"unassigned"}`).status() == 200
+    expect line_seen_by(amy) == "amy"
+    expect license(zed, "junior").status() == 200
+    expect line_seen_by(amy) == "zed amy"
+  })
+}
+
+test "a pilot needs a license of one of the port's classes" {
+  with_server(() => {
+    (admin, zed) = (logged_in("admin"), joined("zed"))
+    expect license(zed, "master").text_at("error") == "unknown_license"
+    expect admin.put("/people/{id_of(zed)}/role", `{"role":"pilot"}`).status() == 400
+    expect line_seen_by(admin) == ""
   })
 }

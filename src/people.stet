@@ -5,7 +5,9 @@ import server/http { Request, Response, SignedIn }
 import server/verbs { Verbs }
 import ./access
 import ./accounts { Person }
+import ./licenses { Name }
 import ./paging { Page, PageSize }
+import ./rotation
 import ./state { database, Role }
 
 pub fn add_routes(edit router: http.Router<Text>) {
@@ -22,7 +24,9 @@ fn list(caller: SignedIn<Text>, wanted: Wanted) -> Page<Person> {
   Page { items: page.items.map(member => Person.of(state, member)), next: page.next }
 }
 
-data Appointment is Json { role: Role }
+data Appointment is Json { role: Role, license: Name? }
+  where (role is :pilot) == (license is not none),
+    "must have a license if the role is pilot, and not otherwise"
 
 fn appoint(
   caller: SignedIn<Text>,
@@ -37,6 +41,15 @@ fn appoint(
     // This also means that there's always an admin left.
     if id == tx.user_id {
       fail error.conflict("you can't change your own role", code: "own_role")
+    }
+
+    if appointment.license is some(license) {
+      error.check(
+        state.port.has_class(license),
+        "the port has no such license class",
+        code: "unknown_license",
+      )
+      rotation.license_pilot(edit state, id, license)
     }
 
     // Otherwise they could repeat an old request, and be sent what their old role let them see.

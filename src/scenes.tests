@@ -1,6 +1,6 @@
 // Helpers for the tests that run the real server on a simulated network, disk and clock.
 import json
-import server/scenarios { TestClient, anonymous, as_user }
+import server/scenarios { Reply, TestClient, anonymous, as_user }
 import ./main
 
 // Two hours' rest after a job, and at most ten hours' work in a day.
@@ -42,4 +42,28 @@ pub fn appointed(name: Str, role: Str) -> TestClient {
   body = json.object().put("role", role).finish()
   expect logged_in("admin").put("/people/{id_of(person)}/role", body).status() == 200
   person
+}
+
+pub fn license(person: TestClient, class: Str) -> Reply {
+  body = json.object().put("role", "pilot").put("license", class).finish()
+  logged_in("admin").put("/people/{id_of(person)}/role", body)
+}
+
+// A new pilot, at the back of the line.
+pub fn licensed(name: Str, class: Str) -> TestClient {
+  person = joined(name)
+  expect license(person, class).status() == 200
+  person
+}
+
+pub fn mark_leave(dispatcher: TestClient, pilot: TestClient, on_leave: Bool) {
+  body = json.object().put("on_leave", on_leave).finish()
+  expect dispatcher.put("/pilots/{id_of(pilot)}/leave", body).status() == 204
+}
+
+// The pilots' names, in order.
+pub fn line_seen_by(viewer: TestClient) -> Text {
+  line = viewer.get("/pilots")
+  names = List.filled_by(line.int_at("pilots.size"), i => line.text_at("pilots.{i}.name"))
+  names.join(" ")
 }

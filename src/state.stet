@@ -2,15 +2,24 @@
 // synced to a log on disk before its response is sent.
 import server/saved_state { Tx }
 import server/store
+import ./pilots { Pilot }
 import ./port_rules { PortRules }
 
 // Anyone can make an account, but it can do nothing while its role is `unassigned`.
 pub type Role = admin | dispatcher | agent | pilot | unassigned
 
+pub data PilotIndexes { turn: store.Index<Int> }
+
+pub PilotIndexes is store.Indexes<Text, Pilot> {
+  fn add_keys(edit self, _id: Text, pilot: Pilot) { @turn.add_unique(pilot.turn) }
+}
+
 pub type State {
   // A copy of the port's file, so that the rules below can check changes against it.
   pub readonly port: PortRules = port_rules.unset,
   pub roles: store.Table<Text, Role> = store.Table(),  // by member
+  // By member too. A row outlasts its role, or ending the role would be a way to erase past work.
+  pub pilots: store.Table<Text, Pilot, store.InMemory, PilotIndexes> = store.Table(),
 }
 
 pub State is store.Tables
@@ -28,7 +37,7 @@ pub State is saved_state.Stored {
   // This runs after every change, whichever route made it. If a rule is broken, nothing is saved.
   fn rules(before: State, after: State, edit tx: Tx) {
     // A new table won't compile until it's listed here.
-    State { port, roles } = after
+    State { port, roles, pilots } = after
 
     tx.guard_rule("no caller changes the port's rules", tx.user_id == "" or port == before.port)
 
@@ -42,5 +51,15 @@ pub State is saved_state.Stored {
     })
 
     tx.guard_rule("only an admin gives roles, and only to other people", roles_from_admins)
+
+    pilots_kept = pilots.all_changes(before.pilots, (_, _, pilot) => pilot is not none)
+    tx.guard_rule("a pilot is never forgotten", pilots_kept)
+
+    licenses_from_admins = pilots.all_new_values(
+      before.pilots,
+      pilot => pilot.license,
+      _ => before.role_of(tx.user_id) is :admin,
+    )
+    tx.guard_rule("only an admin gives licenses", licenses_from_admins)
   }
 }

@@ -27,3 +27,33 @@ test "no caller changes the port's rules" {
   expect broken_rule(State {}, "boss", state => state.adopt(other))
     == "no caller changes the port's rules"
 }
+
+// A port with an admin, a dispatcher and two pilots, of whom Pia is first in line.
+fn staffed() -> State {
+  var state = State {}
+  state.roles.put("boss", :admin)
+  state.roles.put("dee", :dispatcher)
+  for turn, id in ["pia", "pat"] {
+    state.roles.put(id, :pilot)
+    state.pilots.put(id, Pilot { license: "any", turn })
+  }
+
+  state
+}
+
+fn State.edit_pilot(edit self, id: Str, change: fn(edit Pilot)) {
+  expect @pilots.update(id, change)
+}
+
+test "a pilot is never forgotten" {
+  expect broken_rule(staffed(), "boss", state => state.pilots.remove("pia"))
+    == "a pilot is never forgotten"
+}
+
+test "only an admin gives licenses" {
+  for (user, broken) in [("boss", ""), ("dee", "only an admin gives licenses")] {
+    expect broken_rule(staffed(), user, state => state.edit_pilot("pia", pilot => {
+      pilot.license = "other"
+    })) == broken
+  }
+}
