@@ -12,6 +12,7 @@ import server/rules
 import server/saved_state
 import ./accounts
 import ./board_routes
+import ./job_routes
 import ./people
 import ./port_rules
 import ./state { database }
@@ -20,6 +21,7 @@ fn add_routes(edit router: http.Router<Text>) {
   accounts.add_routes(edit router)
   people.add_routes(edit router)
   board_routes.add_routes(edit router)
+  job_routes.add_routes(edit router)
   router.health("/healthz", () => true)
 }
 

@@ -67,3 +67,24 @@ pub fn line_seen_by(viewer: TestClient) -> Text {
   names = List.filled_by(line.int_at("pilots.size"), i => line.text_at("pilots.{i}.name"))
   names.join(" ")
 }
+
+pub fn movement(length_m: Int, minutes: Int) -> Text {
+  ship = json.object()
+    .put("name", "Tern")
+    .put("length_m", length_m)
+    .put("draft_m", 7.25)
+    .put("gross_tonnage", 9000)
+  json
+    .object()
+    .object("ship", ship)
+    .put("from", "sea")
+    .put("to", "berth 4")
+    .put("starts_at", "2027-03-01T10:00:00Z")
+    .put("expected_minutes", minutes)
+    .finish()
+}
+
+// Returns the new job's path.
+pub fn requested(agent: TestClient, length_m: Int, minutes: Int) -> Text {
+  "/jobs/{agent.post("/jobs", movement(length_m, minutes)).text_at("id")}"
+}

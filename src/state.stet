@@ -2,6 +2,7 @@
 // synced to a log on disk before its response is sent.
 import server/saved_state { Tx }
 import server/store
+import ./jobs { Job, Status }
 import ./pilots { Pilot }
 import ./port_rules { PortRules }
 
@@ -14,12 +15,25 @@ pub PilotIndexes is store.Indexes<Text, Pilot> {
   fn add_keys(edit self, _id: Text, pilot: Pilot) { @turn.add_unique(pilot.turn) }
 }
 
+// A key is a person's id and a status's name. Either may be "", which stands for any.
+pub data JobIndexes { listing: store.Index<(Text, Text)> }
+
+pub JobIndexes is store.Indexes<Text, Job> {
+  fn add_keys(edit self, _id: Text, job: Job) {
+    for status in ["", job.status().name] {
+      @listing.add(("", status))
+      @listing.add((job.agent, status))
+    }
+  }
+}
+
 pub type State {
   // A copy of the port's file, so that the rules below can check changes against it.
   pub readonly port: PortRules = port_rules.unset,
   pub roles: store.Table<Text, Role> = store.Table(),  // by member
   // By member too. A row outlasts its role, or ending the role would be a way to erase past work.
   pub pilots: store.Table<Text, Pilot, store.InMemory, PilotIndexes> = store.Table(),
+  pub jobs: store.Table<Text, Job, store.InMemory, JobIndexes> = store.Table(),
 }
 
 pub State is store.Tables
@@ -37,7 +51,7 @@ pub State is saved_state.Stored {
   // This runs after every change, whichever route made it. If a rule is broken, nothing is saved.
   fn rules(before: State, after: State, edit tx: Tx) {
     // A new table won't compile until it's listed here.
-    State { port, roles, pilots } = after
+    State { port, roles, pilots, jobs } = after
 
     tx.guard_rule("no caller changes the port's rules", tx.user_id == "" or port == before.port)
 
@@ -61,5 +75,25 @@ pub State is saved_state.Stored {
       _ => before.role_of(tx.user_id) is :admin,
     )
     tx.guard_rule("only an admin gives licenses", licenses_from_admins)
+
+    history_kept = jobs.all_changes(before.jobs, (_, was, job) => {
+      if was is some(earlier) { job is some(later) and later.adds_to(earlier) } else { true }
+    })
+
+    tx.guard_rule("a job's record is only added to", history_kept)
+
+    // A request may break this rule. It has a message, so the caller gets 409 and not 500.
+    within_quota = jobs.all_new_values(
+      before.jobs,
+      job => job.agent,
+      agent => {
+        jobs.count_by(it => it.listing, (agent, Status.open.name)) <= 1_000
+      },
+    )
+    tx.guard_rule(
+      "an agent has at most 1,000 open jobs",
+      within_quota,
+      message: "You have too many open jobs.",
+    )
   }
 }

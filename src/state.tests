@@ -1,6 +1,7 @@
 // These tests break each rule in `State.rules` on purpose. The routes never do, so nothing else
 // would notice if a rule were weakened or removed.
-import ./licenses { LicenseClass }
+import ./jobs { Movement }
+import ./licenses { LicenseClass, Ship }
 
 // Returns the name of the first rule that this edit breaks, or "" if it's allowed.
 fn broken_rule(before: State, user_id: Str, make_edit: fn(edit State)) -> Text {
@@ -55,5 +56,40 @@ test "only an admin gives licenses" {
     expect broken_rule(staffed(), user, state => state.edit_pilot("pia", pilot => {
       pilot.license = "other"
     })) == broken
+  }
+}
+
+fn new_job() -> Job {
+  ship = Ship { name: "Tern", length_m: 100, draft_m: 7, gross_tonnage: 9000 }
+  movement = Movement {
+    ship,
+    from: "sea",
+    to: "berth",
+    starts_at: Moment.epoch(),
+    expected_minutes: 60,
+  }
+
+  Job { agent: "ann", movement, requested_at: Moment.epoch() }
+}
+
+fn State.edit_job(edit self, id: Str, change: fn(edit Job)) { expect @jobs.update(id, change) }
+
+test "a job's record is only added to" {
+  var before = staffed()
+  before.jobs.put("1", new_job())
+  rule = "a job's record is only added to"
+  expect broken_rule(before, "dee", state => state.jobs.remove("1")) == rule
+  expect broken_rule(before, "dee", state => state.edit_job("1", job => {
+    job.movement.expected_minutes = 1
+  })) == rule
+}
+
+test "an agent has at most 1,000 open jobs" {
+  for (count, broken) in [(1_000, ""), (1_001, "You have too many open jobs.")] {
+    expect broken_rule(
+      staffed(),
+      "ann",
+      state => for i in 0..count { state.jobs.put("{i}", new_job()) },
+    ) == broken
   }
 }
