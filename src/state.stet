@@ -40,6 +40,8 @@ pub State is store.Tables
 
 pub const database = saved_state.Database<State>.new()
 
+pub fn State.new() -> State { State {} }
+
 // package.stet lets only main call this.
 pub fn State.adopt(edit self, take port: PortRules) { @port = port }
 

@@ -1,7 +1,7 @@
 // These tests break each rule in `State.rules` on purpose. The routes never do, so nothing else
 // would notice if a rule were weakened or removed.
-import ./jobs { Movement }
-import ./licenses { LicenseClass, Ship }
+import ./licenses { LicenseClass }
+import ./samples { new_job, staffed }
 
 // Returns the name of the first rule that this edit breaks, or "" if it's allowed.
 fn broken_rule(before: State, user_id: Str, make_edit: fn(edit State)) -> Text {
@@ -29,19 +29,6 @@ test "no caller changes the port's rules" {
     == "no caller changes the port's rules"
 }
 
-// A port with an admin, a dispatcher and two pilots, of whom Pia is first in line.
-fn staffed() -> State {
-  var state = State {}
-  state.roles.put("boss", :admin)
-  state.roles.put("dee", :dispatcher)
-  for turn, id in ["pia", "pat"] {
-    state.roles.put(id, :pilot)
-    state.pilots.put(id, Pilot { license: "any", turn })
-  }
-
-  state
-}
-
 fn State.edit_pilot(edit self, id: Str, change: fn(edit Pilot)) {
   expect @pilots.update(id, change)
 }
@@ -57,19 +44,6 @@ test "only an admin gives licenses" {
       pilot.license = "other"
     })) == broken
   }
-}
-
-fn new_job() -> Job {
-  ship = Ship { name: "Tern", length_m: 100, draft_m: 7, gross_tonnage: 9000 }
-  movement = Movement {
-    ship,
-    from: "sea",
-    to: "berth",
-    starts_at: Moment.epoch(),
-    expected_minutes: 60,
-  }
-
-  Job { agent: "ann", movement, requested_at: Moment.epoch() }
 }
 
 fn State.edit_job(edit self, id: Str, change: fn(edit Job)) { expect @jobs.update(id, change) }

@@ -1,0 +1,38 @@
+// Stored data for the tests that need no server.
+import ./jobs { Job, Movement }
+import ./licenses { LicenseClass, Ship }
+import ./pilots { Pilot }
+import ./port_rules { PortRules }
+import ./rest { RestRules }
+import ./state { State }
+
+// A port with an admin, a dispatcher and two pilots, of whom Pia is first in line.
+pub fn staffed() -> State {
+  var state = State.new()
+  state.adopt(PortRules {
+    rest: RestRules { minutes_after_job: 120, work_limits: [] },
+    license_classes: [LicenseClass { name: "any" }],
+  })
+
+  state.roles.put("boss", :admin)
+  state.roles.put("dee", :dispatcher)
+  for turn, id in ["pia", "pat"] {
+    state.roles.put(id, :pilot)
+    state.pilots.put(id, Pilot { license: "any", turn })
+  }
+
+  state
+}
+
+pub fn new_job() -> Job {
+  ship = Ship { name: "Tern", length_m: 100, draft_m: 7, gross_tonnage: 9000 }
+  movement = Movement {
+    ship,
+    from: "sea",
+    to: "berth",
+    starts_at: Moment.epoch(),
+    expected_minutes: 60,
+  }
+
+  Job { agent: "ann", movement, requested_at: Moment.epoch() }
+}
