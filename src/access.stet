@@ -3,16 +3,23 @@ import error
 import ./jobs { Job }
 import ./state { Role, State }
 
-pub type Action = manage_people | see_rules | see_line | set_leave | see_jobs | request_job
+pub type Action =
+  | manage_people
+  | see_rules
+  | see_line
+  | set_leave
+  | see_jobs
+  | request_job
+  | assign_job
 
 table may(role: Role, action: Action) -> Bool {
-  :unassigned                     | _                       => false
-  _                               | :see_rules or :see_jobs => true
-  :admin                          | :manage_people          => true
-  :admin or :dispatcher or :pilot | :see_line               => true
-  :dispatcher                     | :set_leave              => true
-  :agent                          | :request_job            => true
-  _                               | _                       => false
+  :unassigned                     | _                         => false
+  _                               | :see_rules or :see_jobs   => true
+  :admin                          | :manage_people            => true
+  :admin or :dispatcher or :pilot | :see_line                 => true
+  :dispatcher                     | :set_leave or :assign_job => true
+  :agent                          | :request_job              => true
+  _                               | _                         => false
 }
 
 // Someone whose role allows what they asked to do.
@@ -37,7 +44,9 @@ pub fn Viewer.whose_jobs(self, wanted: Str) -> Text {
 }
 
 pub fn Viewer.may_see(self, job: Job) -> Bool {
-  @sees_every_job() or (@role is :agent and job.agent == @id)
+  @sees_every_job()
+    or (@role is :agent and job.agent == @id)
+    or (@role is :pilot and job.assignment?.pilot == @id)
 }
 
 // Returns the job, if the member may do this to it. Someone else's gets 404, as if it didn't exist.

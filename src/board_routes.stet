@@ -21,7 +21,7 @@ fn show_rules(caller: SignedIn<Text>) -> PortRules {
   state.port
 }
 
-data PilotView { id: Text, name: Text, license: Text, on_leave: Bool }
+data PilotView { id: Text, name: Text, license: Text, on_leave: Bool, job: Text? }
 data LineView is Json { pilots: List<PilotView> }
 
 fn show_line(caller: SignedIn<Text>) -> LineView {
@@ -34,6 +34,7 @@ fn show_line(caller: SignedIn<Text>) -> LineView {
       name: accounts.name_of(everyone, id),
       license: pilot.license,
       on_leave: pilot.is_on_leave,
+      job: pilot.job,
     }),
   }
 }

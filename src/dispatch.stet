@@ -10,7 +10,7 @@ pub table Refusal  | message: Literal {
   nobody_qualifies | "no pilot is free, licensed for this ship and rested"
 }
 
-fn stored_job(state: State, id: Str) -> Job {
+pub fn stored_job(state: State, id: Str) -> Job {
   state.jobs.get(id) else panic("the caller has found this job")
 }
 

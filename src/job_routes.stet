@@ -1,20 +1,25 @@
 // The routes for jobs, from an agent's request to the history.
+import error
 import json { Json }
 import server/http { Created, Reply, Request, Response, SignedIn }
 import server/members { Members }
 import server/verbs { Verbs }
 import ./access
 import ./accounts
+import ./dispatch { Refusal }
 import ./jobs { Job, Movement, Status }
 import ./licenses { Name, Ship }
 import ./paging { Page, PageSize }
-import ./rest { Minutes }
-import ./state { database }
+import ./pilots { Obstacle }
+import ./rest { Minutes, WorkLog }
+import ./rotation
+import ./state { database, State }
 
 pub fn add_routes(edit router: http.Router<Text>) {
   router.read("GET /jobs", list)
   router.read("GET /jobs/:id", show)
   router.write("POST /jobs", request_movement)
+  router.write("POST /jobs/:id/assign", assign)
 }
 
 data Named { id: Text, name: Text }
@@ -33,6 +38,8 @@ data JobView is Json {
   expected_minutes: Int,
   agent: Named,
   requested_at: Moment,
+  pilot: Named?,
+  assigned_at: Moment?,
 }
 
 fn JobView.of(everyone: Members, id: Str, job: Job) -> JobView {
@@ -47,6 +54,8 @@ fn JobView.of(everyone: Members, id: Str, job: Job) -> JobView {
     expected_minutes,
     agent: Named.of(everyone, job.agent),
     requested_at: job.requested_at,
+    pilot: job.assignment.map(given => Named.of(everyone, given.pilot)),
+    assigned_at: job.assignment?.at,
   }
 }
 
@@ -89,4 +98,55 @@ fn request_movement(caller: SignedIn<Text>, request: Request, new: NewJob) -> Re
     state.jobs.insert(id, job)
     Created(JobView.of(tx.members, id, job)).respond()
   })
+}
+
+// This has no body, so there's no way to name a pilot or to waive a rule.
+fn assign(caller: SignedIn<Text>, request: Request, id: Str) -> Response {
+  database.write(request, caller, (state, tx) => {
+    job = access.job(state, tx.user_id, id, :assign_job)
+    dispatch.assign(edit state, id, tx.now) catch refusal {
+      if refusal is not :nobody_qualifies { fail conflict(refusal) }
+      return http.json(409, json.encode(NoPilot.of(state, tx.members, job.movement, tx.now)))
+    }
+
+    job_response(state, tx.members, id)
+  })
+}
+
+fn conflict(refusal: Refusal) -> error.Error {
+  error.conflict("{refusal.message}", code: "{refusal}")
+}
+
+fn job_response(state: State, everyone: Members, id: Str) -> Response {
+  http.json_of(200, JobView.of(everyone, id, dispatch.stored_job(state, id)))
+}
+
+// The usual fields of an error, and then what stops each pilot in the line.
+data NoPilot is Json { error: Text, message: Text, pilots: List<PassedOver> }
+
+// `rested_at` comes with `needs_rest`, unless no rest would be enough for a job this long. It goes
+// by finished work, so it will move if the pilot is also busy.
+data PassedOver { id: Text, name: Text, reasons: List<Obstacle>, rested_at: Moment? }
+
+fn NoPilot.of(state: State, everyone: Members, movement: Movement, now: Moment) -> NoPilot {
+  pilots = rotation.line(state).map(((id, pilot)) => {
+    reasons = pilot.obstacles(state.port, movement, now)
+    rested_at = if reasons.has(:needs_rest) {
+      state.port.rest.earliest_start(pilot.work, now, movement.expected_minutes)
+    } else {
+      none
+    }
+
+    PassedOver { id, name: accounts.name_of(everyone, id), reasons, rested_at }
+  })
+
+  message = if not state.port.rest.allow(WorkLog {}, now, movement.expected_minutes) {
+    "the job is longer than the rest rules let any pilot work"
+  } else if pilots.is_empty() {
+    "there are no pilots in the line"
+  } else {
+    "{Refusal.nobody_qualifies.message}"
+  }
+
+  NoPilot { error: Refusal.nobody_qualifies.name, message, pilots }
 }

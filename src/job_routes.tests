@@ -1,5 +1,8 @@
-import server/scenarios
-import ./scenes { appointed, id_of, movement, requested, with_server }
+import tasks
+import server/scenarios { TestClient }
+import ./scenes {
+  appointed, id_of, licensed, line_seen_by, mark_leave, movement, requested, with_server,
+}
 
 with scenarios
 
@@ -41,5 +44,61 @@ test "a movement needs a real ship and a real length of time" {
     for body in [movement(0, 60), movement(100, 0), movement(100, 60).replace("Tern", " ")] {
       expect ann.post("/jobs", body).status() == 400
     }
+  })
+}
+
+fn agent_and_dispatcher() -> (TestClient, TestClient) {
+  (appointed("ann", "agent"), appointed("dee", "dispatcher"))
+}
+
+test "a pilot who is passed over stays at the front, and the one who is taken goes to the back" {
+  with_server(() => {
+    (agent, dispatcher) = agent_and_dispatcher()
+    (jo, sam, _) = (licensed("jo", "junior"), licensed("sam", "senior"), licensed("sue", "senior"))
+    job = requested(agent, 200, 60)
+    expect dispatcher.post("{job}/assign", "").text_at("pilot.name") == "sam"
+    expect line_seen_by(dispatcher) == "jo sue sam"
+    expect dispatcher.post("{job}/assign", "").text_at("error") == "not_open"
+
+    expect sam.get("/jobs?status=assigned").int_at("items.size") == 1
+    expect jo.get(job).status() == 404
+  })
+}
+
+test "if nobody qualifies, the job stays open and the reply says why" {
+  with_server(() => {
+    (agent, dispatcher) = agent_and_dispatcher()
+    job = requested(agent, 200, 60)
+    expect dispatcher.post("{job}/assign", "").text_at("message")
+      == "there are no pilots in the line"
+
+    (jo, _) = (licensed("jo", "junior"), licensed("sam", "senior"))
+    expect dispatcher.post("{requested(agent, 100, 601)}/assign", "")
+      .text_at("message")
+      .contains("is longer than")
+
+    mark_leave(dispatcher, jo, true)
+    expect dispatcher.post("{requested(agent, 100, 60)}/assign", "").status() == 200
+    refused = dispatcher.post("{job}/assign", "")
+    expect refused.status() == 409 and refused.text_at("error") == "nobody_qualifies"
+    expect refused.json_at("pilots.0.reasons") == `["on_leave","not_licensed"]`
+    expect refused.json_at("pilots.1.reasons") == `["busy"]`
+    expect agent.get(job).text_at("status") == "open" and line_seen_by(dispatcher) == "jo sam"
+  })
+}
+
+test "dispatchers who assign at the same time don't share a pilot or a job" {
+  with_server(() => {
+    (agent, dispatcher) = agent_and_dispatcher()
+    _ = (licensed("jo", "junior"), licensed("sam", "senior"))
+    paths = List.filled_by(3, _ => requested(agent, 100, 60))
+    replies = simulate(
+      only: [],
+      () => tasks.map_index(6, i => dispatcher.post("{paths[i / 2]}/assign", "")),
+    )
+    assigned = replies.filter(reply => reply.status() == 200)
+    expect assigned.map(reply => reply.text_at("pilot.name")).sorted() == ["jo", "sam"]
+    expect assigned[0].text_at("id") != assigned[1].text_at("id")
+    expect replies.count(reply => reply.status() == 409) == 4
   })
 }

@@ -5,6 +5,7 @@ import server/store
 import ./jobs { Job, Status }
 import ./pilots { Pilot }
 import ./port_rules { PortRules }
+import ./rotation
 
 // Anyone can make an account, but it can do nothing while its role is `unassigned`.
 pub type Role = admin | dispatcher | agent | pilot | unassigned
@@ -23,6 +24,7 @@ pub JobIndexes is store.Indexes<Text, Job> {
     for status in ["", job.status().name] {
       @listing.add(("", status))
       @listing.add((job.agent, status))
+      if job.assignment is some(given) { @listing.add((given.pilot, status)) }
     }
   }
 }
@@ -83,6 +85,21 @@ pub State is saved_state.Stored {
     })
 
     tx.guard_rule("a job's record is only added to", history_kept)
+
+    assigned_in_turn = jobs.all_changes(before.jobs, (_, was, job) => {
+      if job is some(later) and later.assignment is some(given) and was?.assignment is none {
+        rotation.next_pilot(before, later.movement, tx.now) == given.pilot
+          and before.pilots.get(given.pilot)?.turn == given.turn
+          and pilots.get(given.pilot)?.turn == rotation.last_turn(before)
+      } else {
+        true
+      }
+    })
+
+    tx.guard_rule(
+      "a job goes to the first pilot who qualifies, who goes to the back",
+      assigned_in_turn,
+    )
 
     // A request may break this rule. It has a message, so the caller gets 409 and not 500.
     within_quota = jobs.all_new_values(

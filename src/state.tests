@@ -1,5 +1,7 @@
 // These tests break each rule in `State.rules` on purpose. The routes never do, so nothing else
 // would notice if a rule were weakened or removed.
+import ./jobs { Assignment }
+import ./rest { Spell }
 import ./licenses { LicenseClass }
 import ./samples { new_job, staffed }
 
@@ -66,4 +68,30 @@ test "an agent has at most 1,000 open jobs" {
       state => for i in 0..count { state.jobs.put("{i}", new_job()) },
     ) == broken
   }
+}
+
+// Assigns the job with none of the checks.
+fn State.force(edit self, id: Str, chosen: Str) {
+  (turn, back) = (@pilots.get(chosen)?.turn else panic("no such pilot"), rotation.last_turn(self))
+  @edit_job(id, job => {
+    job.assignment = Assignment { pilot: chosen, at: Moment.epoch(), turn }
+  })
+
+  @edit_pilot(chosen, pilot => { pilot = Pilot { ..pilot, job: id, turn: back } })
+}
+
+test "a job goes to the first pilot who qualifies, who goes to the back" {
+  var before = staffed()
+  before.jobs.put("1", new_job())
+  rule = "a job goes to the first pilot who qualifies, who goes to the back"
+  expect broken_rule(before, "dee", state => state.force("1", "pia")) == ""
+  expect broken_rule(before, "dee", state => state.force("1", "pat")) == rule
+  expect broken_rule(before, "dee", state => {
+    state.force("1", "pia")
+    state.edit_pilot("pia", pilot => { pilot.turn = 0 })
+  }) == rule
+
+  just_finished = Spell { from: Moment.epoch() - 1h, to: Moment.epoch() }
+  before.edit_pilot("pia", pilot => { pilot.work = pilot.work.plus(just_finished) })
+  expect broken_rule(before, "dee", state => state.force("1", "pia")) == rule
 }
