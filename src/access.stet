@@ -11,6 +11,7 @@ pub type Action =
   | see_jobs
   | request_job
   | assign_job
+  | report_job
 
 table may(role: Role, action: Action) -> Bool {
   :unassigned                     | _                         => false
@@ -19,6 +20,7 @@ table may(role: Role, action: Action) -> Bool {
   :admin or :dispatcher or :pilot | :see_line                 => true
   :dispatcher                     | :set_leave or :assign_job => true
   :agent                          | :request_job              => true
+  :pilot                          | :report_job               => true
   _                               | _                         => false
 }
 

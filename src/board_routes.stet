@@ -21,13 +21,23 @@ fn show_rules(caller: SignedIn<Text>) -> PortRules {
   state.port
 }
 
-data PilotView { id: Text, name: Text, license: Text, on_leave: Bool, job: Text? }
+// `resting_until` is when the pilot could take the shortest of jobs, if they can't yet.
+data PilotView {
+  id: Text,
+  name: Text,
+  license: Text,
+  on_leave: Bool,
+  job: Text?,
+  resting_until: Moment?,
+}
+
 data LineView is Json { pilots: List<PilotView> }
 
 fn show_line(caller: SignedIn<Text>) -> LineView {
   state = database.state()
   _ = access.permit(state, caller.id, :see_line)
   everyone = database.members()
+  now = Clock.now()
   LineView {
     pilots: rotation.line(state).map(((id, pilot)) => PilotView {
       id,
@@ -35,6 +45,12 @@ fn show_line(caller: SignedIn<Text>) -> LineView {
       license: pilot.license,
       on_leave: pilot.is_on_leave,
       job: pilot.job,
+      resting_until: if state.port.rest.earliest_start(pilot.work, now, 1) is some(at)
+          and at > now {
+        at
+      } else {
+        none
+      },
     }),
   }
 }

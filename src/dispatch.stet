@@ -2,12 +2,17 @@
 // Who may take a step is up to access.stet.
 import ./jobs { Assignment, Job }
 import ./pilots { Pilot }
+import ./rest { Spell }
 import ./rotation
 import ./state { State }
 
 pub table Refusal  | message: Literal {
   not_open         | "the job isn't open"
   nobody_qualifies | "no pilot is free, licensed for this ship and rested"
+  not_assigned     | "the job isn't waiting for its pilot to board"
+  not_licensed     | "the pilot's license no longer covers this ship"
+  needs_rest       | "the pilot isn't rested under the port's present rules"
+  not_aboard       | "the pilot isn't aboard"
 }
 
 pub fn stored_job(state: State, id: Str) -> Job {
@@ -55,4 +60,62 @@ pub fn assign(edit state: State, id: Str, now: Moment) {
   pilot.turn = rotation.last_turn(state)
   state.jobs.put(id, job)
   state.pilots.put(chosen, pilot)
+}
+
+// The pilot is checked again, since their license or the port's rules may have changed.
+pub fn board(edit state: State, id: Str, now: Moment) {
+  spec before = old state
+  claim if fails { identical(state, before) }
+  claim identical(state.pilots, before.pilots)
+  claim if succeeds {
+    before.jobs.row(id) is some(job)
+      and job.status() is :assigned
+      and job.assignment is some(given)
+      and before.pilots.row(given.pilot) is some(pilot)
+      and before.port.licenses(pilot.license, job.movement.ship)
+      and before.port.rest.allow(pilot.work, now, job.movement.expected_minutes)
+      and state.jobs.row(id)?.boarded_at == now
+  }
+
+  var job = stored_job(state, id)
+  if job.status() is not :assigned { fail Refusal.not_assigned }
+  pilot = stored_pilot(state, job.held_pilot() else panic("an assigned job has a pilot"))
+  if not state.port.licenses(pilot.license, job.movement.ship) { fail Refusal.not_licensed }
+  if not state.port.rest.allow(pilot.work, now, job.movement.expected_minutes) {
+    fail Refusal.needs_rest
+  }
+
+  job.boarded_at = now
+  state.jobs.put(id, job)
+}
+
+// Frees the pilot, and starts their rest.
+pub fn finish(edit state: State, id: Str, now: Moment) {
+  spec before = old state
+  claim if fails { identical(state, before) }
+
+  // All the time aboard counts as work, and the pilot's turn stays spent.
+  claim if succeeds {
+    before.jobs.row(id) is some(job)
+      and job.assignment is some(given)
+      and before.pilots.row(given.pilot) is some(was)
+      and state.pilots.row(given.pilot) is some(pilot)
+      and pilot.work.spells.last() is some(spell)
+      and job.boarded_at == spell.from
+      and spell.to >= now
+      and pilot == Pilot { ..was, job: none, work: was.work.plus(spell) }
+      and state.pilots.differs_only_at(before.pilots, given.pilot)
+  }
+
+  var job = stored_job(state, id)
+  (some(aboard), some(boarded_at)) = (job.held_pilot(), job.boarded_at) else fail Refusal.not_aboard
+
+  // The clock may have been set back since boarding, and that mustn't keep a pilot on the job.
+  spell = Spell { from: boarded_at, to: max(now, boarded_at) }
+  var pilot = stored_pilot(state, aboard)
+  job.finished_at = spell.to
+  pilot.job = none
+  pilot.work = pilot.work.plus(spell)
+  state.jobs.put(id, job)
+  state.pilots.put(aboard, pilot)
 }

@@ -20,6 +20,8 @@ pub fn add_routes(edit router: http.Router<Text>) {
   router.read("GET /jobs/:id", show)
   router.write("POST /jobs", request_movement)
   router.write("POST /jobs/:id/assign", assign)
+  router.write("POST /jobs/:id/board", board)
+  router.write("POST /jobs/:id/finish", finish)
 }
 
 data Named { id: Text, name: Text }
@@ -40,6 +42,8 @@ data JobView is Json {
   requested_at: Moment,
   pilot: Named?,
   assigned_at: Moment?,
+  boarded_at: Moment?,
+  finished_at: Moment?,
 }
 
 fn JobView.of(everyone: Members, id: Str, job: Job) -> JobView {
@@ -56,6 +60,8 @@ fn JobView.of(everyone: Members, id: Str, job: Job) -> JobView {
     requested_at: job.requested_at,
     pilot: job.assignment.map(given => Named.of(everyone, given.pilot)),
     assigned_at: job.assignment?.at,
+    boarded_at: job.boarded_at,
+    finished_at: job.finished_at,
   }
 }
 
@@ -109,6 +115,22 @@ fn assign(caller: SignedIn<Text>, request: Request, id: Str) -> Response {
       return http.json(409, json.encode(NoPilot.of(state, tx.members, job.movement, tx.now)))
     }
 
+    job_response(state, tx.members, id)
+  })
+}
+
+fn board(caller: SignedIn<Text>, request: Request, id: Str) -> Response {
+  database.write(request, caller, (state, tx) => {
+    _ = access.job(state, tx.user_id, id, :report_job)
+    dispatch.board(edit state, id, tx.now) catch refusal { fail conflict(refusal) }
+    job_response(state, tx.members, id)
+  })
+}
+
+fn finish(caller: SignedIn<Text>, request: Request, id: Str) -> Response {
+  database.write(request, caller, (state, tx) => {
+    _ = access.job(state, tx.user_id, id, :report_job)
+    dispatch.finish(edit state, id, tx.now) catch refusal { fail conflict(refusal) }
     job_response(state, tx.members, id)
   })
 }

@@ -1,7 +1,8 @@
 import tasks
-import server/scenarios { TestClient }
+import server/scenarios { TestClient, kill, move_clock, start }
 import ./scenes {
-  appointed, id_of, licensed, line_seen_by, mark_leave, movement, requested, with_server,
+  appointed, id_of, license, licensed, logged_in, line_seen_by, mark_leave, movement, requested,
+  with_server,
 }
 
 with scenarios
@@ -100,5 +101,98 @@ test "dispatchers who assign at the same time don't share a pilot or a job" {
     expect assigned.map(reply => reply.text_at("pilot.name")).sorted() == ["jo", "sam"]
     expect assigned[0].text_at("id") != assigned[1].text_at("id")
     expect replies.count(reply => reply.status() == 409) == 4
+  })
+}
+
+// Has the pilot, who must be next, work a job of this length.
+fn work(agent: TestClient, dispatcher: TestClient, pilot: TestClient, minutes: Int) {
+  job = requested(agent, 100, minutes)
+  expect dispatcher.post("{job}/assign", "").status() == 200
+  expect pilot.post("{job}/board", "").status() == 200
+  move_clock(1m * minutes)
+  expect pilot.post("{job}/finish", "").status() == 200
+}
+
+test "only the job's pilot reports boarding and then finishing, once each" {
+  with_server(() => {
+    (agent, dispatcher) = agent_and_dispatcher()
+    (jo, sam) = (licensed("jo", "junior"), licensed("sam", "senior"))
+    job = requested(agent, 100, 60)
+    expect dispatcher.post("{job}/assign", "").status() == 200
+    expect jo.post("{job}/finish", "").text_at("error") == "not_aboard"
+    for (step, status) in [("board", "underway"), ("finish", "finished")] {
+      expect sam.post("{job}/{step}", "").status() == 404
+      expect dispatcher.post("{job}/{step}", "").status() == 403
+      expect jo.post("{job}/{step}", "").text_at("status") == status
+      expect jo.post("{job}/{step}", "").status() == 409
+    }
+  })
+}
+
+test "a ship waits for a pilot's rest, whatever the dispatcher or the admin tries" {
+  with_server(() => {
+    (agent, dispatcher) = agent_and_dispatcher()
+    jo = licensed("jo", "junior")
+    work(agent, dispatcher, jo, 60)
+    move_clock(119m)
+
+    mark_leave(dispatcher, jo, true)
+    mark_leave(dispatcher, jo, false)
+    expect logged_in("admin").put("/people/{id_of(jo)}/role", `{"role":"unassigned"}`).status()
+      == 200
+    expect license(jo, "senior").status() == 200
+    job = requested(agent, 100, 60)
+    refused = dispatcher.post("{job}/assign", `{"override":true}`)
+    expect refused.json_at("pilots.0.reasons") == `["needs_rest"]`
+    expect refused.text_at("pilots.0.rested_at").starts_with("2027-03-01T12:00")
+    expect jo.get("/pilots").text_at("pilots.0.resting_until")
+      == refused.text_at("pilots.0.rested_at")
+
+    move_clock(1m)
+    expect dispatcher.post("{job}/assign", "").status() == 200
+  })
+}
+
+test "a day's work limit counts the job that's being assigned" {
+  with_server(() => {
+    (agent, dispatcher) = agent_and_dispatcher()
+    work(agent, dispatcher, licensed("jo", "junior"), 480)
+    move_clock(2h)
+    expect dispatcher.post("{requested(agent, 100, 121)}/assign", "").json_at("pilots.0.reasons")
+      == `["needs_rest"]`
+    expect dispatcher.post("{requested(agent, 100, 119)}/assign", "").status() == 200
+  })
+}
+
+test "a pilot can't board once their license or the rules have changed against it" {
+  with_server(() => {
+    (agent, dispatcher) = agent_and_dispatcher()
+    sam = licensed("sam", "senior")
+    work(agent, dispatcher, sam, 60)
+    move_clock(2h)
+    job = requested(agent, 200, 60)
+    expect dispatcher.post("{job}/assign", "").status() == 200
+
+    expect license(sam, "junior").status() == 200
+    expect sam.post("{job}/board", "").text_at("error") == "not_licensed"
+    expect license(sam, "senior").status() == 200
+
+    kill()
+    start(["PORT_RULES=stricter.json"])
+    expect sam.post("{job}/board", "").text_at("error") == "needs_rest"
+  })
+}
+
+test "a pilot can finish after the clock is set back, and isn't rested any sooner" {
+  with_server(() => {
+    (agent, dispatcher) = agent_and_dispatcher()
+    jo = licensed("jo", "junior")
+    job = requested(agent, 100, 60)
+    expect dispatcher.post("{job}/assign", "").status() == 200
+    boarded_at = jo.post("{job}/board", "").text_at("boarded_at")
+    move_clock(-3h)
+    expect jo.post("{job}/finish", "").text_at("finished_at") == boarded_at
+    move_clock(4h)
+    expect dispatcher.post("{requested(agent, 100, 60)}/assign", "").status() == 409
   })
 }

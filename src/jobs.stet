@@ -1,6 +1,6 @@
 // A job is one ship movement, and the record of what became of it.
 import ./licenses { Name, Ship }
-import ./rest { Minutes }
+import ./rest { Minutes, Spell }
 
 // `starts_at` is the agent's plan. It's for people to read, and no rule depends on it.
 pub data Movement { ship: Ship, from: Name, to: Name, starts_at: Moment, expected_minutes: Minutes }
@@ -13,15 +13,34 @@ pub data Job {
   movement: Movement,
   requested_at: Moment,
   assignment: Assignment? = none,
+  boarded_at: Moment? = none,
+  finished_at: Moment? = none,
 }
+  where boarded_at is none or assignment is not none,
+    if finished_at is some(to) { boarded_at is some(from) and from <= to }
 
-pub type Status = open | assigned
+pub type Status = open | assigned | underway | finished
 
 pub fn Job.status(self) -> Status {
-  if @assignment is none { :open } else { :assigned }
+  if @finished_at is not none { return :finished }
+  if @boarded_at is not none { return :underway }
+  if @assignment is not none { :assigned } else { :open }
 }
+
+// The pilot whom this job keeps from taking another.
+pub fn Job.held_pilot(self) -> Text? {
+  if @finished_at is none { @assignment?.pilot } else { none }
+}
+
+// The time that the pilot was aboard, once that's over.
+pub fn Job.spell(self) -> Spell? { Spell { from: try @boarded_at, to: try @finished_at } }
 
 // Whether this record still says all that an earlier one did.
 pub fn Job.adds_to(self, earlier: Job) -> Bool {
-  self == Job { ..earlier, assignment: earlier.assignment else @assignment }
+  self == Job {
+    ..earlier,
+    assignment: earlier.assignment else @assignment,
+    boarded_at: earlier.boarded_at else @boarded_at,
+    finished_at: earlier.finished_at else @finished_at,
+  }
 }

@@ -101,6 +101,46 @@ pub State is saved_state.Stored {
       assigned_in_turn,
     )
 
+    boarded_fit = jobs.all_changes(before.jobs, (_, was, job) => {
+      if job is some(later) and later.boarded_at is some(at) and was?.boarded_at is none {
+        at == tx.now
+          and before.pilots.get(tx.user_id) is some(pilot)
+          and was?.held_pilot() == tx.user_id
+          and port.licenses(pilot.license, later.movement.ship)
+          and port.rest.allow(pilot.work, at, later.movement.expected_minutes)
+      } else {
+        true
+      }
+    })
+
+    tx.guard_rule("only a job's own pilot boards, licensed and rested", boarded_fit)
+
+    // A pilot has room for one job, so this also means that nobody has two.
+    jobs_match = jobs.all_changes(before.jobs, (id, was, job) => {
+      if job?.held_pilot() is some(held) { return pilots.get(held)?.job == id }
+      if was?.held_pilot() is some(freed) { pilots.get(freed)?.job != id } else { true }
+    })
+
+    pilots_match = pilots.all_changes(before.pilots, (id, was, pilot) => {
+      [was?.job, pilot?.job].all(job => {
+        if job is some(job_id) {
+          (jobs.get(job_id)?.held_pilot() == id) == (pilot?.job == job_id)
+        } else {
+          true
+        }
+      })
+    })
+
+    tx.guard_rule("a pilot is busy just while a job holds them", jobs_match and pilots_match)
+
+    work_logged = pilots.all_changes(before.pilots, (_, was, pilot) => {
+      earlier = was else return true
+      spell = if earlier.job is some(id) { jobs.get(id)?.spell() } else { none }
+      pilot?.work == if spell is some(latest) { earlier.work.plus(latest) } else { earlier.work }
+    })
+
+    tx.guard_rule("a pilot's work is logged, and can't be erased", work_logged)
+
     // A request may break this rule. It has a message, so the caller gets 409 and not 500.
     within_quota = jobs.all_new_values(
       before.jobs,

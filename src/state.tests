@@ -1,7 +1,8 @@
 // These tests break each rule in `State.rules` on purpose. The routes never do, so nothing else
 // would notice if a rule were weakened or removed.
 import ./jobs { Assignment }
-import ./rest { Spell }
+import ./rest { Spell, WorkLog }
+import ./dispatch
 import ./licenses { LicenseClass }
 import ./samples { new_job, staffed }
 
@@ -94,4 +95,53 @@ test "a job goes to the first pilot who qualifies, who goes to the back" {
   just_finished = Spell { from: Moment.epoch() - 1h, to: Moment.epoch() }
   before.edit_pilot("pia", pilot => { pilot.work = pilot.work.plus(just_finished) })
   expect broken_rule(before, "dee", state => state.force("1", "pia")) == rule
+}
+
+// Pia has been given job 1.
+fn with_assigned_job() -> State {
+  var state = staffed()
+  state.jobs.put("1", new_job())
+  state.force("1", "pia")
+  state
+}
+
+fn board_unchecked(edit state: State) {
+  state.edit_job("1", job => { job.boarded_at = Moment.epoch() })
+}
+
+test "only a job's own pilot boards, licensed and rested" {
+  rule = "only a job's own pilot boards, licensed and rested"
+  expect broken_rule(with_assigned_job(), "pia", board_unchecked) == ""
+  expect broken_rule(with_assigned_job(), "pat", board_unchecked) == rule
+
+  var unlicensed = with_assigned_job(), tired = with_assigned_job()
+  unlicensed.edit_pilot("pia", pilot => { pilot.license = "dropped" })
+  tired.edit_pilot("pia", pilot => {
+    pilot.work = pilot.work.plus(Spell { from: Moment.epoch() - 1h, to: Moment.epoch() })
+  })
+
+  for before in [unlicensed, tired] { expect broken_rule(before, "pia", board_unchecked) == rule }
+}
+
+test "a pilot is busy just while a job holds them" {
+  for (id, job) in [("pia", none), ("pat", some("1"))] {
+    expect broken_rule(with_assigned_job(), "dee", state => state.edit_pilot(id, pilot => {
+      pilot.job = job
+    })) == "a pilot is busy just while a job holds them"
+  }
+}
+
+test "a pilot's work is logged, and can't be erased" {
+  rule = "a pilot's work is logged, and can't be erased"
+  var before = with_assigned_job()
+  board_unchecked(edit before)
+  expect broken_rule(before, "pia", state => {
+    dispatch.finish(edit state, "1", Moment.epoch())
+    state.edit_pilot("pia", pilot => { pilot.work = WorkLog {} })
+  }) == rule
+
+  dispatch.finish(edit before, "1", Moment.epoch())
+  expect broken_rule(before, "boss", state => state.edit_pilot("pia", pilot => {
+    pilot.work = WorkLog {}
+  })) == rule
 }
