@@ -12,6 +12,7 @@ pub type Action =
   | request_job
   | assign_job
   | report_job
+  | cancel_job
 
 table may(role: Role, action: Action) -> Bool {
   :unassigned                     | _                         => false
@@ -21,6 +22,7 @@ table may(role: Role, action: Action) -> Bool {
   :dispatcher                     | :set_leave or :assign_job => true
   :agent                          | :request_job              => true
   :pilot                          | :report_job               => true
+  :agent or :dispatcher           | :cancel_job               => true
   _                               | _                         => false
 }
 

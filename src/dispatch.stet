@@ -1,6 +1,6 @@
 // The steps of a job. Each changes the job and its pilot together, or fails and changes nothing.
 // Who may take a step is up to access.stet.
-import ./jobs { Assignment, Job }
+import ./jobs { Assignment, Cancellation, Job }
 import ./pilots { Pilot }
 import ./rest { Spell }
 import ./rotation
@@ -13,6 +13,7 @@ pub table Refusal  | message: Literal {
   not_licensed     | "the pilot's license no longer covers this ship"
   needs_rest       | "the pilot isn't rested under the port's present rules"
   not_aboard       | "the pilot isn't aboard"
+  already_over     | "the job is already finished or canceled"
 }
 
 pub fn stored_job(state: State, id: Str) -> Job {
@@ -118,4 +119,47 @@ pub fn finish(edit state: State, id: Str, now: Moment) {
   pilot.work = pilot.work.plus(spell)
   state.jobs.put(id, job)
   state.pilots.put(aboard, pilot)
+}
+
+// Before boarding, this frees the pilot and gives back their turn. After it, they have still to
+// report finishing, or a cancellation would start their rest while they were on the ship.
+pub fn cancel(edit state: State, id: Str, cancellation: Cancellation) {
+  spec before = old state
+  claim if fails { identical(state, before) }
+  claim if before.jobs.row(id) is some(job) {
+    fails == (job.finished_at is not none or job.cancellation is not none)
+  }
+
+  claim if succeeds and before.jobs.row(id) is some(job) {
+    state.jobs.row(id) == Job { ..job, cancellation }
+      and if job.assignment is some(given) and job.boarded_at is none {
+        before.pilots.row(given.pilot) is some(was)
+          and state.pilots.row(given.pilot) == Pilot { ..was, job: none, turn: given.turn }
+          and state.pilots.differs_only_at(before.pilots, given.pilot)
+      } else {
+        identical(state.pilots, before.pilots)
+      }
+  }
+
+  var job = stored_job(state, id)
+  if job.status() is :finished | :canceled { fail Refusal.already_over }
+  if job.assignment is some(given) and job.boarded_at is none {
+    state.pilots.put(given.pilot, Pilot {
+      ..stored_pilot(state, given.pilot),
+      job: none,
+      turn: given.turn,
+    })
+  }
+
+  job.cancellation = cancellation
+  state.jobs.put(id, job)
+}
+
+// This is here for its claim. A job that's canceled before boarding costs nobody anything.
+pub fn assigned_and_canceled(take state: State, id: Str, cancellation: Cancellation) -> State {
+  claim every pilot: Text { result.pilots.row(pilot) == (old state).pilots.row(pilot) }
+
+  assign(edit state, id, cancellation.at) catch _ { return state }
+  cancel(edit state, id, cancellation) catch _ { return state }
+  state
 }

@@ -7,7 +7,7 @@ import server/verbs { Verbs }
 import ./access
 import ./accounts
 import ./dispatch { Refusal }
-import ./jobs { Job, Movement, Status }
+import ./jobs { Cancellation, Job, Movement, Status }
 import ./licenses { Name, Ship }
 import ./paging { Page, PageSize }
 import ./pilots { Obstacle }
@@ -22,6 +22,7 @@ pub fn add_routes(edit router: http.Router<Text>) {
   router.write("POST /jobs/:id/assign", assign)
   router.write("POST /jobs/:id/board", board)
   router.write("POST /jobs/:id/finish", finish)
+  router.write("POST /jobs/:id/cancel", cancel)
 }
 
 data Named { id: Text, name: Text }
@@ -44,6 +45,8 @@ data JobView is Json {
   assigned_at: Moment?,
   boarded_at: Moment?,
   finished_at: Moment?,
+  canceled_by: Named?,
+  canceled_at: Moment?,
 }
 
 fn JobView.of(everyone: Members, id: Str, job: Job) -> JobView {
@@ -62,6 +65,8 @@ fn JobView.of(everyone: Members, id: Str, job: Job) -> JobView {
     assigned_at: job.assignment?.at,
     boarded_at: job.boarded_at,
     finished_at: job.finished_at,
+    canceled_by: job.cancellation.map(cancellation => Named.of(everyone, cancellation.by)),
+    canceled_at: job.cancellation?.at,
   }
 }
 
@@ -131,6 +136,15 @@ fn finish(caller: SignedIn<Text>, request: Request, id: Str) -> Response {
   database.write(request, caller, (state, tx) => {
     _ = access.job(state, tx.user_id, id, :report_job)
     dispatch.finish(edit state, id, tx.now) catch refusal { fail conflict(refusal) }
+    job_response(state, tx.members, id)
+  })
+}
+
+fn cancel(caller: SignedIn<Text>, request: Request, id: Str) -> Response {
+  database.write(request, caller, (state, tx) => {
+    _ = access.job(state, tx.user_id, id, :cancel_job)
+    cancellation = Cancellation { by: tx.user_id, at: tx.now }
+    dispatch.cancel(edit state, id, cancellation) catch refusal { fail conflict(refusal) }
     job_response(state, tx.members, id)
   })
 }

@@ -196,3 +196,53 @@ test "a pilot can finish after the clock is set back, and isn't rested any soone
     expect dispatcher.post("{requested(agent, 100, 60)}/assign", "").status() == 409
   })
 }
+
+test "turns that are given back keep their old order, whichever is canceled first" {
+  with_server(() => {
+    (agent, dispatcher) = agent_and_dispatcher()
+    pilots = ["jo", "kit", "lou", "max"].map(name => licensed(name, "junior"))
+    paths = List.filled_by(3, _ => requested(agent, 100, 60))
+    for job in paths { expect dispatcher.post("{job}/assign", "").status() == 200 }
+    expect line_seen_by(dispatcher) == "max jo kit lou"
+
+    first = each(0, 2)
+    expect agent.post("{paths[first]}/cancel", "").text_at("canceled_by.name") == "ann"
+    expect dispatcher.post("{paths[2 - first]}/cancel", "").text_at("status") == "canceled"
+    expect line_seen_by(dispatcher) == "jo lou max kit"
+    expect pilots[0].post("{paths[0]}/board", "").status() == 409
+    expect dispatcher.post("{requested(agent, 100, 60)}/assign", "").text_at("pilot.name") == "jo"
+    expect agent.post("{paths[0]}/cancel", "").text_at("error") == "already_over"
+  })
+}
+
+test "after boarding, a cancellation leaves the turn spent, and rest starts once the pilot is off" {
+  with_server(() => {
+    (agent, dispatcher) = agent_and_dispatcher()
+    (sam, _) = (licensed("sam", "senior"), licensed("jo", "junior"))
+    (job, next) = (requested(agent, 200, 60), requested(agent, 200, 60))
+    expect dispatcher.post("{job}/assign", "").status() == 200
+    expect sam.post("{job}/board", "").status() == 200
+    expect dispatcher.post("{job}/cancel", "").status() == 200
+    expect line_seen_by(dispatcher) == "jo sam"
+
+    move_clock(3h)
+    expect dispatcher.post("{next}/assign", "").json_at("pilots.1.reasons") == `["busy"]`
+    expect sam.post("{job}/finish", "").text_at("status") == "canceled"
+    expect dispatcher.post("{next}/assign", "").json_at("pilots.1.reasons") == `["needs_rest"]`
+  })
+}
+
+test "when boarding races with a cancellation, the turn is spent only if the pilot boarded" {
+  with_server(() => {
+    (agent, dispatcher) = agent_and_dispatcher()
+    (jo, _) = (licensed("jo", "junior"), licensed("sam", "senior"))
+    job = requested(agent, 100, 60)
+    expect dispatcher.post("{job}/assign", "").status() == 200
+    (boarding, canceling) = simulate(
+      only: [],
+      () => tasks.all(() => jo.post("{job}/board", ""), () => agent.post("{job}/cancel", "")),
+    )
+    expect canceling.status() == 200
+    expect (boarding.status(), line_seen_by(dispatcher)[..]) is (200, "sam jo") | (409, "jo sam")
+  })
+}

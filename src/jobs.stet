@@ -8,6 +8,8 @@ pub data Movement { ship: Ship, from: Name, to: Name, starts_at: Moment, expecte
 // `turn` is the one that the pilot spent on the job.
 pub data Assignment { pilot: Text, at: Moment, turn: Int }
 
+pub data Cancellation { by: Text, at: Moment }
+
 pub data Job {
   agent: Text,
   movement: Movement,
@@ -15,21 +17,28 @@ pub data Job {
   assignment: Assignment? = none,
   boarded_at: Moment? = none,
   finished_at: Moment? = none,
+  cancellation: Cancellation? = none,
 }
   where boarded_at is none or assignment is not none,
     if finished_at is some(to) { boarded_at is some(from) and from <= to }
 
-pub type Status = open | assigned | underway | finished
+pub type Status = open | assigned | underway | finished | canceled
 
 pub fn Job.status(self) -> Status {
+  if @cancellation is not none { return :canceled }
   if @finished_at is not none { return :finished }
   if @boarded_at is not none { return :underway }
   if @assignment is not none { :assigned } else { :open }
 }
 
-// The pilot whom this job keeps from taking another.
+// The pilot whom this job keeps from taking another. One who has boarded is on the ship until they
+// report finishing, even if the job is canceled.
 pub fn Job.held_pilot(self) -> Text? {
-  if @finished_at is none { @assignment?.pilot } else { none }
+  if @finished_at is not none or @is_canceled_before_boarding() { none } else { @assignment?.pilot }
+}
+
+pub fn Job.is_canceled_before_boarding(self) -> Bool {
+  @cancellation is not none and @boarded_at is none
 }
 
 // The time that the pilot was aboard, once that's over.
@@ -42,5 +51,6 @@ pub fn Job.adds_to(self, earlier: Job) -> Bool {
     assignment: earlier.assignment else @assignment,
     boarded_at: earlier.boarded_at else @boarded_at,
     finished_at: earlier.finished_at else @finished_at,
+    cancellation: earlier.cancellation else @cancellation,
   }
 }

@@ -141,6 +141,17 @@ pub State is saved_state.Stored {
 
     tx.guard_rule("a pilot's work is logged, and can't be erased", work_logged)
 
+    turns_kept = pilots.all_changes(before.pilots, (_, was, pilot) => {
+      later = pilot else return true
+      earlier = was else return later.turn >= rotation.last_turn(before)
+      id = earlier.job else return later.job is not none or later.turn == earlier.turn
+      job = jobs.get(id) else return false
+      later.turn
+        == if job.is_canceled_before_boarding() { job.assignment?.turn } else { some(earlier.turn) }
+    })
+
+    tx.guard_rule("a turn changes only when it's taken or given back", turns_kept)
+
     // A request may break this rule. It has a message, so the caller gets 409 and not 500.
     within_quota = jobs.all_new_values(
       before.jobs,

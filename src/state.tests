@@ -1,6 +1,6 @@
 // These tests break each rule in `State.rules` on purpose. The routes never do, so nothing else
 // would notice if a rule were weakened or removed.
-import ./jobs { Assignment }
+import ./jobs { Assignment, Cancellation }
 import ./rest { Spell, WorkLog }
 import ./dispatch
 import ./licenses { LicenseClass }
@@ -144,4 +144,30 @@ test "a pilot's work is logged, and can't be erased" {
   expect broken_rule(before, "boss", state => state.edit_pilot("pia", pilot => {
     pilot.work = WorkLog {}
   })) == rule
+}
+
+test "a turn changes only when it's taken or given back" {
+  rule = "a turn changes only when it's taken or given back"
+  expect broken_rule(staffed(), "dee", state => state.edit_pilot("pat", pilot => {
+    pilot.turn = -1
+  })) == rule
+
+  expect broken_rule(staffed(), "boss", state => state.pilots.put("new", Pilot {
+    license: "any",
+    turn: -1,
+  })) == rule
+
+  var aboard = with_assigned_job()
+  board_unchecked(edit aboard)
+  for (before, turn, broken) in [
+    (with_assigned_job(), 0, ""),
+    (with_assigned_job(), 2, rule),
+    (copy aboard, 2, ""),
+    (aboard, 0, rule),
+  ] {
+    expect broken_rule(before, "dee", state => {
+      dispatch.cancel(edit state, "1", Cancellation { by: "dee", at: Moment.epoch() })
+      state.edit_pilot("pia", pilot => { pilot.turn = turn })
+    }) == broken
+  }
 }
