@@ -1,9 +1,11 @@
-// These tests break each rule in `State.rules` on purpose. The routes never do, so nothing else
-// would notice if a rule were weakened or removed.
-import ./jobs { Assignment, Cancellation }
-import ./rest { Spell, WorkLog }
+// These tests break each rule on purpose. The routes never do, so nothing else would notice if a
+// rule were weakened or removed.
 import ./dispatch
+import ./jobs { Assignment, Cancellation, Job }
 import ./licenses { LicenseClass }
+import ./pilots { Pilot }
+import ./port_rules { PortRules }
+import ./rest { Spell, WorkLog }
 import ./samples { new_job, staffed }
 
 // Returns the name of the first rule that this edit breaks, or "" if it's allowed.
@@ -15,7 +17,7 @@ fn broken_rule(before: State, user_id: Str, make_edit: fn(edit State)) -> Text {
 }
 
 test "only an admin gives roles, and only to other people" {
-  var before = State {}
+  var before = State.new()
   before.roles.put("boss", :admin)
   before.roles.put("dee", :dispatcher)
   rule = "only an admin gives roles, and only to other people"
@@ -27,8 +29,8 @@ test "only an admin gives roles, and only to other people" {
 
 test "no caller changes the port's rules" {
   other = PortRules { ..port_rules.unset, license_classes: [LicenseClass { name: "any" }] }
-  expect broken_rule(State {}, "", state => state.adopt(other)) == ""
-  expect broken_rule(State {}, "boss", state => state.adopt(other))
+  expect broken_rule(State.new(), "", state => state.adopt(other)) == ""
+  expect broken_rule(State.new(), "boss", state => state.adopt(other))
     == "no caller changes the port's rules"
 }
 

@@ -1,0 +1,127 @@
+// The rules that every change to the stored data has to pass, whichever route made it. If one is
+// broken, nothing is saved. Routes refuse for themselves, so these only matter if one has a bug.
+import server/saved_state { Tx }
+import ./jobs { Status }
+import ./rotation
+import ./state { State }
+
+pub fn guard_change(before: State, after: State, edit tx: Tx) {
+  // A new table won't compile until it's listed here.
+  State { port, roles: _, pilots, jobs } = after
+
+  tx.guard_rule("no caller changes the port's rules", tx.user_id == "" or port == before.port)
+  tx.guard_rule(
+    "only an admin gives roles, and only to other people",
+    roles_are_from_admins(before, after, tx),
+  )
+
+  is_admin = before.role_of(tx.user_id) is :admin
+  licenses_from_admins = pilots.all_new_values(before.pilots, pilot => pilot.license, _ => is_admin)
+  tx.guard_rule("only an admin gives licenses", licenses_from_admins)
+
+  pilots_kept = pilots.all_changes(before.pilots, (_, _, pilot) => pilot is not none)
+  tx.guard_rule("a pilot is never forgotten", pilots_kept)
+
+  tx.guard_rule("a job's record is only added to", history_is_kept(before, after))
+  tx.guard_rule(
+    "a job goes to the first pilot who qualifies, who goes to the back",
+    is_assigned_in_turn(before, after, tx.now),
+  )
+  tx.guard_rule(
+    "only a job's own pilot boards, licensed and rested",
+    is_fit_to_board(before, after, tx),
+  )
+  tx.guard_rule("a pilot is busy just while a job holds them", jobs_match_pilots(before, after))
+  tx.guard_rule("a pilot's work is logged, and can't be erased", work_is_logged(before, after))
+  tx.guard_rule("a turn changes only when it's taken or given back", turns_are_kept(before, after))
+
+  // A request may break this rule. It has a message, so the caller gets 409 and not 500.
+  within_quota =
+    jobs.all_new_values(before.jobs, job => job.agent, agent => open_jobs(after, agent) <= 1_000)
+  tx.guard_rule(
+    "an agent has at most 1,000 open jobs",
+    within_quota,
+    message: "You have too many open jobs.",
+  )
+}
+
+fn roles_are_from_admins(before: State, after: State, tx: Tx) -> Bool {
+  after.roles.all_changes(before.roles, (member, was, _) => {
+    // An admin who comes from the settings adds themselves. Nobody else has a `tx.role`.
+    if member == tx.user_id { return was is none and tx.role > 0 }
+    before.role_of(tx.user_id) is :admin
+  })
+}
+
+fn history_is_kept(before: State, after: State) -> Bool {
+  after.jobs.all_changes(before.jobs, (_, was, job) => {
+    earlier = was else return true
+    job is some(later) and later.adds_to(earlier)
+  })
+}
+
+fn is_assigned_in_turn(before: State, after: State, now: Moment) -> Bool {
+  after.jobs.all_changes(before.jobs, (_, was, job) => {
+    later = job else return true
+    given = later.assignment else return true
+    if was?.assignment is not none { return true }
+
+    rotation.next_pilot(before, later.movement, now) == given.pilot
+      and before.pilots.get(given.pilot)?.turn == given.turn
+      and after.pilots.get(given.pilot)?.turn == rotation.last_turn(before)
+  })
+}
+
+fn is_fit_to_board(before: State, after: State, tx: Tx) -> Bool {
+  after.jobs.all_changes(before.jobs, (_, was, job) => {
+    later = job else return true
+    if later.boarded_at == was?.boarded_at { return true }
+
+    later.boarded_at == tx.now
+      and was?.held_pilot() == tx.user_id
+      and before.pilots.get(tx.user_id) is some(pilot)
+      and after.port.licenses(pilot.license, later.movement.ship)
+      and after.port.rest.allow(pilot.work, tx.now, later.movement.expected_minutes)
+  })
+}
+
+// A pilot's row has room for one job, so this also means that nobody has two.
+fn jobs_match_pilots(before: State, after: State) -> Bool {
+  after.jobs.all_changes(before.jobs, (id, was, job) => {
+    agree(after, was?.held_pilot(), id) and agree(after, job?.held_pilot(), id)
+  })
+    and after.pilots.all_changes(before.pilots, (id, was, pilot) => {
+      agree(after, id, was?.job) and agree(after, id, pilot?.job)
+    })
+}
+
+// Whether this pilot and this job both name each other, or neither does.
+fn agree(state: State, pilot: Text?, job: Text?) -> Bool {
+  (some(pilot_id), some(job_id)) = (pilot, job) else return true
+  (state.pilots.get(pilot_id)?.job == job_id) == (state.jobs.get(job_id)?.held_pilot() == pilot_id)
+}
+
+fn work_is_logged(before: State, after: State) -> Bool {
+  after.pilots.all_changes(before.pilots, (_, was, pilot) => {
+    earlier = was else return true
+    spell = if earlier.job is some(id) { after.jobs.get(id)?.spell() } else { none }
+    pilot?.work == if spell is some(latest) { earlier.work.plus(latest) } else { earlier.work }
+  })
+}
+
+fn turns_are_kept(before: State, after: State) -> Bool {
+  after.pilots.all_changes(before.pilots, (_, was, pilot) => {
+    later = pilot else return true
+    earlier = was else return later.turn >= rotation.last_turn(before)
+
+    // `is_assigned_in_turn` covers a pilot who takes a job.
+    id = earlier.job else return later.job is not none or later.turn == earlier.turn
+    job = after.jobs.get(id) else return false
+    if job.is_canceled_before_boarding() { return job.assignment?.turn == later.turn }
+    later.turn == earlier.turn
+  })
+}
+
+fn open_jobs(state: State, agent: Text) -> Int {
+  state.jobs.count_by(it => it.listing, (agent, Status.open.name))
+}
