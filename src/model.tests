@@ -1,0 +1,178 @@
+// Compares the server with a chalkboard, which is written from the spec and NOTES.md and shares no
+// code with it.
+import json
+import server/scenarios { TestClient, kill, move_clock, start }
+import ./scenes { appointed, licensed, line_seen_by, mark_leave, requested, with_server }
+
+// Jo is a junior, and the others are seniors.
+type Who = jo | sam | sue
+
+// With these and the waits below, no rule is ever exactly at its limit. If one were, the answer
+// would hang on the milliseconds that requests take.
+table Length | minutes: Int {
+  short      | 60
+  medium     | 240
+  long       | 470
+}
+
+table Wait | minutes: Int {
+  brief    | 50
+  shift    | 250
+  night    | 700
+}
+
+type Step =
+  | dispatch(is_big: Bool, length: Length)
+  | report(Who)
+  | cancel(Who)
+  | work(Who, Wait)
+  | leave(Who)
+  | wait(Wait)
+  | crash
+
+type Steps = List<Step> where it.size <= 40
+
+// When a pilot takes a job, their name is struck through, and is written again at the bottom.
+data Entry { who: Who, is_struck: Bool = false }
+
+data Sailor {
+  job: Text? = none,
+  is_aboard: Bool = false,
+  is_canceled: Bool = false,
+  is_on_leave: Bool = false,
+  timesheet: List<Bool> = [],  // whether they worked, for each minute so far
+}
+
+data Chalkboard { entries: List<Entry>, sailors: List<Sailor> }
+
+fn Chalkboard.line(self) -> List<Who> {
+  @entries.filter(entry => not entry.is_struck).map(entry => entry.who)
+}
+
+fn Chalkboard.reasons(self, who: Who, is_big: Bool, minutes: Int) -> List<Text> {
+  sailor = @sailors[Int(who)]
+  var reasons = List<Text>()
+  if sailor.is_on_leave { reasons.push("on_leave") }
+  if sailor.job is not none { reasons.push("busy") }
+  if is_big and who is :jo { reasons.push("not_licensed") }
+
+  worked = sailor.timesheet.last_items(1440 - minutes).count(busy => busy)
+  if sailor.timesheet.last_items(120).has(true) or worked + minutes > 600 {
+    reasons.push("needs_rest")
+  }
+
+  reasons
+}
+
+data Port { board: Chalkboard, agent: TestClient, dispatcher: TestClient, pilots: List<TestClient> }
+
+fn Port.dispatch(edit self, is_big: Bool, minutes: Int) {
+  job = requested(@agent, if is_big { 151 } else { 150 }, minutes)
+  reply = @dispatcher.post("{job}/assign", "")
+  line = @board.line()
+  at = line.find_where(each => @board.reasons(each, is_big, minutes).is_empty()) else {
+    for i, each in line {
+      // The server counts a spell of work only once it's over.
+      if @board.sailors[Int(each)].is_aboard {
+        expect reply.json_at("pilots.{i}.reasons").contains("busy")
+      } else {
+        expect reply.json_at("pilots.{i}.reasons")
+          == json.encode(@board.reasons(each, is_big, minutes))
+      }
+    }
+
+    expect @agent.get(job).text_at("status") == "open"
+    return
+  }
+
+  who = line[at]
+  expect reply.text_at("pilot.name") == who.name
+  for edit entry in @board.entries {
+    if entry.who == who { entry.is_struck = true }
+  }
+
+  @board.entries.push(Entry { who })
+  @board.sailors[Int(who)].job = job
+}
+
+// The pilot boards, or finishes if they're aboard.
+fn Port.report(edit self, who: Who) {
+  edit sailor = @board.sailors[Int(who)]
+  job = sailor.job else return
+  step = if sailor.is_aboard { "finish" } else { "board" }
+  expect @pilots[Int(who)].post("{job}/{step}", "").status() == 200
+  if sailor.is_aboard {
+    // However brief the job was, it takes rest.
+    if not sailor.timesheet.is_empty() { sailor.timesheet[sailor.timesheet.size - 1] = true }
+    sailor = Sailor { ..sailor, job: none, is_aboard: false, is_canceled: false }
+  } else {
+    sailor.is_aboard = true
+    @board.entries.retain(entry => entry.who != who or not entry.is_struck)
+  }
+}
+
+fn Port.cancel(edit self, who: Who) {
+  edit sailor = @board.sailors[Int(who)]
+  job = sailor.job else return
+  expect @agent.post("{job}/cancel", "").status() == if sailor.is_canceled { 409 } else { 200 }
+  if sailor.is_aboard {
+    sailor.is_canceled = true
+    return
+  }
+
+  sailor.job = none
+  @board.entries.retain(entry => entry.who != who or entry.is_struck)
+  for edit entry in @board.entries {
+    if entry.who == who { entry.is_struck = false }
+  }
+}
+
+fn Port.wait(edit self, minutes: Int) {
+  move_clock(1m * minutes)
+  for edit sailor in @board.sailors { sailor.timesheet.grow_by(minutes, sailor.is_aboard) }
+}
+
+fn Port.run(edit self, step: Step) {
+  match step {
+    :dispatch(is_big, length) => @dispatch(is_big, length.minutes)
+    :report(who) => @report(who)
+    :cancel(who) => @cancel(who)
+    :work(who, wait) => {
+      @report(who)
+      @wait(wait.minutes)
+      @report(who)
+    }
+    :leave(who) => {
+      edit sailor = @board.sailors[Int(who)]
+      sailor.is_on_leave = not sailor.is_on_leave
+      mark_leave(@dispatcher, @pilots[Int(who)], sailor.is_on_leave)
+    }
+    :wait(wait) => @wait(wait.minutes)
+    :crash => {
+      kill()
+      start([])
+    }
+  }
+}
+
+test "the server agrees with a chalkboard" (steps: Steps) with scenarios {
+  set_time_limit(5m)
+  with_server(() => {
+    var port = Port {
+      board: Chalkboard {
+        entries: Who.all.map(who => Entry { who }),
+        sailors: List.filled(3, Sailor { timesheet: [false] }),
+      },
+      agent: appointed("ann", "agent"),
+      dispatcher: appointed("dee", "dispatcher"),
+      pilots: [licensed("jo", "junior"), licensed("sam", "senior"), licensed("sue", "senior")],
+    }
+
+    // Everyone starts with a job, so that few steps are wasted.
+    for _ in Who.all { port.dispatch(false, 60) }
+    for step in steps {
+      port.run(step)
+      expect line_seen_by(port.dispatcher) == port.board.line().map(who => who.name).join(" ")
+    }
+  })
+}
