@@ -1,39 +1,119 @@
-// Runs the built server, for what a simulation can't show: real sockets and files, and speed.
-// It starts in an empty folder, with the program's path in PROGRAM and its address in URL.
+// Runs the built server, for what a simulation can't show: real sockets and files, several cores,
+// and the largest requests. It starts in an empty folder, with the program's path in PROGRAM and
+// its address in URL.
 import exec
 import io
 import json { Json }
 import settings
+import tasks
 import unix
 import web
 
 data Login is Json { name: Text, password: Text }
-data Joined is Json { token: Text }
-data Person is Json { name: Text }
+data Session is Json { id: Text, token: Text }
+data Named is Json { id: Text }
+data Job is Json { id: Text, pilot: Named? }
+data Jobs is Json { items: List<Job> }
+data Line is Json { pilots: List<Named> }
 
 const port_rules: [u8] = embed "../port-rules.json"
+const password = "a long password"
+const pilot_count = 40
+const most_open_jobs = 1_000
 
 // Starts the server, and waits until it says that it's ready.
 fn start() -> exec.Child {
   program = settings.program("PROGRAM") else panic("PROGRAM isn't set")
-  options = exec.Start { output: :pipe, error: :inherit, overrides: exec.any_environment() }
+  options = exec.Start {
+    output: :pipe,
+    settings: [
+      exec.EnvVar { name: "ADMIN_NAME", value: "admin" },
+      exec.EnvVar { name: "ADMIN_PASSWORD", value: password },
+    ],
+    overrides: exec.any_environment(),
+  }
+
   :started(server) = exec.start(program, options) else panic("the server didn't start")
   if Exec.stream(server, :output)?.next() is none { panic("the server didn't start") }
   server
 }
 
+// Returns the person's id, and a client that has their token.
+fn sign_in(path: Url, name: Str) -> (Text, web.Client) {
+  url = settings.url("URL") else panic("URL isn't set")
+  var api = web.Client { site: web.site(url) }
+  session = api.post_json<Session>(path, json.encode(Login { name, password }))
+  api.auth = web.bearer_from_secret(copy session.token, url)
+  (session.id, api)
+}
+
+fn appoint(admin: web.Client, name: Str, appointment: Text) -> web.Client {
+  (id, api) = sign_in("/join", name)
+  _ = admin.request("/people/{id}/role", web.Request { method: "PUT", body: :json(appointment) })
+  api
+}
+
+fn largest_movement() -> Text {
+  name = "🚢".repeat(100)
+  ship = json.object()
+    .put("name", name)
+    .put("length_m", 458.45)
+    .put("draft_m", 24.61)
+    .put("gross_tonnage", Int.max_value())
+  json
+    .object()
+    .object("ship", ship)
+    .put("from", name)
+    .put("to", name)
+    .put("starts_at", "9999-12-31T23:59:59Z")
+    .put("expected_minutes", 720)
+    .finish()
+}
+
+fn status_of(api: web.Client, path: Url, body: web.Body) -> u16 {
+  api.send(path, web.Request { method: "POST", body }).status() else panic("there was no response")
+}
+
 fn main() {
   io.save("port-rules.json", port_rules)
-  url = settings.url("URL") else panic("URL isn't set")
-  var api = web.Client { site: web.site(url) }, server = start()
-  login = Login { name: "ann", password: "a long password" }
-  token = api.post_json<Joined>("/join", json.encode(login)).token
-  api.auth = web.bearer_from_secret(copy token, url)
+  var server = start()
+  (_, admin) = sign_in("/login", "admin")
+  agent = appoint(admin, "ann", `{"role":"agent"}`)
+  dispatcher = appoint(admin, "dee", `{"role":"dispatcher"}`)
+  for i in 0..pilot_count {
+    _ = appoint(admin, "pilot{i}", `{"role":"pilot","license":"first"}`)
+  }
 
-  // The account is really on the disk.
+  line = dispatcher.get_json<Line>("/pilots")
+
+  ids = List.filled_by(most_open_jobs, _ => agent.post_json<Job>("/jobs", largest_movement()).id)
+  if status_of(agent, "/jobs", :json(largest_movement())) != 409 { panic("the quota was passed") }
+
+  // Twice as many jobs as there are pilots, all at once.
+  statuses =
+    tasks.map(ids[..2 * pilot_count], id => status_of(dispatcher, "/jobs/{id}/assign", :empty))
+  for expected in [200, 409] {
+    if statuses.count(status => status == expected) != pilot_count {
+      panic("half should get {expected}")
+    }
+  }
+
+  // It's all really on the disk.
   _ = exec.stop(server, :kill, 0s)
   server = start()
-  if api.get_json<Person>("/me").name != "ann" { panic("the account is lost") }
+  assigned = dispatcher.get_json<Jobs>("/jobs?status=assigned&limit=200").items
+  if assigned.size != pilot_count
+      or not line.pilots.all(pilot => assigned.any(job => job.pilot == pilot)) {
+    panic("each pilot should have one job")
+  }
+
+  if dispatcher.get_json<Line>("/pilots") != line {
+    panic("a whole round should leave the same order")
+  }
+
+  if agent.get_json<Jobs>("/jobs?limit=200").items.size != 200 {
+    panic("the largest page is short")
+  }
 
   // On Windows, :term is a kill.
   stopped = exec.stop(server, :term, 10s)
