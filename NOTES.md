@@ -8,6 +8,13 @@
   and a job that's assigned days ahead holds its pilot for those days.
 - **When does a pilot's work end, if the job is canceled after boarding?** When the pilot reports
   finishing. They're still on the ship, and otherwise a dispatcher could start their rest early.
+- **May anyone correct a pilot's reports?** No, since that would be a way to override rest. So a pilot
+  who reports finishing late has the extra time counted as work, and time aboard before they report
+  boarding isn't counted.
+- **What if an assigned pilot can't go?** A dispatcher cancels the job, and the agent requests it again.
+- **What about a forgotten password?** There's no reset, as the service sends no mail. The person needs a
+  new account. A pilot's new account has none of their past work, so the admin has to wait until
+  they're rested before appointing it.
 
 ## What must always hold
 1. No pilot is given a job, or boards a ship, without the rest that the port requires, whoever asks.
@@ -18,3 +25,22 @@
    Nothing else changes a pilot's turn.
 5. What has been recorded about a job is never lost or rewritten.
 6. People do only what their role allows, and agents and pilots see only their own jobs.
+
+## Other rules
+- A pilot on leave keeps their place and is passed over, so they usually come back near the front. Leave
+  earns no extra turns, and doesn't take away a job that they already have.
+- Turns that are given back rank in the order that they had before, whichever was canceled first.
+- A new pilot joins the back of the line. A pilot who is passed over, or gets a new license, keeps their place.
+- A pilot whose role is ended leaves the line, and can't report on a job that they hold. If they're
+  appointed again, they have the turn, the job and the past work that they had.
+- Work is the time from boarding to finishing, by the server's clock. Being assigned isn't work.
+- A work limit counts the new job at the agent's `expected_minutes`. If it runs over, the real time
+  counts against the pilot's next job. A job that's longer than a limit can never be assigned.
+- A job's `starts_at` is only for people to read. Dispatchers choose which open job to assign, and when.
+- A change to the port's file applies from the next start, to past work too. A class that it drops covers
+  no ship. A pilot whose license or rest no longer allows their job can't board it.
+- If the clock is set back past a pilot's boarding, they can still finish, as of when they boarded.
+- Anyone can make an account, but it can do nothing until an admin gives it a role. A person has one
+  role, and an admin can't change their own. Accounts are never deleted, since the history names them.
+- An agent may have 1,000 open jobs. A ship's or a place's name may have 100 characters. Lengths and
+  drafts are in meters, to two places.
