@@ -104,6 +104,21 @@ test "dispatchers who assign at the same time don't share a pilot or a job" {
   })
 }
 
+// This is short, so that the simulation can try more orders than in the test above.
+test "when two jobs race for the last pilot, one of them stays open" {
+  with_server(() => {
+    (agent, dispatcher) = agent_and_dispatcher()
+    _ = licensed("jo", "junior")
+    paths = List.filled_by(2, _ => requested(agent, 100, 60))
+    statuses = simulate(
+      only: [],
+      () => tasks.map(paths, job => dispatcher.post("{job}/assign", "").status()),
+    )
+    expect statuses.sorted() == [200, 409]
+    expect agent.get("/jobs?status=open").int_at("items.size") == 1
+  })
+}
+
 // Has the pilot, who must be next, work a job of this length.
 fn work(agent: TestClient, dispatcher: TestClient, pilot: TestClient, minutes: Int) {
   job = requested(agent, 100, minutes)
