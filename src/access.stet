@@ -26,12 +26,30 @@ table may(role: Role, action: Action) -> Bool {
   _                               | _                         => false
 }
 
+// README.md's table of routes, written apart from `may` so that a slip in either one is caught.
+spec fn is_listed_for(action: Action, role: Role) -> Bool {
+  match action {
+    :manage_people => role is :admin
+    :see_rules | :see_jobs => role is :admin | :dispatcher | :agent | :pilot
+    :see_line => role is :admin | :dispatcher | :pilot
+    :set_leave | :assign_job => role is :dispatcher
+    :request_job => role is :agent
+    :report_job => role is :pilot
+    :cancel_job => role is :agent | :dispatcher
+  }
+}
+
 // Someone whose role allows what they asked to do.
 pub check Viewer { id: Text, role: Role }
 
 // Call this in the same read or change as the action, so that a role that has just been taken away
 // can't be used.
 pub fn permit(state: State, member: Str, action: Action) -> Viewer {
+  claim succeeds == (state.roles.row(member) is some(held) and is_listed_for(action, held))
+  claim if succeeds {
+    result.id == member and state.roles.row(member) == result.role
+  }
+
   role = state.role_of(member)
   if not may(role, action) {
     fail error.forbidden("your role doesn't allow that", code: "not_allowed")
@@ -47,16 +65,53 @@ pub fn Viewer.whose_jobs(self, wanted: Str) -> Text {
   if @sees_every_job() { wanted } else { @id }
 }
 
+// "Agents and pilots see only their own jobs."
+pub spec fn Viewer.is_entitled_to(self, job: Job) -> Bool {
+  match @role {
+    :admin | :dispatcher => true
+    :agent => job.agent == @id
+    :pilot => job.assignment is some(given) and given.pilot == @id
+    :unassigned => false
+  }
+}
+
 pub fn Viewer.may_see(self, job: Job) -> Bool {
+  claim result == @is_entitled_to(job)
+
   @sees_every_job()
     or (@role is :agent and job.agent == @id)
     or (@role is :pilot and job.assignment?.pilot == @id)
 }
 
-// Returns the job, if the member may do this to it. Someone else's gets 404, as if it didn't exist.
-pub fn job(state: State, member: Str, id: Str, action: Action) -> Job {
-  viewer = permit(state, member, action)
+// Returns the job, if the viewer may see it. Someone else's gets 404, as if it didn't exist.
+pub fn Viewer.job(self, state: State, id: Str) -> Job {
+  claim succeeds == (state.jobs.row(id) is some(stored) and @is_entitled_to(stored))
+  claim if succeeds { state.jobs.row(id) == result }
+
   found = error.found(state.jobs.get(id))
-  if not viewer.may_see(found) { fail error.not_found() }
+  if not @may_see(found) { fail error.not_found() }
   found
+}
+
+type Outcome = shown(Job) | refused(error.Error)
+
+fn Viewer.ask_for(self, state: State, id: Str) -> Outcome {
+  :shown(@job(state, id) catch refusal { return :refused(refusal) })
+}
+
+// This is here for its claim. Whichever job a viewer asks for, they get the same job or the same
+// refusal whether or not someone else's job exists.
+pub fn hidden_job_changes_no_answer(
+  edit state: State,
+  viewer: Viewer,
+  asked_id: Str,
+  hidden_id: Str,
+) -> ProofOnly<Bool> fails nothing {
+  claim result
+
+  hidden = state.jobs.get(hidden_id) else return proof_only(true)
+  with_it = viewer.ask_for(state, asked_id)
+  state.jobs.remove(hidden_id)
+  without_it = viewer.ask_for(state, asked_id)
+  proof_only(viewer.is_entitled_to(hidden) or identical(with_it, without_it))
 }

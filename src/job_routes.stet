@@ -4,7 +4,7 @@ import json { Json }
 import server/http { Created, Reply, Request, Response, SignedIn }
 import server/members { Members }
 import server/verbs { Verbs }
-import ./access
+import ./access { Viewer }
 import ./accounts
 import ./dispatch { Refusal }
 import ./jobs { Cancellation, Job, Movement, Status }
@@ -49,7 +49,10 @@ data JobView is Json {
   canceled_at: Moment?,
 }
 
-fn JobView.of(everyone: Members, id: Str, job: Job) -> JobView {
+// Every reply that shows a job is made here, so each route has to prove that its viewer may see it.
+fn JobView.of(viewer: Viewer, everyone: Members, id: Str, job: Job) -> JobView {
+  proved require viewer.is_entitled_to(job)
+
   Movement { ship, from, to, starts_at, expected_minutes } = job.movement
   JobView {
     id,
@@ -80,7 +83,7 @@ fn list(caller: SignedIn<Text>, wanted: Wanted) -> Page<JobView> {
   key = (viewer.whose_jobs(wanted.person else ""), wanted.status?.name else "")
   newest_first = state.jobs.all_with_key(it => it.listing, key).reversed()
   page = newest_first.page(wanted.from, wanted.limit, (id, job) => {
-    if viewer.may_see(job) { JobView.of(everyone, id, job) } else { none }
+    if viewer.may_see(job) { JobView.of(viewer, everyone, id, job) } else { none }
   })
 
   Page { items: page.items, next: page.next }
@@ -88,8 +91,9 @@ fn list(caller: SignedIn<Text>, wanted: Wanted) -> Page<JobView> {
 
 fn show(caller: SignedIn<Text>, id: Str) -> JobView {
   state = database.state()
-  job = access.job(state, caller.id, id, :see_jobs)
-  JobView.of(database.members(), id, job)
+  viewer = access.permit(state, caller.id, :see_jobs)
+  job = viewer.job(state, id)
+  JobView.of(viewer, database.members(), id, job)
 }
 
 data NewJob is Json {
@@ -102,50 +106,54 @@ data NewJob is Json {
 
 fn request_movement(caller: SignedIn<Text>, request: Request, new: NewJob) -> Response {
   database.write(request, caller, (state, tx) => {
-    _ = access.permit(state, tx.user_id, :request_job)
+    viewer = access.permit(state, tx.user_id, :request_job)
     NewJob { ship, from, to, starts_at, expected_minutes } = new
     movement = Movement { ship, from, to, starts_at, expected_minutes }
     (id, job) = (tx.new_id(), Job { agent: tx.user_id, movement, requested_at: tx.now })
     state.jobs.insert(id, job)
-    Created(JobView.of(tx.members, id, job)).respond()
+    Created(JobView.of(viewer, tx.members, id, job)).respond()
   })
 }
 
 // This has no body, so there's no way to name a pilot or to waive a rule.
 fn assign(caller: SignedIn<Text>, request: Request, id: Str) -> Response {
   database.write(request, caller, (state, tx) => {
-    job = access.job(state, tx.user_id, id, :assign_job)
+    viewer = access.permit(state, tx.user_id, :assign_job)
+    job = viewer.job(state, id)
     dispatch.assign(edit state, id, tx.now) catch refusal {
       if refusal is not :nobody_qualifies { fail conflict(refusal) }
       return http.json(409, json.encode(NoPilot.of(state, tx.members, job.movement, tx.now)))
     }
 
-    job_response(state, tx.members, id)
+    job_response(viewer, state, tx.members, id)
   })
 }
 
 fn board(caller: SignedIn<Text>, request: Request, id: Str) -> Response {
   database.write(request, caller, (state, tx) => {
-    _ = access.job(state, tx.user_id, id, :report_job)
+    viewer = access.permit(state, tx.user_id, :report_job)
+    _ = viewer.job(state, id)
     dispatch.board(edit state, id, tx.now) catch refusal { fail conflict(refusal) }
-    job_response(state, tx.members, id)
+    job_response(viewer, state, tx.members, id)
   })
 }
 
 fn finish(caller: SignedIn<Text>, request: Request, id: Str) -> Response {
   database.write(request, caller, (state, tx) => {
-    _ = access.job(state, tx.user_id, id, :report_job)
+    viewer = access.permit(state, tx.user_id, :report_job)
+    _ = viewer.job(state, id)
     dispatch.finish(edit state, id, tx.now) catch refusal { fail conflict(refusal) }
-    job_response(state, tx.members, id)
+    job_response(viewer, state, tx.members, id)
   })
 }
 
 fn cancel(caller: SignedIn<Text>, request: Request, id: Str) -> Response {
   database.write(request, caller, (state, tx) => {
-    _ = access.job(state, tx.user_id, id, :cancel_job)
+    viewer = access.permit(state, tx.user_id, :cancel_job)
+    _ = viewer.job(state, id)
     cancellation = Cancellation { by: tx.user_id, at: tx.now }
     dispatch.cancel(edit state, id, cancellation) catch refusal { fail conflict(refusal) }
-    job_response(state, tx.members, id)
+    job_response(viewer, state, tx.members, id)
   })
 }
 
@@ -153,8 +161,10 @@ fn conflict(refusal: Refusal) -> error.Error {
   error.conflict("{refusal.message}", code: "{refusal}")
 }
 
-fn job_response(state: State, everyone: Members, id: Str) -> Response {
-  http.json_of(200, JobView.of(everyone, id, dispatch.stored_job(state, id)))
+fn job_response(viewer: Viewer, state: State, everyone: Members, id: Str) -> Response {
+  proved require state.jobs.row(id) is some(job) and viewer.is_entitled_to(job)
+
+  http.json_of(200, JobView.of(viewer, everyone, id, dispatch.stored_job(state, id)))
 }
 
 // The usual fields of an error, and then what stops each pilot in the line.

@@ -1,0 +1,70 @@
+// Agents and pilots see only their own jobs.
+import server/scenarios { TestClient, anonymous }
+import server/two_worlds
+import ./scenes {
+  appointed, id_of, joined, license, licensed, logged_in, movement, requested, with_server,
+}
+
+with scenarios
+
+// Fails unless this person is shown the job, by its path and in each list that it belongs in, or
+// else is shown it nowhere.
+fn expect_shown(person: TestClient, job: Str, status: Str, agent_id: Str, is_shown: Bool) {
+  if is_shown {
+    expect person.get(job).text_at("status") == status
+  } else {
+    expect person.get(job).status() == 404
+    expect person.get(job).body == person.get("/jobs/missing").body
+  }
+
+  for query in ["", "?status={status}", "?person={agent_id}"] {
+    expect person.get("/jobs{query}").int_at("items.size") == if is_shown { 1 } else { 0 }
+  }
+}
+
+test "at each step, a job is shown to its agent, its pilot and the port, and to nobody else" {
+  with_server(() => {
+    (ann, bob) = (appointed("ann", "agent"), appointed("bob", "agent"))
+    (jo, sam) = (licensed("jo", "junior"), licensed("sam", "senior"))
+    (admin, dee) = (logged_in("admin"), appointed("dee", "dispatcher"))
+    job = requested(ann, 100, 60)
+
+    steps = [(copy dee, "assign"), (copy jo, "board"), (copy jo, "finish")]
+    taken = each(0..=steps.size)
+    for (person, step) in steps[..taken] { expect person.post("{job}/{step}", "").status() == 200 }
+    var status = ["open", "assigned", "underway", "finished"][taken]
+    if status != "finished" and each(false, true) {
+      expect ann.post("{job}/cancel", "").status() == 200
+      status = "canceled"
+    }
+
+    ann_id = id_of(ann)
+    expect_shown(jo, job, status, ann_id, taken > 0)
+    for person in [ann, dee, admin] { expect_shown(person, job, status, ann_id, true) }
+    for person in [bob, sam] { expect_shown(person, job, status, ann_id, false) }
+  })
+}
+
+test "an agent who becomes a pilot no longer sees the jobs that they requested" {
+  with_server(() => {
+    ann = appointed("ann", "agent")
+    job = requested(ann, 100, 60)
+    expect license(ann, "senior").status() == 200
+    expect_shown(ann, job, "open", id_of(ann), false)
+  })
+}
+
+test "no reply to another agent or pilot depends on an agent's job" {
+  set_time_limit(5m)
+  two_worlds.run(with_server, worlds => {
+    (ann, bob, jo) =
+      (appointed("ann", "agent"), appointed("bob", "agent"), licensed("jo", "junior"))
+    _ = requested(bob, 100, 60)
+    _ = worlds.secretly(
+      owner: ann,
+      outsiders: [bob, jo, joined("stranger"), anonymous()],
+      () => ann.post("/jobs", movement(100, 60)),
+    )
+    worlds.also_get(["/jobs?limit=1", "/jobs?status=open", "/jobs?person={id_of(ann)}"])
+  })
+}
