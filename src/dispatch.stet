@@ -28,6 +28,7 @@ fn stored_pilot(state: State, id: Str) -> Pilot {
 pub fn assign(edit state: State, id: Str, now: Moment) {
   spec before = old state
   claim if fails { identical(state, before) }
+  claim state.jobs.differs_only_at(before.jobs, id)
 
   // An open job is refused only if nobody in the line qualifies.
   claim if fails and before.jobs.row(id) is some(job) and job.status() is :open {
@@ -41,6 +42,7 @@ pub fn assign(edit state: State, id: Str, now: Moment) {
       and rotation.is_next(before, given.pilot, job.movement, now)
       and before.pilots.row(given.pilot) is some(was)
       and state.pilots.row(given.pilot) is some(pilot)
+      and given.at == now
       and given.turn == was.turn
       and pilot == Pilot { ..was, job: id, turn: pilot.turn }
       and every other: Text {
@@ -67,15 +69,20 @@ pub fn assign(edit state: State, id: Str, now: Moment) {
 pub fn board(edit state: State, id: Str, now: Moment) {
   spec before = old state
   claim if fails { identical(state, before) }
+  claim state.jobs.differs_only_at(before.jobs, id)
   claim identical(state.pilots, before.pilots)
-  claim if succeeds {
-    before.jobs.row(id) is some(job)
+
+  // A report is accepted if, and only if, the job is waiting for a pilot who is fit for it.
+  claim succeeds
+    == (before.jobs.row(id) is some(job)
       and job.status() is :assigned
       and job.assignment is some(given)
       and before.pilots.row(given.pilot) is some(pilot)
       and before.port.licenses(pilot.license, job.movement.ship)
-      and before.port.rest.allow(pilot.work, now, job.movement.expected_minutes)
-      and state.jobs.row(id)?.boarded_at == now
+      and before.port.rest.allow(pilot.work, now, job.movement.expected_minutes))
+
+  claim if succeeds and before.jobs.row(id) is some(job) {
+    state.jobs.row(id) == Job { ..job, boarded_at: now }
   }
 
   var job = stored_job(state, id)
@@ -94,8 +101,13 @@ pub fn board(edit state: State, id: Str, now: Moment) {
 pub fn finish(edit state: State, id: Str, now: Moment) {
   spec before = old state
   claim if fails { identical(state, before) }
+  claim state.jobs.differs_only_at(before.jobs, id)
 
-  // All the time aboard counts as work, and the pilot's turn stays spent.
+  // A pilot who is aboard can always finish, even if the job was canceled.
+  claim succeeds
+    == (before.jobs.row(id) is some(job) and job.boarded_at is not none and job.finished_at is none)
+
+  // All the time aboard counts as work, and no more, and the pilot's turn stays spent.
   claim if succeeds {
     before.jobs.row(id) is some(job)
       and job.assignment is some(given)
@@ -103,7 +115,8 @@ pub fn finish(edit state: State, id: Str, now: Moment) {
       and state.pilots.row(given.pilot) is some(pilot)
       and pilot.work.spells.last() is some(spell)
       and job.boarded_at == spell.from
-      and spell.to >= now
+      and spell.to == max(now, spell.from)
+      and state.jobs.row(id) == Job { ..job, finished_at: spell.to }
       and pilot == Pilot { ..was, job: none, work: was.work.plus(spell) }
       and state.pilots.differs_only_at(before.pilots, given.pilot)
   }
@@ -126,6 +139,7 @@ pub fn finish(edit state: State, id: Str, now: Moment) {
 pub fn cancel(edit state: State, id: Str, cancellation: Cancellation) {
   spec before = old state
   claim if fails { identical(state, before) }
+  claim state.jobs.differs_only_at(before.jobs, id)
   claim if before.jobs.row(id) is some(job) {
     fails == (job.finished_at is not none or job.cancellation is not none)
   }

@@ -144,6 +144,22 @@ test "only the job's pilot reports boarding and then finishing, once each" {
   })
 }
 
+test "a pilot who works every few hours for over a month can go on reporting" {
+  with_server(() => {
+    _ = (agent_and_dispatcher(), licensed("jo", "junior"))
+    for _ in 0..5 {
+      // They sign in each week, since a token doesn't last for so long.
+      (agent, dispatcher, jo) = (logged_in("ann"), logged_in("dee"), logged_in("jo"))
+      for _ in 0..21 {
+        work(agent, dispatcher, jo, 60)
+        move_clock(7h)
+      }
+    }
+
+    expect logged_in("jo").get("/jobs?status=finished&limit=200").int_at("items.size") == 105
+  })
+}
+
 test "a ship waits for a pilot's rest, whatever the dispatcher or the admin tries" {
   with_server(() => {
     (agent, dispatcher) = agent_and_dispatcher()

@@ -25,6 +25,15 @@ pub data Job {
 pub type Status = open | assigned | underway | finished | canceled
 
 pub fn Job.status(self) -> Status {
+  // Other claims are worded by status, so this says what each one means.
+  claim match result {
+    :open => @assignment is none and @cancellation is none
+    :assigned => @assignment is not none and @boarded_at is none and @cancellation is none
+    :underway => @boarded_at is not none and @finished_at is none and @cancellation is none
+    :finished => @finished_at is not none and @cancellation is none
+    :canceled => @cancellation is not none
+  }
+
   if @cancellation is not none { return :canceled }
   if @finished_at is not none { return :finished }
   if @boarded_at is not none { return :underway }

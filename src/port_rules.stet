@@ -27,5 +27,7 @@ pub fn PortRules.has_class(self, name: Str) -> Bool {
 
 // A class that the port has dropped covers nothing.
 pub fn PortRules.licenses(self, license: Str, ship: Ship) -> Bool {
+  claim result == any class in @license_classes { class.name == license and class.covers(ship) }
+
   @license_classes.any(class => class.name == license and class.covers(ship))
 }
