@@ -2,13 +2,14 @@
 import error
 import json { Json }
 import server/http { Request, Response, SignedIn }
+import server/saved_state { Tx }
 import server/verbs { Verbs }
 import ./access
 import ./accounts { Person }
 import ./licenses { Name }
 import ./paging { Page, PageSize }
 import ./rotation
-import ./state { database, Role }
+import ./state { database, Role, State }
 
 pub fn add_routes(edit router: http.Router<Text>) {
   router.read("GET /people", list)
@@ -52,11 +53,20 @@ fn appoint(
       rotation.license_pilot(edit state, id, license)
     }
 
-    // Otherwise they could repeat an old request, and be sent what their old role let them see.
-    if state.role_of(id) != appointment.role { tx.withhold_stored_responses(id) }
-
     tx.allow_when_full()
-    state.roles.put(id, appointment.role)
+    give_role(edit state, edit tx, id, appointment.role)
     http.json_of(200, Person.of(state, member))
   })
+}
+
+fn give_role(edit state: State, edit tx: Tx, id: Str, role: Role) {
+  claim state.roles.row(id) == role
+
+  // Otherwise they could repeat an old request, and be sent what their old role let them see.
+  claim if (old state).roles.row(id) is some(former) and former != role {
+    Tx.withhold_stored_responses(user: id) called
+  }
+
+  if state.role_of(id) != role { tx.withhold_stored_responses(id) }
+  state.roles.put(id, role)
 }

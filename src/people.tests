@@ -1,5 +1,5 @@
-import server/scenarios
-import ./scenes { appointed, id_of, joined, logged_in, with_server }
+import server/scenarios { kill, start }
+import ./scenes { appointed, id_of, joined, license, licensed, logged_in, requested, with_server }
 
 with scenarios
 
@@ -25,5 +25,41 @@ test "nobody chooses their own role" {
     expect admin.put("/people/{id_of(admin)}/role", `{"role":"agent"}`).text_at("error")
       == "own_role"
     expect admin.put("/people/nobody/role", `{"role":"agent"}`).status() == 404
+  })
+}
+
+test "repeating a request doesn't show what a former role could see" {
+  with_server(() => {
+    (agent, dee) = (appointed("ann", "agent"), appointed("dee", "dispatcher"))
+    _ = licensed("jo", "junior")
+    (path, repeating) =
+      ("{requested(agent, 100, 60)}/assign", dee.with_header("idempotency-key", "1"))
+    for _ in 0..2 {
+      expect repeating.post(path, "").text_at("ship.name") == "Tern"
+    }
+
+    role = each(`{"role":"unassigned"}`, `{"role":"agent"}`, `{"role":"pilot","license":"junior"}`)
+    expect logged_in("admin").put("/people/{id_of(dee)}/role", role).status() == 200
+    if each(false, true) {
+      kill()
+      start([])
+    }
+
+    repeated = repeating.post(path, "")
+    expect repeated.text_at("error") == "already_done" and not repeated.contains("Tern")
+  })
+}
+
+test "a pilot who only gets a new license can still repeat a report" {
+  with_server(() => {
+    (agent, dee, jo) =
+      (appointed("ann", "agent"), appointed("dee", "dispatcher"), licensed("jo", "junior"))
+    job = requested(agent, 100, 60)
+    expect dee.post("{job}/assign", "").status() == 200
+
+    repeating = jo.with_header("idempotency-key", "1")
+    expect repeating.post("{job}/board", "").text_at("status") == "underway"
+    expect license(jo, "senior").status() == 200
+    expect repeating.post("{job}/board", "").text_at("status") == "underway"
   })
 }
