@@ -26,6 +26,8 @@ fn Spell.time_after(self, since: Int) -> Int { max(@to.micros() - max(@from.micr
 
 // Of all the periods that include part of a job, the one that ends with it has the most work.
 fn WorkLimit.allows(self, work: WorkLog, start: Moment, length: Minutes) -> Bool {
+  claim result == @has_room(work, start, length)
+
   period_start = start.micros() + (length - @period_minutes) * micros_per_minute
   worked = work.spells.sum(spell => spell.time_after(period_start))
   worked <= (@max_work_minutes - length) * micros_per_minute
@@ -50,27 +52,66 @@ pub fn RestRules.allow(self, work: WorkLog, start: Moment, length: Minutes) -> B
 // Returns the first moment that `allow` accepts, counting from `now`. It's none if the job by
 // itself is over a work limit. This is only for telling people, and doesn't decide anything.
 pub fn RestRules.earliest_start(self, work: WorkLog, now: Moment, length: Minutes) -> Moment? {
+  claim (result is none) == any limit in @work_limits { length > limit.max_work_minutes }
+  claim if result is some(at) { at >= now }
+  claim every start: Moment {
+    if is_ahead(start, now) {
+      @allow(work, start, length) == (result is some(at) and at <= start)
+    }
+  }
+
   var earliest = now
   if work.spells.last() is some(last) {
     earliest = max(earliest, last.to + 1m * @minutes_after_job)
   }
 
-  for limit in @work_limits {
-    if length > limit.max_work_minutes { return none }
-
-    // Keep as much of the latest work as fits beside the job. The rest has to leave the period.
-    var room = 1m * (limit.max_work_minutes - length)
-    for spell in reverse work.spells {
-      if spell.to - spell.from > room {
-        earliest = max(earliest, spell.to - room + 1m * (limit.period_minutes - length))
-        break
+  for done, limit in @work_limits {
+    invariant every start: Moment {
+      if is_ahead(start, now) {
+        (earliest <= start)
+          == ((every spell in work.spells {
+            start.micros() - spell.to.micros() >= @minutes_after_job * 60_000_000
+          }) and every i in 0..done { @work_limits[i].has_room(work, start, length) })
       }
-
-      room -= spell.to - spell.from
     }
+
+    earliest = max(earliest, try limit.earliest_start(work, now, length))
   }
 
   earliest
+}
+
+fn WorkLimit.earliest_start(self, work: WorkLog, now: Moment, length: Minutes) -> Moment? {
+  claim (result is none) == (length > @max_work_minutes)
+  claim every start: Moment {
+    if is_ahead(start, now) {
+      @has_room(work, start, length) == (result is some(at) and at <= start)
+    }
+  }
+
+  if length > @max_work_minutes { return none }
+
+  // Keep as much of the latest work as fits beside the job. The rest has to leave the period.
+  var room = 1m * (@max_work_minutes - length)
+  for at, spell in reverse work.spells {
+    invariant room.micros() + total_work(work.spells[at..])
+      == (@max_work_minutes - length) * 60_000_000
+
+    if spell.to - spell.from > room {
+      prove every start: Moment {
+        @has_room(work, start, length)
+          == (@period_start(start, length) >= spell.to.micros() - room.micros())
+      } by {
+        work_fits_from(work.spells, at, room.micros(), @period_start(start, length))
+      }
+
+      return spell.to - room + 1m * (@period_minutes - length)
+    }
+
+    room -= spell.to - spell.from
+  }
+
+  now
 }
 
 // Returns the log with one more spell, and without those that no rule can look back to any more.
@@ -143,4 +184,49 @@ proof fn earlier_work_fits(spells: [Spell], opens: Int, closes: Int, judged: Int
   if not spells.is_empty() {
     earlier_work_fits(spells[..spells.size - 1], opens, closes, judged)
   }
+}
+
+// Whether this is now or later, and short of the last moment that there is, in some 18,000 years.
+pub spec fn is_ahead(start: Moment, now: Moment) -> Bool {
+  now <= start and start.micros() < 1 << 59
+}
+
+spec fn WorkLimit.period_start(self, start: Moment, length: Int) -> Int {
+  start.micros() + (length - @period_minutes) * 60_000_000
+}
+
+spec fn WorkLimit.has_room(self, work: WorkLog, start: Moment, length: Int) -> Bool {
+  work_after(work.spells, @period_start(start, length)) <= (@max_work_minutes - length) * 60_000_000
+}
+
+spec fn work_after(spells: [Spell], since: Int) -> Int {
+  spells.sum(spell => max(spell.to.micros() - max(spell.from.micros(), since), 0))
+}
+
+spec fn total_work(spells: [Spell]) -> Int {
+  spells.sum(spell => spell.to.micros() - spell.from.micros())
+}
+
+proof fn spells_are_in_order(spells: [Spell]) {
+  require every i in 1..spells.size { spells[i - 1].to <= spells[i].from }
+  claim every i in 0..spells.size {
+    every j in i + 1..spells.size { spells[i].to <= spells[j].from }
+  }
+
+  if not spells.is_empty() { spells_are_in_order(spells[..spells.size - 1]) }
+}
+
+// A period holds the spells after `at`, and no more than `room` besides, just if it starts no
+// earlier than that long before the end of the spell at `at`.
+proof fn work_fits_from(spells: [Spell], at: Int, room: Int, since: Int) {
+  require every i in 1..spells.size { spells[i - 1].to <= spells[i].from }
+  require 0 <= at < spells.size and 0 <= room < spells[at].to.micros() - spells[at].from.micros()
+  claim (work_after(spells, since) <= total_work(spells[at + 1..]) + room)
+    == (since >= spells[at].to.micros() - room)
+
+  spells_are_in_order(spells)
+  prove work_after(spells, since)
+    == work_after(spells[..at], since)
+      + max(spells[at].to.micros() - max(spells[at].from.micros(), since), 0)
+      + work_after(spells[at + 1..], since)
 }

@@ -28,6 +28,17 @@ test "a job may fill a work limit, but not pass it" {
   expect daily.earliest_start(work, minute(600), 180) == minute(1320)
 }
 
+test "the earliest start is the latest that any one rule asks for" {
+  two_days = WorkLimit { max_work_minutes: 700, period_minutes: 2880 }
+  work = log_of([(0, 240), (300, 540)])
+  for work_limits in [daily.work_limits + [two_days], [two_days] + daily.work_limits] {
+    rules = RestRules { ..daily, work_limits }
+    expect rules.earliest_start(work, minute(540), 120) == minute(600)
+    expect rules.earliest_start(work, minute(540), 220) == minute(1320)
+    expect rules.earliest_start(work, minute(540), 221) == minute(2660)
+  }
+}
+
 test "nobody is ever rested enough for a job that's longer than a limit" {
   expect not daily.allow(WorkLog {}, minute(0), 601)
   expect daily.earliest_start(WorkLog {}, minute(0), 601) is none
