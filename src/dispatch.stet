@@ -79,7 +79,7 @@ pub fn board(edit state: State, id: Str, now: Moment) {
       and job.assignment is some(given)
       and before.pilots.row(given.pilot) is some(pilot)
       and before.port.licenses(pilot.license, job.movement.ship)
-      and before.port.rest.allow(pilot.work, now, job.movement.expected_minutes))
+      and before.port.rest.is_rested(pilot.work, now, job.movement.expected_minutes))
 
   claim if succeeds and before.jobs.row(id) is some(job) {
     state.jobs.row(id) == Job { ..job, boarded_at: now }

@@ -10,7 +10,8 @@ import ./dispatch { Refusal }
 import ./jobs { Cancellation, Job, Movement, Status }
 import ./licenses { Name, Ship }
 import ./paging { Page, PageSize }
-import ./pilots { Obstacle }
+import ./pilots { Obstacle, Pilot }
+import ./port_rules { PortRules }
 import ./rest { Minutes, WorkLog }
 import ./rotation
 import ./state { database, State }
@@ -174,17 +175,44 @@ data NoPilot is Json { error: Text, message: Text, pilots: List<PassedOver> }
 // by finished work, so it will move if the pilot is also busy.
 data PassedOver { id: Text, name: Text, reasons: List<Obstacle>, rested_at: Moment? }
 
-fn NoPilot.of(state: State, everyone: Members, movement: Movement, now: Moment) -> NoPilot {
-  pilots = rotation.line(state).map(((id, pilot)) => {
-    reasons = pilot.obstacles(state.port, movement, now)
-    rested_at = if reasons.has(:needs_rest) {
-      state.port.rest.earliest_start(pilot.work, now, movement.expected_minutes)
-    } else {
-      none
-    }
+fn PassedOver.of(
+  everyone: Members,
+  id: Str,
+  pilot: Pilot,
+  port: PortRules,
+  movement: Movement,
+  now: Moment,
+) -> PassedOver {
+  claim result.id == id and result.reasons == pilot.obstacles(port, movement, now)
+  claim if not result.reasons.has(:needs_rest) { result.rested_at is none }
 
-    PassedOver { id, name: accounts.name_of(everyone, id), reasons, rested_at }
-  })
+  // A dispatcher who waits until `rested_at` finds the pilot rested for this job, and no sooner.
+  claim every later: Moment {
+    if result.reasons.has(:needs_rest) and rest.is_ahead(later, now) {
+      port.rest.is_rested(pilot.work, later, movement.expected_minutes)
+        == (result.rested_at is some(at) and at <= later)
+    }
+  }
+
+  reasons = pilot.obstacles(port, movement, now)
+  rested_at = if reasons.has(:needs_rest) {
+    port.rest.earliest_start(pilot.work, now, movement.expected_minutes)
+  } else {
+    none
+  }
+
+  PassedOver { id, name: accounts.name_of(everyone, id), reasons, rested_at }
+}
+
+fn NoPilot.of(state: State, everyone: Members, movement: Movement, now: Moment) -> NoPilot {
+  spec line = rotation.line(state)
+  claim result.pilots.size == line.size
+  claim every i in 0..line.size {
+    result.pilots[i] == PassedOver.of(everyone, line[i].0, line[i].1, state.port, movement, now)
+  }
+
+  pilots = rotation.line(state)
+    .map(((id, pilot)) => PassedOver.of(everyone, id, pilot, state.port, movement, now))
 
   message = if not state.port.rest.allow(WorkLog {}, now, movement.expected_minutes) {
     "the job is longer than the rest rules let any pilot work"

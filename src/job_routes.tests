@@ -195,6 +195,33 @@ test "a day's work limit counts the job that's being assigned" {
   })
 }
 
+test "a refusal says when the pilot will be rested for that very job" {
+  with_server(() => {
+    (agent, dispatcher) = agent_and_dispatcher()
+    jo = licensed("jo", "junior")
+    work(agent, dispatcher, jo, 480)
+    expect jo.get("/pilots").text_at("pilots.0.resting_until").starts_with("2027-03-01T19:00")
+
+    // Jo worked from 9:00 to 17:00, and may work ten hours in any day.
+    (short, long) = (requested(agent, 100, 60), requested(agent, 100, 240))
+    for (job, rested_at) in [(copy short, "2027-03-01T19:00"), (copy long, "2027-03-02T07:00")] {
+      expect dispatcher.post("{job}/assign", "")
+        .text_at("pilots.0.rested_at")
+        .starts_with(rested_at)
+    }
+
+    endless = dispatcher.post("{requested(agent, 100, 601)}/assign", "")
+    expect endless.json_at("pilots.0.reasons") == `["needs_rest"]`
+    expect not endless.contains("rested_at")
+
+    move_clock(14h - 1m)
+    expect not jo.get("/pilots").contains("resting_until")
+    expect dispatcher.post("{long}/assign", "").status() == 409
+    move_clock(1m)
+    expect dispatcher.post("{long}/assign", "").status() == 200
+  })
+}
+
 test "a pilot can't board once their license or the rules have changed against it" {
   with_server(() => {
     (agent, dispatcher) = agent_and_dispatcher()

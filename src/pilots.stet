@@ -19,6 +19,10 @@ pub type Obstacle = on_leave | busy | not_licensed | needs_rest
 // Every reason why the pilot can't take this movement now. They qualify if there are none.
 pub fn Pilot.obstacles(self, port: PortRules, movement: Movement, now: Moment) -> List<Obstacle> {
   claim result.is_empty() == @qualifies(port, movement, now)
+  claim result.has(:on_leave) == @is_on_leave
+    and result.has(:busy) == (@job is not none)
+    and result.has(:not_licensed) == not port.licenses(@license, movement.ship)
+    and result.has(:needs_rest) == not port.rest.is_rested(@work, now, movement.expected_minutes)
 
   var found = List<Obstacle>()
   if @is_on_leave { found.push(:on_leave) }
@@ -35,5 +39,5 @@ pub spec fn Pilot.qualifies(self, port: PortRules, movement: Movement, now: Mome
     and (any class in port.license_classes {
       class.name == @license and class.covers(movement.ship)
     })
-    and port.rest.allow(@work, now, movement.expected_minutes)
+    and port.rest.is_rested(@work, now, movement.expected_minutes)
 }

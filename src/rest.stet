@@ -33,17 +33,21 @@ fn WorkLimit.allows(self, work: WorkLog, start: Moment, length: Minutes) -> Bool
   worked <= (@max_work_minutes - length) * micros_per_minute
 }
 
+// The least rest has passed since every spell, and the job fits within every work limit.
+pub spec fn RestRules.is_rested(self, work: WorkLog, start: Moment, length: Int) -> Bool {
+  ends = start.micros() + length * 60_000_000
+  (every spell in work.spells {
+    start.micros() - spell.to.micros() >= @minutes_after_job * 60_000_000
+  })
+    and (every limit in @work_limits {
+      work_in(work.spells, ends - limit.period_minutes * 60_000_000, ends) + length * 60_000_000
+        <= limit.max_work_minutes * 60_000_000
+    })
+}
+
 // Whether a pilot who has done this work may start a job of this length.
 pub fn RestRules.allow(self, work: WorkLog, start: Moment, length: Minutes) -> Bool {
-  spec ends = start.micros() + length * 60_000_000
-  claim result
-    == ((every spell in work.spells {
-      start.micros() - spell.to.micros() >= @minutes_after_job * 60_000_000
-    })
-      and (every limit in @work_limits {
-        work_in(work.spells, ends - limit.period_minutes * 60_000_000, ends) + length * 60_000_000
-          <= limit.max_work_minutes * 60_000_000
-      }))
+  claim result == @is_rested(work, start, length)
 
   work.spells.all(spell => start - spell.to >= 1m * @minutes_after_job)
     and @work_limits.all(limit => limit.allows(work, start, length))
@@ -56,7 +60,7 @@ pub fn RestRules.earliest_start(self, work: WorkLog, now: Moment, length: Minute
   claim if result is some(at) { at >= now }
   claim every start: Moment {
     if is_ahead(start, now) {
-      @allow(work, start, length) == (result is some(at) and at <= start)
+      @is_rested(work, start, length) == (result is some(at) and at <= start)
     }
   }
 
