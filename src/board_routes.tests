@@ -1,6 +1,7 @@
 import server/scenarios { kill, start }
 import ./scenes {
-  appointed, id_of, joined, license, licensed, line_seen_by, logged_in, mark_leave, with_server,
+  appointed, id_of, joined, license, licensed, line_seen_by, logged_in, mark_leave, requested,
+  with_server,
 }
 
 with scenarios
@@ -27,6 +28,17 @@ test "pilots join at the back, and keep their places through leave or a new lice
     expect line_seen_by(amy) == "zed amy max"
     expect amy.get("/pilots").json_at("pilots.0.on_leave") == "true"
     expect amy.get("/pilots").text_at("pilots.0.license") == "senior"
+  })
+}
+
+test "the line shows who is busy, and the id in it doesn't open another pilot's job" {
+  with_server(() => {
+    (agent, dispatcher) = (appointed("ann", "agent"), appointed("dee", "dispatcher"))
+    (_, amy) = (licensed("zed", "junior"), licensed("amy", "senior"))
+    id = dispatcher.post("{requested(agent, 100, 60)}/assign", "").text_at("id")
+    line = amy.get("/pilots")
+    expect not line.json_at("pilots.0").contains(`"job"`) and line.text_at("pilots.1.job") == id
+    expect not line.contains("Tern") and amy.get("/jobs/{id}").status() == 404
   })
 }
 

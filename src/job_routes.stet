@@ -54,6 +54,22 @@ data JobView is Json {
 fn JobView.of(viewer: Viewer, everyone: Members, id: Str, job: Job) -> JobView {
   proved require viewer.is_entitled_to(job)
 
+  // It shows what was recorded, each thing under its own name.
+  claim result.id == id and result.status == job.status()
+  claim result.ship == job.movement.ship
+    and result.from == job.movement.from
+    and result.to == job.movement.to
+    and result.starts_at == job.movement.starts_at
+    and result.expected_minutes == job.movement.expected_minutes
+  claim result.agent.id == job.agent
+    and result.pilot?.id == job.assignment?.pilot
+    and result.canceled_by?.id == job.cancellation?.by
+  claim result.requested_at == job.requested_at
+    and result.assigned_at == job.assignment?.at
+    and result.boarded_at == job.boarded_at
+    and result.finished_at == job.finished_at
+    and result.canceled_at == job.cancellation?.at
+
   Movement { ship, from, to, starts_at, expected_minutes } = job.movement
   JobView {
     id,

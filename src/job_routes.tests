@@ -290,6 +290,50 @@ test "after boarding, a cancellation leaves the turn spent, and rest starts once
   })
 }
 
+test "the history shows what was asked for, and who took each step and when" {
+  with_server(() => {
+    (agent, dispatcher) = agent_and_dispatcher()
+    jo = licensed("jo", "junior")
+    job = requested(agent, 100, 60)
+    for (person, step) in [
+      (copy dispatcher, "assign"),
+      (copy jo, "board"),
+      (dispatcher, "cancel"),
+      (jo, "finish"),
+    ] {
+      move_clock(5m)
+      expect person.post("{job}/{step}", "").status() == 200
+    }
+
+    kill()
+    start([])
+    for (shown, prefix) in [(agent.get(job), ""), (agent.get("/jobs"), "items.0.")] {
+      expect shown.json_at("{prefix}ship")
+        == `{"name":"Tern","length_m":100.00,"draft_m":7.25,"gross_tonnage":9000}`
+      for (field, text) in [
+        ("from", "sea"),
+        ("to", "berth 4"),
+        ("agent.name", "ann"),
+        ("pilot.name", "jo"),
+        ("canceled_by.name", "dee"),
+      ] {
+        expect shown.text_at("{prefix}{field}") == text
+      }
+
+      for (field, time) in [
+        ("starts_at", "10:00"),
+        ("requested_at", "09:00"),
+        ("assigned_at", "09:05"),
+        ("boarded_at", "09:10"),
+        ("canceled_at", "09:15"),
+        ("finished_at", "09:20"),
+      ] {
+        expect shown.text_at("{prefix}{field}").starts_with("2027-03-01T{time}")
+      }
+    }
+  })
+}
+
 test "when boarding races with a cancellation, the turn is spent only if the pilot boarded" {
   with_server(() => {
     (agent, dispatcher) = agent_and_dispatcher()
