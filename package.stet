@@ -8,3 +8,4 @@ limits src/main.stet
   may edit ($DATA or data) including $MORE_DATA
   may read ($PORT_RULES or port-rules.json)
   only src/main may use src/state.State.adopt
+  nobody may use saved_state.Tx.skip_proof

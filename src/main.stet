@@ -48,7 +48,7 @@ pub fn main() {
     })
 
     members.add_admin_from_env_with("ADMIN_NAME", "ADMIN_PASSWORD", database, (draft, admin) => {
-      draft.state.roles.put(admin.id, :admin)
+      draft.state.roles.insert(admin.id, :admin)
     })
 
     cores.each(config.core_count(port), _ => {

@@ -1,48 +1,67 @@
 // The rules that every change to the stored data has to pass, whichever route made it. If one is
-// broken, nothing is saved. Routes refuse for themselves, so these only matter if one has a bug.
-import server/saved_state { Tx }
-import ./jobs { Status }
-import ./rotation
-import ./state { State }
+// broken, nothing is saved. Routes refuse for themselves, and each `proved require` here shows that
+// none of them can break its rule.
+part of state
 
-pub fn guard_change(before: State, after: State, edit tx: Tx) {
-  // A new table won't compile until it's listed here.
-  State { port, roles: _, pilots, jobs } = after
+pub State is saved_state.Stored {
+  keeps_members = true
 
-  tx.guard_rule("no caller changes the port's rules", tx.user_id == "" or port == before.port)
-  tx.guard_rule(
-    "only an admin gives roles, and only to other people",
-    roles_are_from_admins(before, after, tx),
-  )
+  // A `proved require` is proved for each route only if it's written in this function itself.
+  fn rules(before: State, after: State, edit tx: Tx) {
+    // A new table won't compile until it's listed here.
+    State { port, roles: _, pilots, jobs } = after
 
-  is_admin = before.role_of(tx.user_id) is :admin
-  licenses_from_admins = pilots.all_new_values(before.pilots, pilot => pilot.license, _ => is_admin)
-  tx.guard_rule("only an admin gives licenses", licenses_from_admins)
+    kept_port =
+      tx.keeps_rule("no caller changes the port's rules", tx.user_id == "" or port == before.port)
+    proved require kept_port
 
-  pilots_kept = pilots.all_changes(before.pilots, (_, _, pilot) => pilot is not none)
-  tx.guard_rule("a pilot is never forgotten", pilots_kept)
+    kept_roles = tx.keeps_rule(
+      "only an admin gives roles, and only to other people",
+      roles_are_from_admins(before, after, tx),
+    )
+    proved require kept_roles
 
-  tx.guard_rule("a job's record is only added to", history_is_kept(before, after))
-  tx.guard_rule(
-    "a job goes to the first pilot who qualifies, who goes to the back",
-    is_assigned_in_turn(before, after, tx.now),
-  )
-  tx.guard_rule(
-    "only a job's own pilot boards, licensed and rested",
-    is_fit_to_board(before, after, tx),
-  )
-  tx.guard_rule("a pilot is busy just while a job holds them", jobs_match_pilots(before, after))
-  tx.guard_rule("a pilot's work is logged, and can't be erased", work_is_logged(before, after))
-  tx.guard_rule("a turn changes only when it's taken or given back", turns_are_kept(before, after))
+    is_admin = before.role_of(tx.user_id) is :admin
+    licenses_from_admins =
+      pilots.all_new_values(before.pilots, pilot => pilot.license, _ => is_admin)
+    kept_licenses = tx.keeps_rule("only an admin gives licenses", licenses_from_admins)
+    proved require kept_licenses
 
-  // A request may break this rule. It has a message, so the caller gets 409 and not 500.
-  within_quota =
-    jobs.all_new_values(before.jobs, job => job.agent, agent => open_jobs(after, agent) <= 1_000)
-  tx.guard_rule(
-    "an agent has at most 1,000 open jobs",
-    within_quota,
-    message: "You have too many open jobs.",
-  )
+    none_removed = pilots.all_changes(before.pilots, (_, _, pilot) => pilot is not none)
+    kept_pilots = tx.keeps_rule("a pilot is never forgotten", none_removed)
+    proved require kept_pilots
+
+    kept_history = tx.keeps_rule("a job's record is only added to", history_is_kept(before, after))
+    proved require kept_history
+
+    kept_order = tx.keeps_rule(
+      "a job goes to the first pilot who qualifies, who goes to the back",
+      is_assigned_in_turn(before, after, tx.now),
+    )
+    proved require kept_order
+
+    kept_boarding = tx.keeps_rule(
+      "only a job's own pilot boards, licensed and rested",
+      is_fit_to_board(before, after, tx),
+    )
+    proved require kept_boarding
+
+    tx.guard_rule("a pilot is busy just while a job holds them", jobs_match_pilots(before, after))
+    tx.guard_rule("a pilot's work is logged, and can't be erased", work_is_logged(before, after))
+    tx.guard_rule(
+      "a turn changes only when it's taken or given back",
+      turns_are_kept(before, after),
+    )
+
+    // A request may break this rule. It has a message, so the caller gets 409 and not 500.
+    within_quota =
+      jobs.all_new_values(before.jobs, job => job.agent, agent => open_jobs(after, agent) <= 1_000)
+    tx.guard_rule(
+      "an agent has at most 1,000 open jobs",
+      within_quota,
+      message: "You have too many open jobs.",
+    )
+  }
 }
 
 fn roles_are_from_admins(before: State, after: State, tx: Tx) -> Bool {

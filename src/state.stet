@@ -1,11 +1,13 @@
 // The stored data. Rows are kept in memory, and each change is synced to a log on disk before its
 // response is sent.
+part safeguards
+
 import server/saved_state { Tx }
 import server/store
-import ./jobs { Job }
+import ./jobs { Job, Status }
 import ./pilots { Pilot }
 import ./port_rules { PortRules }
-import ./safeguards
+import ./rotation
 
 // Anyone can make an account, but it can do nothing while its role is `unassigned`.
 pub type Role = admin | dispatcher | agent | pilot | unassigned
@@ -48,11 +50,3 @@ pub fn State.new() -> State { State {} }
 pub fn State.adopt(edit self, take port: PortRules) { @port = port }
 
 pub fn State.role_of(self, member: Str) -> Role { @roles.get(member) else :unassigned }
-
-pub State is saved_state.Stored {
-  keeps_members = true
-
-  fn rules(before: State, after: State, edit tx: Tx) {
-    safeguards.guard_change(before, after, edit tx)
-  }
-}
