@@ -121,12 +121,26 @@ fn WorkLimit.earliest_start(self, work: WorkLog, now: Moment, length: Minutes) -
 // Returns the log with one more spell, and without those that no rule can look back to any more.
 pub fn WorkLog.plus(self, latest: Spell) -> WorkLog {
   claim result.spells.last() == latest
+  claim every spell in result.spells { spell == latest or @spells.has(spell) }
+  claim every spell: Spell {
+    if spell == latest or @accounts_for(spell) { result.accounts_for(spell) }
+  }
+
   claim every spell in @spells {
     result.spells.has(spell) or latest.to - spell.to >= 1m * longest_rule_minutes
   }
 
   recent = @spells.filter(spell => latest.to - spell.to < 1m * longest_rule_minutes)
   WorkLog { spells: recent + [latest] }
+}
+
+// Whether the log has this spell, or has one that ended so much later that no rule looks back to
+// it.
+pub spec fn WorkLog.accounts_for(self, spell: Spell) -> Bool {
+  @spells.last() is some(last)
+    and spell.to <= last.to
+    and (@spells.has(spell)
+      or last.to.micros() - spell.to.micros() >= longest_rule_minutes * 60_000_000)
 }
 
 // How much of the time from `from` to `to` falls in the period from `opens` to `closes`.

@@ -46,12 +46,25 @@ pub State is saved_state.Stored {
     )
     proved require kept_boarding
 
-    tx.guard_rule("a pilot is busy just while a job holds them", jobs_match_pilots(before, after))
-    tx.guard_rule("a pilot's work is logged, and can't be erased", work_is_logged(before, after))
-    tx.guard_rule(
-      "a turn changes only when it's taken or given back",
-      turns_are_kept(before, after),
-    )
+    busy_matches = jobs_match_pilots(before, after)
+    tx.guard_rule("a pilot is busy just while a job holds them", busy_matches)
+
+    kept_work = work_is_logged(before, after)
+    tx.guard_rule("a pilot's work is logged, and can't be erased", kept_work)
+
+    kept_turns = turns_are_kept(before, after)
+    tx.guard_rule("a turn changes only when it's taken or given back", kept_turns)
+
+    // Those three are proved of data that's consistent, and every change is proved to keep it so.
+    // Only the tests that break a rule on purpose skip this, as package.stet lets no route do so.
+    if not tx.skips_proof {
+      proved require if consistency.holds(before) { busy_matches }
+      proved require if consistency.holds(before) { kept_work }
+      proved require if consistency.holds(before) { kept_turns }
+      proved require if consistency.holds(before) { consistency.jobs_and_pilots_agree(after) }
+      proved require if consistency.holds(before) { consistency.turns_are_distinct(after) }
+      proved require if consistency.holds(before) { consistency.logs_match_history(after) }
+    }
 
     // A request may break this rule. It has a message, so the caller gets 409 and not 500.
     within_quota =

@@ -4,6 +4,7 @@ part safeguards
 
 import server/saved_state { Tx }
 import server/store
+import ./consistency
 import ./jobs { Job, Status }
 import ./pilots { Pilot }
 import ./port_rules { PortRules }

@@ -1,0 +1,77 @@
+// What's true of the stored data between changes. A new store starts out like this, and
+// safeguards.stet proves that every route keeps it so. None of this runs.
+import ./jobs { Job }
+import ./state { State }
+
+pub spec fn holds(state: State) -> Bool {
+  jobs_and_pilots_agree(state) and turns_are_distinct(state) and logs_match_history(state)
+}
+
+pub proof fn holds_of_a_new_store() { claim holds(State.new()) }
+
+pub spec fn jobs_and_pilots_agree(state: State) -> Bool {
+  (every id: Text {
+    if state.pilots.row(id)?.job is some(job) { state.jobs.row(job)?.held_pilot() == id }
+  })
+    and (every id: Text {
+      if state.jobs.row(id)?.held_pilot() is some(pilot) { state.pilots.row(pilot)?.job == id }
+    })
+}
+
+// The turn that canceling this job would give back.
+spec fn turn_owed(state: State, id: Str) -> Int? {
+  job = try state.jobs.row(id)
+  if job.status() is :assigned { job.assignment?.turn } else { none }
+}
+
+// No two pilots share a turn, and one that may be given back is nobody's meanwhile. So the index of
+// turns never refuses a cancellation.
+pub spec fn turns_are_distinct(state: State) -> Bool {
+  every a: Text {
+    every b: Text {
+      (if a != b and state.pilots.row(a) is some(pilot) { state.pilots.row(b)?.turn != pilot.turn })
+        and (if a != b and turn_owed(state, a) is some(owed) { turn_owed(state, b) != owed })
+        and (if turn_owed(state, a) is some(owed) and state.pilots.row(b) is some(pilot) {
+          if pilot.job == a { owed < pilot.turn } else { owed != pilot.turn }
+        })
+    }
+  }
+}
+
+// Each finished job is in its pilot's work log, unless no rule can look back to it any more.
+pub spec fn logs_match_history(state: State) -> Bool {
+  every id: Text {
+    if state.jobs.row(id) is some(job) and job.spell() is some(spell) {
+      job.assignment is some(given)
+        and state.pilots.row(given.pilot) is some(pilot)
+        and pilot.work.accounts_for(spell)
+    }
+  }
+}
+
+// By the history of jobs alone: if a pilot has two, the one or the other is over for them.
+pub proof fn nobody_has_two_jobs(state: State, pilot: Text, a: Text, b: Text) {
+  require holds(state)
+  require state.jobs.row(a) is some(job) and keeps_busy(job, pilot)
+  require state.jobs.row(b) is some(job) and keeps_busy(job, pilot)
+  claim a == b
+}
+
+spec fn keeps_busy(job: Job, pilot: Text) -> Bool {
+  job.assignment?.pilot == pilot
+    and job.finished_at is none
+    and (job.cancellation is none or job.boarded_at is not none)
+}
+
+// A pilot who counts as rested has had the least rest since every job in the history, and not only
+// since those in their log.
+pub proof fn rest_follows_every_job(state: State, id: Text, now: Moment, length: Int) {
+  require holds(state)
+  claim if state.jobs.row(id) is some(job)
+      and job.finished_at is some(finished_at)
+      and job.assignment is some(given)
+      and state.pilots.row(given.pilot) is some(pilot)
+      and state.port.rest.is_rested(pilot.work, now, length) {
+    now.micros() - finished_at.micros() >= state.port.rest.minutes_after_job * 60_000_000
+  }
+}
