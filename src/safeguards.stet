@@ -66,6 +66,24 @@ pub State is saved_state.Stored {
       proved require if consistency.holds(before) { consistency.logs_match_history(after) }
     }
 
+    kept_steps = tx.keeps_rule(
+      "a job's steps come in order, and are recorded when they happen",
+      steps_are_timely(before, after, tx.now),
+    )
+    proved require kept_steps
+
+    kept_duties = tx.keeps_rule(
+      "each step of a job is taken by someone whose role allows it",
+      steps_are_by_role(before, after, tx.user_id),
+    )
+    proved require kept_duties
+
+    kept_leave = tx.keeps_rule(
+      "only a dispatcher sets leave",
+      leave_is_from_dispatchers(before, after, tx.user_id),
+    )
+    proved require kept_leave
+
     // A request may break this rule. It has a message, so the caller gets 409 and not 500.
     within_quota =
       jobs.all_new_values(before.jobs, job => job.agent, agent => open_jobs(after, agent) <= 1_000)
@@ -151,6 +169,46 @@ fn turns_are_kept(before: State, after: State) -> Bool {
     job = after.jobs.get(id) else return false
     if job.is_canceled_before_boarding() { return job.assignment?.turn == later.turn }
     later.turn == earlier.turn
+  })
+}
+
+// An earlier time for finishing would shorten a pilot's rest. `is_fit_to_board` covers boarding.
+fn steps_are_timely(before: State, after: State, now: Moment) -> Bool {
+  after.jobs.all_changes(before.jobs, (_, was, job) => {
+    later = job else return true
+    earlier = was else return later.status() is :open and later.requested_at == now
+
+    (later.assignment == earlier.assignment
+        or (earlier.status() is :open and later.assignment?.at == now))
+      and (later.finished_at == earlier.finished_at
+        or (earlier.boarded_at is some(boarded_at) and later.finished_at == max(now, boarded_at)))
+      and (later.cancellation == earlier.cancellation
+        or (earlier.finished_at is none and later.cancellation?.at == now))
+  })
+}
+
+// This doesn't ask access.stet, so that a slip there isn't made here too.
+fn steps_are_by_role(before: State, after: State, user_id: Str) -> Bool {
+  role = before.role_of(user_id)
+  after.jobs.all_changes(before.jobs, (_, was, job) => {
+    later = job else return true
+    is_its_agent = role is :agent and later.agent == user_id
+    is_its_pilot = role is :pilot and later.assignment?.pilot == user_id
+    earlier = was else return is_its_agent
+
+    (later.assignment == earlier.assignment or role is :dispatcher)
+      and (later.boarded_at == earlier.boarded_at or is_its_pilot)
+      and (later.finished_at == earlier.finished_at or is_its_pilot)
+      and (later.cancellation == earlier.cancellation
+        or (later.cancellation?.by == user_id and (is_its_agent or role is :dispatcher)))
+  })
+}
+
+// Marking the pilots ahead as on leave would be a way to choose who gets a job.
+fn leave_is_from_dispatchers(before: State, after: State, user_id: Str) -> Bool {
+  after.pilots.all_changes(before.pilots, (_, was, pilot) => {
+    later = pilot else return true
+    later.is_on_leave == (was?.is_on_leave else false) or before.role_of(user_id) is :dispatcher
   })
 }
 

@@ -173,3 +173,87 @@ test "a turn changes only when it's taken or given back" {
     }) == broken
   }
 }
+
+fn with_open_job() -> State {
+  var state = staffed()
+  state.jobs.put("1", new_job())
+  state
+}
+
+// Pia boarded job 1 an hour ago.
+fn with_pilot_aboard() -> State {
+  var state = with_assigned_job()
+  state.edit_job("1", job => { job.boarded_at = Moment.epoch() - 1h })
+  state
+}
+
+fn cancel_unchecked(edit state: State, by: Str, at: Moment = Moment.epoch()) {
+  state.edit_job("1", job => { job.cancellation = Cancellation { by, at } })
+}
+
+const timely = "a job's steps come in order, and are recorded when they happen"
+
+test "a step is recorded at the time that it's taken" {
+  at = Moment.epoch() + each(-1m, 0m, 1m)
+  broken = if at == Moment.epoch() { "" } else { timely }
+  expect broken_rule(staffed(), "ann", state => state.jobs.put("1", Job {
+    ..new_job(),
+    requested_at: at,
+  })) == broken
+
+  expect broken_rule(with_open_job(), "dee", state => dispatch.assign(edit state, "1", at))
+    == broken
+  expect broken_rule(with_pilot_aboard(), "pia", state => dispatch.finish(edit state, "1", at))
+    == broken
+  expect broken_rule(with_open_job(), "dee", state => cancel_unchecked(edit state, "dee", at))
+    == broken
+}
+
+test "a job starts out open, and can't be canceled once it's finished" {
+  expect broken_rule(staffed(), "ann", state => {
+    state.jobs.put("1", new_job())
+    cancel_unchecked(edit state, "ann")
+  }) == timely
+
+  var finished = with_pilot_aboard()
+  dispatch.finish(edit finished, "1", Moment.epoch())
+  expect broken_rule(finished, "dee", state => cancel_unchecked(edit state, "dee")) == timely
+}
+
+const by_role = "each step of a job is taken by someone whose role allows it"
+
+// Returns the people who may make this edit. Everyone else has to break just this rule.
+fn who_may(take before: State, rule: Str, make_edit: fn(edit State, Str)) -> Text {
+  before.roles.put("bob", :agent)
+  var allowed = List<Text>()
+  for user in ["boss", "dee", "ann", "bob", "pia", "pat", "stranger", ""] {
+    broken = broken_rule(before, user, state => make_edit(edit state, user))
+    if broken == "" { allowed.push(user) } else { expect broken == rule }
+  }
+
+  allowed.join(" ")
+}
+
+test "each step of a job is taken by someone whose role allows it" {
+  now = Moment.epoch()
+  expect who_may(staffed(), by_role, (state, _) => state.jobs.put("1", new_job())) == "ann"
+  expect who_may(with_open_job(), by_role, (state, _) => state.force("1", "pia")) == "dee"
+  expect who_may(with_pilot_aboard(), by_role, (state, _) => dispatch.finish(edit state, "1", now))
+    == "pia"
+  expect who_may(with_pilot_aboard(), by_role, (state, user) => cancel_unchecked(edit state, user))
+    == "dee ann"
+  expect who_may(with_open_job(), by_role, (state, _) => cancel_unchecked(edit state, "ann"))
+    == "ann"
+}
+
+test "a pilot whose role was ended can't board" {
+  var before = with_assigned_job()
+  before.roles.put("pia", :unassigned)
+  expect broken_rule(before, "pia", board_unchecked) == by_role
+}
+
+test "only a dispatcher sets leave" {
+  expect who_may(staffed(), "only a dispatcher sets leave", (state, _) => {
+    state.edit_pilot("pia", pilot => { pilot.is_on_leave = true })
+  }) == "dee"
+}

@@ -6,7 +6,7 @@ import ./port_rules { PortRules }
 import ./rest { RestRules }
 import ./state { State }
 
-// A port with an admin, a dispatcher and two pilots, of whom Pia is first in line.
+// A port with an admin, a dispatcher, an agent and two pilots, of whom Pia is first in line.
 pub fn staffed() -> State {
   var state = State.new()
   state.adopt(PortRules {
@@ -16,6 +16,7 @@ pub fn staffed() -> State {
 
   state.roles.put("boss", :admin)
   state.roles.put("dee", :dispatcher)
+  state.roles.put("ann", :agent)
   for turn, id in ["pia", "pat"] {
     state.roles.put(id, :pilot)
     state.pilots.put(id, Pilot { license: "any", turn })
