@@ -4,7 +4,10 @@ import ./jobs { Job }
 import ./state { State }
 
 pub spec fn holds(state: State) -> Bool {
-  jobs_and_pilots_agree(state) and turns_are_distinct(state) and logs_match_history(state)
+  jobs_and_pilots_agree(state)
+    and turns_are_distinct(state)
+    and logs_match_history(state)
+    and boardings_follow_work(state)
 }
 
 pub proof fn holds_of_a_new_store() { claim holds(State.new()) }
@@ -45,6 +48,17 @@ pub spec fn logs_match_history(state: State) -> Bool {
       job.assignment is some(given)
         and state.pilots.row(given.pilot) is some(pilot)
         and pilot.work.accounts_for(spell)
+    }
+  }
+}
+
+// A pilot who is aboard boarded after their logged work ended, so the log has a place for this job.
+pub spec fn boardings_follow_work(state: State) -> Bool {
+  every id: Text {
+    if state.pilots.row(id) is some(pilot)
+        and pilot.job is some(job)
+        and state.jobs.row(job)?.boarded_at is some(boarded_at) {
+      every spell in pilot.work.spells { spell.to <= boarded_at }
     }
   }
 }

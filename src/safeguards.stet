@@ -64,6 +64,7 @@ pub State is saved_state.Stored {
       proved require if consistency.holds(before) { consistency.jobs_and_pilots_agree(after) }
       proved require if consistency.holds(before) { consistency.turns_are_distinct(after) }
       proved require if consistency.holds(before) { consistency.logs_match_history(after) }
+      proved require if consistency.holds(before) { consistency.boardings_follow_work(after) }
     }
 
     kept_steps = tx.keeps_rule(
