@@ -160,6 +160,42 @@ test "a pilot who works every few hours for over a month can go on reporting" {
   })
 }
 
+test "a list has just the jobs with the status and the person that were asked for" {
+  with_server(() => {
+    (agent, dispatcher) = agent_and_dispatcher()
+    jo = licensed("jo", "junior")
+    _ = (licensed("kit", "junior"), licensed("lou", "junior"))
+
+    // Each job is told apart by its minutes. Jo has 1 and 4, Kit has 2, and Lou has 3.
+    work(agent, dispatcher, jo, 1)
+    move_clock(2h)
+    paths = [2, 3, 4, 5].map(minutes => requested(agent, 100, minutes))
+    for job in paths[..3] { expect dispatcher.post("{job}/assign", "").status() == 200 }
+    expect agent.post("{paths[1]}/cancel", "").status() == 200
+    expect jo.post("{paths[2]}/board", "").status() == 200
+
+    lists: List<(TestClient, Text, List<Int>)> = [
+      (copy dispatcher, "", [5, 4, 3, 2, 1]),
+      (copy dispatcher, "status=open", [5]),
+      (copy dispatcher, "status=assigned", [2]),
+      (copy dispatcher, "status=underway", [4]),
+      (copy dispatcher, "status=finished", [1]),
+      (copy dispatcher, "status=canceled", [3]),
+      (copy dispatcher, "person={id_of(jo)}", [4, 1]),
+      (copy dispatcher, "person={id_of(jo)}&status=finished", [1]),
+      (agent, "status=canceled", [3]),
+      (copy jo, "", [4, 1]),
+      (jo, "status=open", []),
+    ]
+
+    for (viewer, query, expected) in lists {
+      page = viewer.get("/jobs?{query}")
+      count = page.int_at("items.size")
+      expect List.filled_by(count, i => page.int_at("items.{i}.expected_minutes")) == expected
+    }
+  })
+}
+
 test "a ship waits for a pilot's rest, whatever the dispatcher or the admin tries" {
   with_server(() => {
     (agent, dispatcher) = agent_and_dispatcher()
