@@ -2,10 +2,13 @@
 import error
 import json { Json }
 import server/http { Request, Response, SignedIn }
+import server/members { Members }
 import server/verbs { Verbs }
 import ./access
 import ./accounts
+import ./pilots { Pilot }
 import ./port_rules { PortRules }
+import ./rest { RestRules }
 import ./rotation
 import ./state { database }
 
@@ -31,6 +34,35 @@ data PilotView {
   resting_until: Moment?,
 }
 
+fn PilotView.of(
+  everyone: Members,
+  id: Str,
+  pilot: Pilot,
+  rules: RestRules,
+  now: Moment,
+) -> PilotView {
+  claim result.id == id
+    and result.license == pilot.license
+    and result.on_leave == pilot.is_on_leave
+    and result.job == pilot.job
+  claim if result.resting_until is some(at) { at > now }
+  claim every later: Moment {
+    if rest.is_ahead(later, now) {
+      rules.is_rested(pilot.work, later, 1) == ((result.resting_until else now) <= later)
+    }
+  }
+
+  rested_at = rules.earliest_start(pilot.work, now, 1)
+  PilotView {
+    id,
+    name: accounts.name_of(everyone, id),
+    license: pilot.license,
+    on_leave: pilot.is_on_leave,
+    job: pilot.job,
+    resting_until: if rested_at is some(at) and at > now { at } else { none },
+  }
+}
+
 data LineView is Json { pilots: List<PilotView> }
 
 fn show_line(caller: SignedIn<Text>) -> LineView {
@@ -39,19 +71,8 @@ fn show_line(caller: SignedIn<Text>) -> LineView {
   everyone = database.members()
   now = Clock.now()
   LineView {
-    pilots: rotation.line(state).map(((id, pilot)) => PilotView {
-      id,
-      name: accounts.name_of(everyone, id),
-      license: pilot.license,
-      on_leave: pilot.is_on_leave,
-      job: pilot.job,
-      resting_until: if state.port.rest.earliest_start(pilot.work, now, 1) is some(at)
-          and at > now {
-        at
-      } else {
-        none
-      },
-    }),
+    pilots: rotation.line(state)
+      .map(((id, pilot)) => PilotView.of(everyone, id, pilot, state.port.rest, now)),
   }
 }
 

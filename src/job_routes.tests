@@ -258,6 +258,15 @@ test "a refusal says when the pilot will be rested for that very job" {
   })
 }
 
+test "the line shows a pilot as resting only until they could take the shortest job" {
+  with_server(() => {
+    (agent, dispatcher) = agent_and_dispatcher()
+    jo = licensed("jo", "junior")
+    work(agent, dispatcher, jo, 598)
+    expect jo.get("/pilots").text_at("pilots.0.resting_until").starts_with("2027-03-01T20:58")
+  })
+}
+
 test "a pilot can't board once their license or the rules have changed against it" {
   with_server(() => {
     (agent, dispatcher) = agent_and_dispatcher()
