@@ -12,7 +12,7 @@ pub spec fn holds(state: State) -> Bool {
 
 pub proof fn holds_of_a_new_store() { claim holds(State.new()) }
 
-pub spec fn jobs_and_pilots_agree(state: State) -> Bool {
+spec fn jobs_and_pilots_agree(state: State) -> Bool {
   (every id: Text {
     if state.pilots.row(id)?.job is some(job) { state.jobs.row(job)?.held_pilot() == id }
   })
@@ -29,7 +29,7 @@ spec fn turn_owed(state: State, id: Str) -> Int? {
 
 // No two pilots share a turn, and one that may be given back is nobody's meanwhile. So the index of
 // turns never refuses a cancellation.
-pub spec fn turns_are_distinct(state: State) -> Bool {
+spec fn turns_are_distinct(state: State) -> Bool {
   every a: Text {
     every b: Text {
       (if a != b and state.pilots.row(a) is some(pilot) { state.pilots.row(b)?.turn != pilot.turn })
@@ -42,7 +42,7 @@ pub spec fn turns_are_distinct(state: State) -> Bool {
 }
 
 // Each finished job is in its pilot's work log, unless no rule can look back to it any more.
-pub spec fn logs_match_history(state: State) -> Bool {
+spec fn logs_match_history(state: State) -> Bool {
   every id: Text {
     if state.jobs.row(id) is some(job) and job.spell() is some(spell) {
       job.assignment is some(given)
@@ -53,7 +53,7 @@ pub spec fn logs_match_history(state: State) -> Bool {
 }
 
 // A pilot who is aboard boarded after their logged work ended, so the log has a place for this job.
-pub spec fn boardings_follow_work(state: State) -> Bool {
+spec fn boardings_follow_work(state: State) -> Bool {
   every id: Text {
     if state.pilots.row(id) is some(pilot)
         and pilot.job is some(job)
@@ -63,7 +63,7 @@ pub spec fn boardings_follow_work(state: State) -> Bool {
   }
 }
 
-// By the history of jobs alone: if a pilot has two, the one or the other is over for them.
+// This goes by the history of jobs alone, and not by what the pilot's own row says.
 pub proof fn nobody_has_two_jobs(state: State, pilot: Text, a: Text, b: Text) {
   require holds(state)
   require state.jobs.row(a) is some(job) and keeps_busy(job, pilot)

@@ -61,10 +61,7 @@ pub State is saved_state.Stored {
       proved require if consistency.holds(before) { busy_matches }
       proved require if consistency.holds(before) { kept_work }
       proved require if consistency.holds(before) { kept_turns }
-      proved require if consistency.holds(before) { consistency.jobs_and_pilots_agree(after) }
-      proved require if consistency.holds(before) { consistency.turns_are_distinct(after) }
-      proved require if consistency.holds(before) { consistency.logs_match_history(after) }
-      proved require if consistency.holds(before) { consistency.boardings_follow_work(after) }
+      proved require if consistency.holds(before) { consistency.holds(after) }
     }
 
     kept_steps = tx.keeps_rule(
