@@ -15,6 +15,8 @@
 - **What about a forgotten password?** There's no reset, as the service sends no mail. The person needs a
   new account. A pilot's new account has none of their past work, so the admin has to wait until
   they're rested before appointing it.
+- **What may a pilot know of other pilots' jobs?** The line shows who is resting and until when, and the id
+  of the job that each busy pilot is on. That id shows when the job was requested, but doesn't open it.
 
 ## What must always hold
 1. No pilot is given a job, or boards a ship, without the rest that the port requires, whoever asks.
@@ -23,8 +25,9 @@
    qualifies, the job stays open, nobody moves, and the dispatcher is told why.
 4. A cancellation before boarding gives the pilot the same turn back, and one after boarding doesn't.
    Nothing else changes a pilot's turn.
-5. What has been recorded about a job is never lost or rewritten.
-6. People do only what their role allows, and agents and pilots see only their own jobs.
+5. A job's steps are recorded in order, when they happen, and the record is never lost or rewritten.
+6. People do only what their role allows, and agents and pilots see only their own jobs. Repeating a
+   request never shows what a former role could see.
 
 ## Other rules
 - A pilot on leave keeps their place and is passed over, so they usually come back near the front. Leave
@@ -42,5 +45,6 @@
 - If the clock is set back past a pilot's boarding, they can still finish, as of when they boarded.
 - Anyone can make an account, but it can do nothing until an admin gives it a role. A person has one
   role, and an admin can't change their own. Accounts are never deleted, since the history names them.
+- A token lasts for 30 days at most, and then its owner has to sign in again.
 - An agent may have 1,000 open jobs. A ship's or a place's name may have 100 characters. Lengths and
   drafts are in meters, to two places.

@@ -75,21 +75,52 @@ and a `next` to pass as `from`. To retry a write safely, send an `Idempotency-Ke
 
 ## What's proved, and what isn't
 
-**Proved,** of the functions that assign, board, finish and cancel, taking the store on trust:
-- A job goes to a pilot who is free, licensed, rested and not on leave, and nobody ahead of them is all
-  four. They go to the back, and no other pilot changes. An open job is refused only if nobody qualifies.
-- A pilot boards only if they're licensed and rested at that moment.
-- "Rested" means that, by the work that's logged, the least rest has passed, and no period that includes
-  the job goes over a work limit, provided that the job takes no longer than expected.
-- Finishing logs all the time since boarding as work, and leaves the turn spent.
-- A cancellation before boarding gives back the turn that was spent, and one after it changes no pilot.
-- A step that's refused changes nothing.
+**Proved for every route,** and checked again on each change as it runs (src/safeguards.stet):
+- A job goes only to the first pilot in line who is free, licensed, rested and not on leave, and they go
+  to the back. A pilot boards only if they're licensed and rested at that moment.
+- A job's record is only added to. Its steps come in order, and each is recorded at the time of its
+  request, except that finishing is never recorded as earlier than boarding.
+- Only an agent requests a job, only a dispatcher assigns it or sets leave, only its pilot boards and
+  finishes, and only its agent or a dispatcher cancels it.
+- Only an admin gives licenses and roles, apart from the admin who comes from the settings. Nobody who is
+  signed in changes the port's rules, and no pilot is forgotten.
+- Nobody has two jobs. Finishing logs the time aboard as work, and nothing else changes a pilot's log.
+- A cancellation before boarding gives back the turn that was spent. Nothing else moves a turn, apart from
+  taking a job.
 
-**Checked on every change as it runs** (src/safeguards.stet and a unique index), whichever route makes it:
-the choice of pilot and the check at boarding again, that nobody has two jobs or shares a turn, that nothing
-else moves a turn or erases work, that a job's record is only added to, and that only admins give roles
-and licenses.
+The last two are proved of data that's consistent (src/consistency.stet). A new store is, and every route
+is proved to keep it so, but nothing checks data that came from elsewhere. In consistent data, no two pilots
+share a turn, nobody else holds one that may be given back, and a pilot's log has every job that they
+finished within 31 days of their latest.
 
-**Only tested:** who may call each route and see each job, that the routes pass the right job and time
-to those functions, the reasons and times in a refusal, reading the port's file, lists, requests that
-race, and recovery from crashes and disk faults. One test compares the whole server with a plain model.
+**Proved of the functions that the routes call:**
+- "Rested" means that the least rest has passed since every job that the pilot has finished, and that, by
+  the work that's logged, no period that includes the new job goes over a work limit, provided that it
+  takes no longer than expected.
+- A valid step isn't refused. An open job is refused only if nobody qualifies, and an assigned pilot only if
+  they're no longer licensed or rested. A pilot who is aboard can finish, and a job that isn't over can be
+  canceled. A step that's refused changes nothing.
+- Each role is allowed just the actions that the table above lists for it.
+- Every route that replies with a job does so only for its agent, its pilot, a dispatcher or an admin.
+  Looking up a job by its id gives the same answer, or the same refusal, whether or not someone else's exists.
+- A job's reply has the ship, places, ids and times that were recorded, each in its own field.
+- A refusal lists each pilot in line with exactly the reasons that apply. Its `rested_at` is the first moment
+  that they're rested for that job, and the line's `resting_until` is the same for a job of one minute.
+- Giving someone another role tells the store to withhold the responses that it kept for their retries.
+
+**Where the proofs stop.** They take the store, sign-in and the clock on trust. They're about calls that
+don't panic, and a request that does panic saves nothing. Those about replies end at the record that's turned
+into JSON. A new route that built a job's reply without `JobView.of`, or set a role without `give_role`, would
+be outside the proof of who sees a job, or of withholding.
+
+**Only checked at run time:** an agent's limit of 1,000 open jobs.
+
+**Only tested:**
+- That each route asks for the right action as the real caller, passes on the right job and time, and saves
+  the movement, role, license or leave that was sent.
+- That a list has all the jobs that it should, in order, and that people's names in replies are right.
+- That no reply to another agent or pilot depends on whether an agent's open job exists, and that a
+  retry after a change of role shows nothing.
+- Reading the port's file, requests that race, and recovery from crashes and disk faults.
+
+One test also compares the whole server with a plain model.
