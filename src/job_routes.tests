@@ -196,6 +196,24 @@ test "a list has just the jobs with the status and the person that were asked fo
   })
 }
 
+test "an agent can list the jobs that one pilot did for them, and a pilot those for one agent" {
+  with_server(() => {
+    (ann, dispatcher) = agent_and_dispatcher()
+    (bob, jo, _) = (appointed("bob", "agent"), licensed("jo", "junior"), licensed("kit", "junior"))
+
+    // Jo does Ann's job of 1 minute and then Bob's of 3. Kit has Ann's of 2.
+    work(ann, dispatcher, jo, 1)
+    move_clock(2h)
+    for job in [requested(ann, 100, 2), requested(bob, 100, 3)] {
+      expect dispatcher.post("{job}/assign", "").status() == 200
+    }
+
+    for page in [ann.get("/jobs?person={id_of(jo)}"), jo.get("/jobs?person={id_of(ann)}")] {
+      expect page.int_at("items.size") == 1 and page.int_at("items.0.expected_minutes") == 1
+    }
+  })
+}
+
 test "a ship waits for a pilot's rest, whatever the dispatcher or the admin tries" {
   with_server(() => {
     (agent, dispatcher) = agent_and_dispatcher()
