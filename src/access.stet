@@ -60,9 +60,9 @@ pub fn permit(state: State, member: Str, action: Action) -> Viewer {
 
 fn Viewer.sees_every_job(self) -> Bool { @role is :admin | :dispatcher }
 
-// Whose jobs to list for a viewer who asked for those of `wanted`, where "" is everyone's.
-pub fn Viewer.whose_jobs(self, wanted: Str) -> Text {
-  if @sees_every_job() { wanted } else { @id }
+// The person whose jobs this viewer's lists are limited to, or "" if they may have everyone's.
+pub fn Viewer.whose_jobs(self) -> Text {
+  if @sees_every_job() { "" } else { @id }
 }
 
 // "Agents and pilots see only their own jobs."

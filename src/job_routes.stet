@@ -14,7 +14,7 @@ import ./pilots { Obstacle, Pilot }
 import ./port_rules { PortRules }
 import ./rest { Minutes, WorkLog }
 import ./rotation
-import ./state { database, State }
+import ./state { database, listing_key, State }
 
 pub fn add_routes(edit router: http.Router<Text>) {
   router.read("GET /jobs", list)
@@ -97,7 +97,7 @@ fn list(caller: SignedIn<Text>, wanted: Wanted) -> Page<JobView> {
   state = database.state()
   everyone = database.members()
   viewer = access.permit(state, caller.id, :see_jobs)
-  key = (viewer.whose_jobs(wanted.person else ""), wanted.status?.name else "")
+  key = listing_key(viewer.whose_jobs(), wanted.person else "", wanted.status?.name else "")
   newest_first = state.jobs.all_with_key(it => it.listing, key).reversed()
   page = newest_first.page(wanted.from, wanted.limit, (id, job) => {
     if viewer.may_see(job) { JobView.of(viewer, everyone, id, job) } else { none }

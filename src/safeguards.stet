@@ -211,5 +211,5 @@ fn leave_is_from_dispatchers(before: State, after: State, user_id: Str) -> Bool 
 }
 
 fn open_jobs(state: State, agent: Text) -> Int {
-  state.jobs.count_by(it => it.listing, (agent, Status.open.name))
+  state.jobs.count_by(it => it.listing, listing_key(agent, "", Status.open.name))
 }

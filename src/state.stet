@@ -19,17 +19,24 @@ pub PilotIndexes is store.Indexes<Text, Pilot> {
   fn add_keys(edit self, _id: Text, pilot: Pilot) { @turn.add_unique(pilot.turn) }
 }
 
-// A key is a person's id and a status's name. Either may be "", which stands for any.
-pub data JobIndexes { listing: store.Index<(Text, Text)> }
+pub data JobIndexes { listing: store.Index<(Text, Text, Text)> }
 
 pub JobIndexes is store.Indexes<Text, Job> {
   fn add_keys(edit self, _id: Text, job: Job) {
     for status in ["", job.status().name] {
-      @listing.add(("", status))
-      @listing.add((job.agent, status))
-      if job.assignment is some(given) { @listing.add((given.pilot, status)) }
+      for agent in ["", job.agent[..]] {
+        @listing.add(listing_key(agent, "", status))
+        if job.assignment is some(given) { @listing.add(listing_key(agent, given.pilot, status)) }
+      }
     }
   }
+}
+
+// The key of the jobs that have this status, and in which both of these people are the agent or the
+// pilot. Any of the three may be "", which stands for any.
+pub fn listing_key(one: Str, other: Str, status: Str) -> (Text, Text, Text) {
+  if one == other { return ("", one, status) }
+  if one < other { (one, other, status) } else { (other, one, status) }
 }
 
 pub type State {
