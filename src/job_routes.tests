@@ -48,6 +48,27 @@ test "a movement needs a real ship and a real length of time" {
   })
 }
 
+test "an agent who keeps requesting and canceling is stopped for the day, and nobody else is" {
+  set_time_limit(120s)
+  with_server(() => {
+    (ann, bob) = (appointed("ann", "agent"), appointed("bob", "agent"))
+    for _ in 0..2_000 {
+      expect ann.post("{requested(ann, 100, 60)}/cancel", "").status() == 200
+    }
+
+    expect ann.post("/jobs", movement(100, 60)).status() == 409
+    expect bob.post("/jobs", movement(100, 60)).status() == 201
+
+    // It's just after 09:00 UTC.
+    kill()
+    start([])
+    move_clock(14h)
+    expect ann.post("/jobs", movement(100, 60)).status() == 409
+    move_clock(1h)
+    expect ann.post("/jobs", movement(100, 60)).status() == 201
+  })
+}
+
 fn agent_and_dispatcher() -> (TestClient, TestClient) {
   (appointed("ann", "agent"), appointed("dee", "dispatcher"))
 }
