@@ -73,6 +73,42 @@ test "an agent has at most 1,000 open jobs" {
   }
 }
 
+type MinuteOfDay = Int where 0 <= it < 24 * 60
+
+// What may have become of a job, and the minute of its day at which it was requested.
+data Fate { minute: MinuteOfDay, is_assigned: Bool, is_finished: Bool, is_canceled: Bool }
+
+// An open job comes under the other limit.
+fn Fate.job(self, agent: Str, day: Moment) -> Job {
+  at = day + 1m * @minute
+  var job = Job { ..new_job(), agent, requested_at: at }
+  if @is_assigned or @is_finished { job.assignment = Assignment { pilot: "pia", at, turn: 0 } }
+  if @is_finished { job = Job { ..job, boarded_at: at, finished_at: at } }
+  if @is_canceled or job.status() is :open { job.cancellation = Cancellation { by: "dee", at } }
+  job
+}
+
+// Every route's changes have to pass the rules, so this bounds what any of them can add.
+test "an agent adds at most 2,000 jobs to the history in a day, whatever becomes of them" (
+  first: Fate,
+  others: List<Fate>,
+) {
+  set_time_limit(120s)
+  (fates, today) = ([first] + others, Moment.epoch())
+  var before = staffed()
+  for i in 0..1_999 {
+    before.jobs.put("{i}", fates[i % fates.size].job("ann", today))
+  }
+
+  before.jobs.put("yesterday's", first.job("ann", today - 24h))
+  before.jobs.put("another agent's", first.job("bob", today))
+  expect broken_rule(before, "ann", state => state.jobs.put("new", new_job())) == ""
+
+  before.jobs.put("the last", first.job("ann", today))
+  expect broken_rule(before, "ann", state => state.jobs.put("new", new_job()))
+    == "You have requested too many jobs today."
+}
+
 // Assigns the job with none of the checks.
 fn State.force(edit self, id: Str, chosen: Str) {
   (turn, back) = (@pilots.get(chosen)?.turn else panic("no such pilot"), rotation.last_turn(self))
