@@ -46,5 +46,6 @@
 - Anyone can make an account, but it can do nothing until an admin gives it a role. A person has one
   role, and an admin can't change their own. Accounts are never deleted, since the history names them.
 - A token lasts for 30 days at most, and then its owner has to sign in again.
-- An agent may have 1,000 open jobs. A ship's or a place's name may have 100 characters. Lengths and
-  drafts are in meters, to two places.
+- An agent may have 1,000 open jobs, and may request 2,000 in a day, from midnight UTC, even if they're
+  canceled.
+- A ship's or a place's name may have 100 characters. Lengths and drafts are in meters, to two places.

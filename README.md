@@ -113,7 +113,7 @@ don't panic, and a request that does panic saves nothing. Those about replies en
 into JSON. A new route that built a job's reply without `JobView.of`, or set a role without `give_role`, would
 be outside the proof of who sees a job, or of withholding.
 
-**Only checked at run time:** an agent's limit of 1,000 open jobs.
+**Only checked at run time:** an agent's limits of 1,000 open jobs and 2,000 requests a day.
 
 **Only tested:**
 - That each route asks for the right action as the real caller, passes on the right job and time, and saves

@@ -82,13 +82,25 @@ pub State is saved_state.Stored {
     )
     proved require kept_leave
 
-    // A request may break this rule. It has a message, so the caller gets 409 and not 500.
+    // A request may break these two rules. Each has a message, so the caller gets 409 and not 500.
     within_quota =
       jobs.all_new_values(before.jobs, job => job.agent, agent => open_jobs(after, agent) <= 1_000)
     tx.guard_rule(
       "an agent has at most 1,000 open jobs",
       within_quota,
       message: "You have too many open jobs.",
+    )
+
+    // The history is never removed, so a canceled job takes as much room as an open one.
+    within_daily_quota = jobs.all_new_values(
+      before.jobs,
+      job => agent_and_day(job),
+      key => jobs.count_by(it => it.requests, key) <= 2_000,
+    )
+    tx.guard_rule(
+      "an agent requests at most 2,000 jobs in a day",
+      within_daily_quota,
+      message: "You have requested too many jobs today.",
     )
   }
 }

@@ -19,10 +19,14 @@ pub PilotIndexes is store.Indexes<Text, Pilot> {
   fn add_keys(edit self, _id: Text, pilot: Pilot) { @turn.add_unique(pilot.turn) }
 }
 
-pub data JobIndexes { listing: store.Index<(Text, Text, Text)> }
+pub data JobIndexes {
+  listing: store.Index<(Text, Text, Text)>,
+  requests: store.Index<(Text, Moment)>,  // by agent and day
+}
 
 pub JobIndexes is store.Indexes<Text, Job> {
   fn add_keys(edit self, _id: Text, job: Job) {
+    @requests.add(agent_and_day(job))
     for status in ["", job.status().name] {
       for agent in ["", job.agent[..]] {
         @listing.add(listing_key(agent, "", status))
@@ -38,6 +42,9 @@ pub fn listing_key(one: Str, other: Str, status: Str) -> (Text, Text, Text) {
   if one == other { return ("", one, status) }
   if one < other { (one, other, status) } else { (other, one, status) }
 }
+
+// A day starts at midnight UTC.
+fn agent_and_day(job: Job) -> (Text, Moment) { (job.agent, job.requested_at.round_down(24h)) }
 
 pub type State {
   // A copy of the port's file, so that safeguards.stet can check changes against it.
