@@ -1,6 +1,7 @@
 // What's true of the stored data between changes. A new store starts out like this, and
 // safeguards.stet proves that every route keeps it so. None of this runs.
 import ./jobs { Job }
+import ./rest { WorkLimit }
 import ./state { State }
 
 pub spec fn holds(state: State) -> Bool {
@@ -87,5 +88,25 @@ pub proof fn rest_follows_every_job(state: State, id: Text, now: Moment, length:
       and state.pilots.row(given.pilot) is some(pilot)
       and state.port.rest.is_rested(pilot.work, now, length) {
     now.micros() - finished_at.micros() >= state.port.rest.minutes_after_job * 60_000_000
+  }
+}
+
+// Forgetting old work never lets a pilot past a work limit. Every job of theirs that reaches into
+// the period that's judged is still in their log.
+pub proof fn limits_count_every_job(
+  state: State,
+  id: Text,
+  now: Moment,
+  length: Int,
+  limit: WorkLimit,
+) {
+  require holds(state)
+  claim if state.jobs.row(id) is some(job)
+      and job.spell() is some(spell)
+      and job.assignment is some(given)
+      and state.pilots.row(given.pilot) is some(pilot)
+      and state.port.rest.is_rested(pilot.work, now, length)
+      and spell.to.micros() > now.micros() - limit.period_minutes * 60_000_000 {
+    pilot.work.spells.has(spell)
   }
 }
