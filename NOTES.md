@@ -6,17 +6,30 @@
 - **Is a pilot judged now, or at the movement's planned start?** Now, when the job is assigned, since
   a call breaks a pilot's rest. So a pilot who would be rested by the planned start is passed over,
   and a job that's assigned days ahead holds its pilot for those days.
+- **Who vouches for a job's length?** Only its agent. One who is refused an eight-hour job can request it
+  again as five minutes, and the pilot then goes over a work limit. The port could set a least length.
 - **When does a pilot's work end, if the job is canceled after boarding?** When the pilot reports
   finishing. They're still on the ship, and otherwise a dispatcher could start their rest early.
 - **May anyone correct a pilot's reports?** No, since that would be a way to override rest. So a pilot
   who reports finishing late has the extra time counted as work, and time aboard before they report
-  boarding isn't counted.
-- **What if an assigned pilot can't go?** A dispatcher cancels the job, and the agent requests it again.
+  boarding isn't counted. If the job is canceled before that report, none of it counts, and they're due
+  no rest. A way to add work, but never remove it, would close that.
+- **What if the server's clock is wrong?** Its times stand. Setting it back during a job takes that much off
+  the pilot's work, and a job that's finished while it's a year fast keeps its pilot resting for that year.
+- **What if an assigned pilot can't go?** A dispatcher puts them on leave and cancels the job, and the agent
+  requests it again. Without the leave, they have their turn back and would get it again.
+- **May an admin end the role of a pilot who is aboard?** Yes, so that a stolen account can be stopped at
+  once. But then nobody can finish the job until they're appointed again, and all that time counts as work.
 - **What about a forgotten password?** There's no reset, as the service sends no mail. The person needs a
   new account. A pilot's new account has none of their past work, so the admin has to wait until
-  they're rested before appointing it.
+  they're rested before appointing it. Nothing checks that.
 - **What may a pilot know of other pilots' jobs?** The line shows who is resting and until when, and the id
   of the job that each busy pilot is on. That id shows when the job was requested, but doesn't open it.
+- **How much may be stored?** The history and the accounts are kept in memory for good, and once it's full,
+  requesting a job and signing in fail. An agent may request 2,000 jobs a day, which is our number, and
+  a stranger may make 600 accounts an hour from one address.
+- **How far off may `starts_at` be?** Any distance. A year past 9999 in UTC is shown as `+010000-…`, which some
+  clients can't read, and it stays in the history. It could be limited to a few years either way.
 
 ## What must always hold
 1. No pilot is given a job, or boards a ship, without the rest that the port requires, whoever asks.

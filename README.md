@@ -70,7 +70,7 @@ The other reasons are `busy`, `not_licensed` and `on_leave`.
 | `GET /healthz` | anyone | Says that the service is up |
 
 `GET /jobs` filters by `status` (`open`, `assigned`, `underway`, `finished` or `canceled`) and by
-`person`, the id of an agent or a pilot. It and `GET /people` return `items`, up to a `limit` of 200,
+`person`, the id of the job's agent or pilot. It and `GET /people` return `items`, up to a `limit` of 200,
 and a `next` to pass as `from`. To retry a write safely, send an `Idempotency-Key` header.
 
 ## What's proved, and what isn't
@@ -96,10 +96,11 @@ finished within 31 days of their latest.
 **Proved of the functions that the routes call:**
 - "Rested" means that the least rest has passed since every job that the pilot has finished, and that, by
   the work that's logged, no period that includes the new job goes over a work limit, provided that it
-  takes no longer than expected.
+  takes no longer than its agent said. The log never forgets a job that a limit looks back to.
 - A valid step isn't refused. An open job is refused only if nobody qualifies, and an assigned pilot only if
   they're no longer licensed or rested. A pilot who is aboard can finish, and a job that isn't over can be
-  canceled. A step that's refused changes nothing.
+  canceled. A step that's refused changes nothing. The route can still refuse a caller whose role has
+  ended, even a pilot who is aboard, or a change that can't be saved.
 - Each role is allowed just the actions that the table above lists for it.
 - Every route that replies with a job does so only for its agent, its pilot, a dispatcher or an admin.
   Looking up a job by its id gives the same answer, or the same refusal, whether or not someone else's exists.
@@ -108,17 +109,18 @@ finished within 31 days of their latest.
   that they're rested for that job, and the line's `resting_until` is the same for a job of one minute.
 - Giving someone another role tells the store to withhold the responses that it kept for their retries.
 
-**Where the proofs stop.** They take the store, sign-in and the clock on trust. They're about calls that
-don't panic, and a request that does panic saves nothing. Those about replies end at the record that's turned
-into JSON. A new route that built a job's reply without `JobView.of`, or set a role without `give_role`, would
-be outside the proof of who sees a job, or of withholding.
+**Where the proofs stop.** They take the store, sign-in and the clock on trust. To them a pilot is an account,
+and work is what that account has reported, so they don't cover unreported time or a second account.
+They're about calls that don't panic, and a request that does panic saves nothing. Those about replies end at
+the record that's turned into JSON. A new route that built a job's reply without `JobView.of`, or set a role
+without `give_role`, would be outside the proof of who sees a job, or of withholding.
 
 **Only checked at run time:** an agent's limits of 1,000 open jobs and 2,000 requests a day.
 
 **Only tested:**
 - That each route asks for the right action as the real caller, passes on the right job and time, and saves
   the movement, role, license or leave that was sent.
-- That a list has all the jobs that it should, in order, and that people's names in replies are right.
+- That a list has just the jobs that fit its filters, in order, and that people's names in replies are right.
 - That no reply to another agent or pilot depends on whether an agent's open job exists, and that a
   retry after a change of role shows nothing.
 - Reading the port's file, requests that race, and recovery from crashes and disk faults.
