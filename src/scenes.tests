@@ -1,6 +1,7 @@
 // Helpers for the tests that run the real server on a simulated network, disk and clock.
 import json
-import server/scenarios { Reply, TestClient, anonymous, as_user }
+import time
+import server/scenarios { Reply, TestClient, anonymous, as_user, checkpoint, move_clock }
 import ./main
 
 // Two hours' rest after a job, and at most ten hours' work in a day.
@@ -14,15 +15,34 @@ const usual_rules = `
   }
   `
 
-pub fn with_server(scene: fn()) {
+pub fn with_server(scene: fn()) { with_rules(usual_rules, scene) }
+
+// Two hours' rest after a job, and at most twelve hours' work in a day.
+pub const twelve_hour_rules: Text = usual_rules.replace("600", "720")
+
+pub fn with_rules(rules: Str, scene: fn()) {
   // Eight hours' rest, and no junior class.
   stricter = usual_rules.replace("120", "480").replace("junior", "cadet")
   scenarios.run(
     main.main,
     settings: ["ADMIN_NAME=admin", "ADMIN_PASSWORD=admin password"],
-    files: [("port-rules.json", usual_rules), ("stricter.json", stricter)],
+    files: [("port-rules.json", rules), ("stricter.json", stricter)],
     scene,
   )
+}
+
+// A time such as "09:30", on a scene's second day or a later one. The first starts after 09:00.
+pub fn moment(time_of_day: Str, days_later: Int = 0) -> Moment {
+  (time.parse("2027-03-02T{time_of_day}:00Z") else panic("that isn't a time")) + 24h * days_later
+}
+
+// A time in a reply, without the milliseconds that requests take.
+pub fn minute_of(reply: Reply, field: Str) -> Moment {
+  (time.parse(reply.text_at(field)) else panic("that isn't a time")).round_down(1m)
+}
+
+pub fn set_clock(time_of_day: Str) {
+  move_clock(moment(time_of_day) - Moment.from_ms(checkpoint().at))
 }
 
 pub fn joined(name: Str) -> TestClient {
@@ -87,4 +107,15 @@ pub fn movement(length_m: Int, minutes: Int) -> Text {
 // Returns the new job's path.
 pub fn requested(agent: TestClient, length_m: Int, minutes: Int) -> Text {
   "/jobs/{agent.post("/jobs", movement(length_m, minutes)).text_at("id")}"
+}
+
+// Returns the path of a new job, which has gone to the next pilot.
+pub fn dispatched(agent: TestClient, dispatcher: TestClient, minutes: Int) -> Text {
+  job = requested(agent, 100, minutes)
+  expect dispatcher.post("{job}/assign", "").status() == 200
+  job
+}
+
+pub fn board_at(pilot: TestClient, job: Str, at: Moment) -> Reply {
+  pilot.post("{job}/board", json.object().put("at", "{at}").finish())
 }
