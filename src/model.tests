@@ -1,8 +1,8 @@
 // Compares the server with a chalkboard, which is written from the spec and NOTES.md and shares no
 // code with it.
 import json
-import server/scenarios { TestClient, kill, move_clock, start }
-import ./scenes { appointed, licensed, line_seen_by, mark_leave, requested, with_server }
+import server/scenarios { TestClient, checkpoint, kill, move_clock, start }
+import ./scenes { appointed, board_at, licensed, line_seen_by, mark_leave, requested, with_server }
 
 // Jo is a junior, and the others are seniors.
 type Who = jo | sam | sue
@@ -26,6 +26,8 @@ type Step =
   | report(Who)
   | cancel(Who)
   | work(Who, Wait)
+  | work_unreported(Who, Wait, is_canceled: Bool)
+  | report_late(Who)
   | leave(Who)
   | wait(Wait)
   | crash
@@ -35,11 +37,15 @@ type Steps = List<Step> where it.size <= 40
 // When a pilot takes a job, their name is struck through, and is written again at the bottom.
 data Entry { who: Who, is_struck: Bool = false }
 
+// A pilot went aboard without reporting it. `minute` is its place in their timesheet.
+data Climb { job: Text, at: Moment, minute: Int, boarded_since: List<Text> = [] }
+
 data Sailor {
   job: Text? = none,
   is_aboard: Bool = false,
   is_canceled: Bool = false,
   is_on_leave: Bool = false,
+  climb: Climb? = none,        // their latest
   timesheet: List<Bool> = [],  // whether they worked, for each minute so far
 }
 
@@ -62,6 +68,13 @@ fn Chalkboard.reasons(self, who: Who, is_big: Bool, minutes: Int) -> List<Text> 
   }
 
   reasons
+}
+
+fn Chalkboard.mark_aboard(edit self, who: Who, job: Str) {
+  edit sailor = @sailors[Int(who)]
+  sailor.is_aboard = true
+  if edit sailor.climb is some(climb) { climb.boarded_since.push(job) }
+  @entries.retain(entry => entry.who != who or not entry.is_struck)
 }
 
 data Port { board: Chalkboard, agent: TestClient, dispatcher: TestClient, pilots: List<TestClient> }
@@ -106,9 +119,42 @@ fn Port.report(edit self, who: Who) {
     if not sailor.timesheet.is_empty() { sailor.timesheet[sailor.timesheet.size - 1] = true }
     sailor = Sailor { ..sailor, job: none, is_aboard: false, is_canceled: false }
   } else {
-    sailor.is_aboard = true
-    @board.entries.retain(entry => entry.who != who or not entry.is_struck)
+    @board.mark_aboard(who, job)
   }
+}
+
+fn Port.climb(edit self, who: Who) {
+  edit sailor = @board.sailors[Int(who)]
+  job = sailor.job else return
+  if sailor.is_aboard { return }
+  sailor.climb = Climb { job, at: Moment.from_ms(checkpoint().at), minute: sailor.timesheet.size }
+}
+
+// The pilot says when they went aboard, and every minute since then is work.
+fn Port.report_late(edit self, who: Who) {
+  edit sailor = @board.sailors[Int(who)]
+  climb = sailor.climb else return
+  reply = board_at(@pilots[Int(who)], climb.job, climb.at)
+  if climb.boarded_since.has(climb.job) {
+    expect reply.text_at("error") == "not_assigned"
+    return
+  }
+
+  if (sailor.job else climb.job) != climb.job or not climb.boarded_since.is_empty() {
+    expect reply.text_at("error") == "other_job"
+    return
+  }
+
+  expect reply.status() == 200 and reply.text_at("boarded_at") == "{climb.at}"
+  for minute in climb.minute..sailor.timesheet.size { sailor.timesheet[minute] = true }
+  if sailor.job is none {
+    sailor.job = climb.job
+    sailor.is_canceled = true
+    @board.entries.retain(entry => entry.who != who)
+    @board.entries.push(Entry { who })
+  }
+
+  @board.mark_aboard(who, climb.job)
 }
 
 fn Port.cancel(edit self, who: Who) {
@@ -142,6 +188,12 @@ fn Port.run(edit self, step: Step) {
       @wait(wait.minutes)
       @report(who)
     }
+    :work_unreported(who, wait, is_canceled) => {
+      @climb(who)
+      @wait(wait.minutes)
+      if is_canceled { @cancel(who) }
+    }
+    :report_late(who) => @report_late(who)
     :leave(who) => {
       edit sailor = @board.sailors[Int(who)]
       sailor.is_on_leave = not sailor.is_on_leave
@@ -170,7 +222,14 @@ test "the server agrees with a chalkboard" (steps: Steps) with scenarios {
 
     // Everyone starts with a job, so that few steps are wasted.
     for _ in Who.all { port.dispatch(false, 60) }
-    for step in steps {
+
+    // At the end, everyone reports any time that's left, and is then offered a long job.
+    var ending: List<Step> = []
+    for who in Who.all { ending += [:report_late(who), :report(who)] }
+    ending.push(:wait(:shift))
+    for _ in Who.all { ending.push(:dispatch(is_big: false, length: :long)) }
+
+    for step in steps + ending {
       port.run(step)
       expect line_seen_by(port.dispatcher) == port.board.line().map(who => who.name).join(" ")
     }
