@@ -9,11 +9,14 @@ None.
 3. A job goes to the first pilot in line who qualifies, and that pilot goes to the back. If nobody
    qualifies, the job stays open, nobody moves, and the dispatcher is told why.
 4. A cancellation before boarding gives the pilot the same turn back, and one after boarding doesn't.
-   Nothing else changes a pilot's turn.
-5. A job's steps are recorded in order, when they happen, and the record is never lost or rewritten.
+   So a pilot who then reports that they had boarded goes to the back. Nothing else changes a pilot's turn.
+5. A job's steps are recorded in order, when they happen, except that its pilot may report boarding late.
+   The record is never lost or rewritten.
 6. People do only what their role allows, and agents and pilots see only their own jobs. Repeating a
    request never shows what a former role could see.
 7. No estimate gets a pilot a job that they'd be refused at the port's least length.
+8. A late report of boarding can only add to a pilot's work. It never makes anyone rested sooner, or gives
+   a pilot two jobs.
 
 ## Other rules
 - The port's rest rules are a least rest after each job, and any number of limits of the form "at most so
@@ -40,7 +43,11 @@ None.
 - A job's `starts_at` is only for people to read. Dispatchers choose which open job to assign, and when.
 - A change to the port's file applies from the next start, to past work too. A class that it drops covers
   no ship. A pilot whose license or rest no longer allows their job can't board it.
-- If the clock is set back past a pilot's boarding, they can still finish, as of when they boarded.
+- Whether a pilot has boarded another job since this one was assigned goes by the other's `boarded_at`, and
+  not by when it was reported. A time that overlaps a job that they boarded earlier gets `needs_rest`.
+- A late report has no deadline, and all the time until the pilot reports finishing is work.
+- A report of boarding ignores fields other than `at`, and an `at` of null. A body that isn't JSON is refused.
+- If the clock is set back past a pilot's report of boarding, they can still finish, as of that report.
 - Anyone can make an account, but it can do nothing until an admin gives it a role. A person has one
   role, and an admin can't change their own.
 - The line shows every pilot who is resting and until when, and the id of the job that each busy pilot is on.

@@ -65,13 +65,29 @@ The other reasons are `busy`, `not_licensed` and `on_leave`.
 | `POST /jobs` | agent | Requests a movement |
 | `GET /jobs`, `GET /jobs/:id` | any role | The history, newest first. Agents and pilots see only their own |
 | `POST /jobs/:id/assign` | dispatcher | Gives an open job to the next pilot who qualifies |
-| `POST /jobs/:id/board`, `/finish` | its pilot | Reports boarding or finishing |
+| `POST /jobs/:id/board` | its pilot | Reports boarding, now or at an earlier time `at` |
+| `POST /jobs/:id/finish` | its pilot | Reports finishing, which can't be backdated |
 | `POST /jobs/:id/cancel` | its agent, dispatcher | Cancels a job that isn't over |
 | `GET /healthz` | anyone | Says that the service is up |
 
 `GET /jobs` filters by `status` (`open`, `assigned`, `underway`, `finished` or `canceled`) and by
 `person`, the id of the job's agent or pilot. It and `GET /people` return `items`, up to a `limit` of 200,
 and a `next` to pass as `from`. To retry a write safely, send an `Idempotency-Key` header.
+
+## Reporting boarding late
+
+A pilot who couldn't report at once sends `{"at": "2027-03-01T09:30:00Z"}` to `/board`. Their work counts from
+then, and the job shows the time of the report as `boarding_reported_at`. If the job was canceled meanwhile, it
+stays canceled, but the pilot is busy until they report finishing, and goes to the back of the line. An
+unreadable time gets 400, and otherwise the first of these that applies:
+
+| Refusal | When |
+|-|-|
+| 409 `not_assigned` | A boarding is already recorded |
+| 409 `other_job` | The job is canceled, and the pilot holds another, or has boarded one since this was assigned |
+| 422 `bad_time` | `at` is before `assigned_at`, after any `canceled_at`, or in the future |
+| 409 `not_licensed` | The pilot's present license doesn't cover the ship |
+| 409 `needs_rest` | The pilot wasn't rested as of `at` |
 
 ## What's proved, and what isn't
 

@@ -1,8 +1,9 @@
 // A pilot who reports boarding late, and says when it was.
+import tasks
 import server/scenarios { TestClient, kill, start }
 import ./scenes {
-  appointed, board_at, dispatched, licensed, line_seen_by, minute_of, moment, requested, set_clock,
-  twelve_hour_rules, with_rules,
+  appointed, board_at, dispatched, license, licensed, line_seen_by, minute_of, moment, requested,
+  set_clock, time_of, twelve_hour_rules, with_rules,
 }
 
 with scenarios
@@ -60,5 +61,136 @@ test "reporting both steps at the end of a job counts all of it" {
     refused = dispatcher.post("{requested(agent, 100, 600)}/assign", "")
     expect refused.status() == 409 and refused.json_at("pilots.0.reasons") == `["needs_rest"]`
     expect minute_of(refused, "pilots.0.rested_at") == moment("07:00", days_later: 1)
+  })
+}
+
+// Has the pilot make a report that's refused, which mustn't change the job or the line.
+fn refusal_of(pilot: TestClient, job: Str, at: Moment) -> Text {
+  before = (pilot.get(job).body, pilot.get("/pilots").body)
+  reply = board_at(pilot, job, at)
+  expect (pilot.get(job).body, pilot.get("/pilots").body) == before
+  "{reply.status()} {reply.text_at("error")}"
+}
+
+test "only the job's pilot reports late, and only a time at which they had the job" {
+  with_pia((agent, dispatcher, pia) => {
+    jo = licensed("jo", "senior")
+    set_clock("09:00")
+    job = dispatched(agent, dispatcher, 480)
+    set_clock("12:00")
+    for at in ["08:59", "12:01"] { expect refusal_of(pia, job, moment(at)) == "422 bad_time" }
+    for body in [`{"at":"noon"}`, `{"at":""}`, `{"at":930}`, `{"at":`] {
+      expect pia.post("{job}/board", body).status() == 400
+    }
+
+    expect board_at(jo, job, moment("10:00")).status() == 404
+    expect board_at(dispatcher, job, moment("10:00")).status() == 403
+
+    set_clock("12:05")
+    canceled = agent.post("{job}/cancel", "")
+    (first, last) = (time_of(canceled, "assigned_at"), time_of(canceled, "canceled_at"))
+    set_clock("12:30")
+    for at in [moment("12:10"), first - 1us, last + 1us] {
+      expect refusal_of(pia, job, at) == "422 bad_time"
+    }
+
+    expect line_seen_by(pia) == "pia jo" and not pia.get("/pilots").contains(`"job"`)
+    expect board_at(pia, job, each(first, last)).status() == 200
+    expect refusal_of(pia, job, moment("10:00")) == "409 not_assigned"
+  })
+}
+
+test "a report that gives no time is of boarding now" {
+  with_pia((agent, dispatcher, pia) => {
+    job = dispatched(agent, dispatcher, 60)
+    set_clock("12:00")
+    reply = pia.post("{job}/board", each("", `{}`, `{"at":null}`, `{"note":"by ladder"}`))
+    expect minute_of(reply, "boarded_at") == moment("12:00")
+    expect not reply.contains("boarding_reported_at")
+    expect refusal_of(pia, job, moment("11:00")) == "409 not_assigned"
+  })
+}
+
+// Returns the path of a job that was assigned at 09:00 and canceled at 17:00. It's then 17:01.
+fn canceled_after_a_shift(agent: TestClient, dispatcher: TestClient) -> Text {
+  set_clock("09:00")
+  job = dispatched(agent, dispatcher, 480)
+  set_clock("17:00")
+  expect agent.post("{job}/cancel", "").status() == 200
+  set_clock("17:01")
+  job
+}
+
+test "a canceled job can't be reported while its pilot holds another" {
+  with_pia((agent, dispatcher, pia) => {
+    job = canceled_after_a_shift(agent, dispatcher)
+    other = dispatched(agent, dispatcher, 60)
+    for at in ["09:30", "08:00"] { expect refusal_of(pia, job, moment(at)) == "409 other_job" }
+    expect dispatcher.post("{other}/cancel", "").status() == 200
+    expect board_at(pia, job, moment("09:30")).status() == 200
+
+    // Nor can the other be reported now, or for the same time once she's off.
+    assigned_at = time_of(pia.get(other), "assigned_at")
+    expect refusal_of(pia, other, assigned_at) == "409 other_job"
+    expect pia.post("{job}/finish", "").status() == 200
+    expect refusal_of(pia, other, assigned_at) == "409 needs_rest"
+  })
+}
+
+test "a canceled job can't be reported once its pilot has boarded another" {
+  with_pia((agent, dispatcher, pia) => {
+    job = canceled_after_a_shift(agent, dispatcher)
+    other = dispatched(agent, dispatcher, 60)
+    for step in ["board", "finish"] {
+      expect pia.post("{other}/{step}", "").status() == 200
+      expect refusal_of(pia, job, moment("09:30")) == "409 other_job"
+    }
+  })
+}
+
+test "a late report needs the pilot's present license, and rest as of when they boarded" {
+  with_pia((agent, dispatcher, pia) => {
+    set_clock("06:00")
+    earlier = dispatched(agent, dispatcher, 60)
+    for step in ["board", "finish"] { expect pia.post("{earlier}/{step}", "").status() == 200 }
+    set_clock("09:00")
+    job = dispatched(agent, dispatcher, 60)
+    set_clock("17:00")
+    if each(false, true) { expect agent.post("{job}/cancel", "").status() == 200 }
+
+    // The new rules have no junior class, and keep her resting until 14:00.
+    expect license(pia, "junior").status() == 200
+    start(["PORT_RULES=stricter.json"])
+    expect refusal_of(pia, job, moment("08:59")) == "422 bad_time"
+    expect refusal_of(pia, job, moment("13:59")) == "409 not_licensed"
+    expect license(pia, "senior").status() == 200
+    expect refusal_of(pia, job, moment("13:59")) == "409 needs_rest"
+    expect board_at(pia, job, moment("14:01")).status() == 200
+  })
+}
+
+test "a late report doesn't let a clock that's set back start the pilot's rest sooner" {
+  with_pia((agent, dispatcher, pia) => {
+    job = dispatched(agent, dispatcher, 60)
+    set_clock("12:00")
+    expect board_at(pia, job, moment("09:00")).status() == 200
+    set_clock("10:00")
+    expect minute_of(pia.post("{job}/finish", ""), "finished_at") == moment("12:00")
+  })
+}
+
+test "when a late report races with a new job, the pilot gets just one of them" {
+  with_pia((agent, dispatcher, pia) => {
+    (job, next) = (canceled_after_a_shift(agent, dispatcher), requested(agent, 100, 60))
+    (report, assignment) = simulate(
+      only: [],
+      () => tasks.all(
+        () => board_at(pia, job, moment("09:30")),
+        () => dispatcher.post("{next}/assign", ""),
+      ),
+    )
+    expect (report.status(), assignment.status()) is (200, 409) | (409, 200)
+    held = pia.get("/pilots").text_at("pilots.0.job")
+    expect "/jobs/{held}" == if report.status() == 200 { job } else { next }
   })
 }

@@ -6,14 +6,16 @@ import ./rest { Spell }
 import ./rotation
 import ./state { State }
 
-pub table Refusal  | message: Literal {
-  not_open         | "the job isn't open"
-  nobody_qualifies | "no pilot is free, licensed for this ship and rested"
-  not_assigned     | "the job isn't waiting for its pilot to board"
-  not_licensed     | "the pilot's license no longer covers this ship"
-  needs_rest       | "the pilot isn't rested under the port's present rules"
-  not_aboard       | "the pilot isn't aboard"
-  already_over     | "the job is already finished or canceled"
+pub table Refusal  | status: u16 | message: Literal {
+  not_open         | 409         | "the job isn't open"
+  nobody_qualifies | 409         | "no pilot is free, licensed for this ship and rested"
+  not_assigned     | 409         | "the job isn't waiting for its pilot to board"
+  other_job        | 409         | "the pilot has another job, or has boarded one since this was assigned"
+  bad_time         | 422         | "the time is in the future, before the assignment or after the cancellation"
+  not_licensed     | 409         | "the pilot's license no longer covers this ship"
+  needs_rest       | 409         | "the pilot isn't rested under the port's present rules"
+  not_aboard       | 409         | "the pilot isn't aboard"
+  already_over     | 409         | "the job is already finished or canceled"
 }
 
 pub fn stored_job(state: State, id: Str) -> Job {
@@ -65,35 +67,73 @@ pub fn assign(edit state: State, id: Str, now: Moment) {
   state.pilots.put(chosen, pilot)
 }
 
-// The pilot is checked again, since their license or the port's rules may have changed.
-pub fn board(edit state: State, id: Str, now: Moment) {
+// A late report says when the pilot boarded, in `at`, and may come after a cancellation. The pilot
+// is checked again, since their license or the port's rules may have changed.
+pub fn board(edit state: State, id: Str, now: Moment, at: Moment? = none) {
   spec before = old state
   claim if fails { identical(state, before) }
   claim state.jobs.differs_only_at(before.jobs, id)
-  claim identical(state.pilots, before.pilots)
 
-  // A report is accepted if, and only if, the job is waiting for a pilot who is fit for it.
+  // A report is accepted if, and only if, the job was waiting for a pilot who was fit for it.
   claim succeeds
     == (before.jobs.row(id) is some(job)
-      and job.status() is :assigned
+      and job.boarded_at is none
       and job.assignment is some(given)
       and before.pilots.row(given.pilot) is some(pilot)
+      and (if at is some(time) { given.at <= time <= now })
+      and (if job.cancellation is some(cancellation) {
+        at is some(time)
+          and time <= cancellation.at
+          and pilot.job is none
+          and every spell in pilot.work.spells { spell.from < given.at }
+      })
       and before.port.licenses(pilot.license, job.movement.ship)
-      and before.port.rest.is_rested(pilot.work, now, job.movement.expected_minutes))
+      and before.port.rest.is_rested(pilot.work, at else now, job.movement.expected_minutes))
 
   claim if succeeds and before.jobs.row(id) is some(job) {
-    state.jobs.row(id) == Job { ..job, boarded_at: now }
+    state.jobs.row(id) == Job {
+      ..job,
+      boarded_at: at else now,
+      boarding_reported_at: if at is none { none } else { now },
+    }
+  }
+
+  // After a cancellation, the pilot is on the job again and goes to the back. Nobody's work
+  // changes.
+  claim if succeeds and before.jobs.row(id) is some(job) and job.assignment is some(given) {
+    if job.cancellation is none {
+      identical(state.pilots, before.pilots)
+    } else {
+      before.pilots.row(given.pilot) is some(was)
+        and state.pilots.row(given.pilot) is some(pilot)
+        and pilot == Pilot { ..was, job: id, turn: rotation.last_turn(before) }
+        and state.pilots.differs_only_at(before.pilots, given.pilot)
+    }
   }
 
   var job = stored_job(state, id)
-  if job.status() is not :assigned { fail Refusal.not_assigned }
-  pilot = stored_pilot(state, job.held_pilot() else panic("an assigned job has a pilot"))
+  given = job.assignment else fail Refusal.not_assigned
+  is_canceled = job.status() is :canceled
+  if job.boarded_at is not none or (is_canceled and at is none) { fail Refusal.not_assigned }
+
+  pilot = stored_pilot(state, given.pilot)
+  if is_canceled and (pilot.job is not none or pilot.work.has_start_since(given.at)) {
+    fail Refusal.other_job
+  }
+
+  if at is some(time) and not job.could_be_boarded_at(time, now) { fail Refusal.bad_time }
   if not state.port.licenses(pilot.license, job.movement.ship) { fail Refusal.not_licensed }
-  if not state.port.rest.allow(pilot.work, now, job.movement.expected_minutes) {
+  boarded_at = at else now
+  if not state.port.rest.allow(pilot.work, boarded_at, job.movement.expected_minutes) {
     fail Refusal.needs_rest
   }
 
-  job.boarded_at = now
+  if is_canceled {
+    state.pilots.put(given.pilot, Pilot { ..pilot, job: id, turn: rotation.last_turn(state) })
+  }
+
+  job.boarded_at = boarded_at
+  if at is not none { job.boarding_reported_at = now }
   state.jobs.put(id, job)
 }
 
@@ -115,17 +155,17 @@ pub fn finish(edit state: State, id: Str, now: Moment) {
       and state.pilots.row(given.pilot) is some(pilot)
       and pilot.work.spells.last() is some(spell)
       and job.boarded_at == spell.from
-      and spell.to == max(now, spell.from)
+      and spell.to == max(now, job.boarding_reported_at else spell.from)
       and state.jobs.row(id) == Job { ..job, finished_at: spell.to }
       and pilot == Pilot { ..was, job: none, work: was.work.plus(spell) }
       and state.pilots.differs_only_at(before.pilots, given.pilot)
   }
 
   var job = stored_job(state, id)
-  (some(aboard), some(boarded_at)) = (job.held_pilot(), job.boarded_at) else fail Refusal.not_aboard
+  aboard = job.held_pilot() else fail Refusal.not_aboard
+  (some(from), some(to)) = (job.boarded_at, job.finishing_time(now)) else fail Refusal.not_aboard
 
-  // The clock may have been set back since boarding, and that mustn't keep a pilot on the job.
-  spell = Spell { from: boarded_at, to: max(now, boarded_at) }
+  spell = Spell { from, to }
   var pilot = stored_pilot(state, aboard)
   job.finished_at = spell.to
   pilot.job = none

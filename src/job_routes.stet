@@ -21,9 +21,13 @@ pub fn add_routes(edit router: http.Router<Text>) {
   router.read("GET /jobs/:id", show)
   router.write("POST /jobs", request_movement)
   router.write("POST /jobs/:id/assign", assign)
-  router.write("POST /jobs/:id/board", board)
   router.write("POST /jobs/:id/finish", finish)
   router.write("POST /jobs/:id/cancel", cancel)
+
+  // A report of boarding is never refused for having other fields than `at`.
+  router.with(http.Options { ignores_unknown_names: true }, group => {
+    group.write("POST /jobs/:id/board", board)
+  })
 }
 
 data Named { id: Text, name: Text }
@@ -45,6 +49,7 @@ data JobView is Json {
   pilot: Named?,
   assigned_at: Moment?,
   boarded_at: Moment?,
+  boarding_reported_at: Moment?,
   finished_at: Moment?,
   canceled_by: Named?,
   canceled_at: Moment?,
@@ -67,6 +72,7 @@ fn JobView.of(viewer: Viewer, everyone: Members, id: Str, job: Job) -> JobView {
   claim result.requested_at == job.requested_at
     and result.assigned_at == job.assignment?.at
     and result.boarded_at == job.boarded_at
+    and result.boarding_reported_at == job.boarding_reported_at
     and result.finished_at == job.finished_at
     and result.canceled_at == job.cancellation?.at
 
@@ -84,6 +90,7 @@ fn JobView.of(viewer: Viewer, everyone: Members, id: Str, job: Job) -> JobView {
     pilot: job.assignment.map(given => Named.of(everyone, given.pilot)),
     assigned_at: job.assignment?.at,
     boarded_at: job.boarded_at,
+    boarding_reported_at: job.boarding_reported_at,
     finished_at: job.finished_at,
     canceled_by: job.cancellation.map(cancellation => Named.of(everyone, cancellation.by)),
     canceled_at: job.cancellation?.at,
@@ -138,7 +145,7 @@ fn assign(caller: SignedIn<Text>, request: Request, id: Str) -> Response {
     viewer = access.permit(state, tx.user_id, :assign_job)
     job = viewer.job(state, id)
     dispatch.assign(edit state, id, tx.now) catch refusal {
-      if refusal is not :nobody_qualifies { fail conflict(refusal) }
+      if refusal is not :nobody_qualifies { fail error_for(refusal) }
       return http.json(409, json.encode(NoPilot.of(state, tx.members, job.movement, tx.now)))
     }
 
@@ -146,11 +153,20 @@ fn assign(caller: SignedIn<Text>, request: Request, id: Str) -> Response {
   })
 }
 
-fn board(caller: SignedIn<Text>, request: Request, id: Str) -> Response {
+data Boarding is Json { at: Moment? }
+
+fn board(
+  caller: SignedIn<Text>,
+  request: Request,
+  id: Str,
+  body: http.Body,
+  boarding: http.Later<Boarding>,
+) -> Response {
+  at = if body.bytes.trim().is_empty() { none } else { boarding.read().at }
   database.write(request, caller, (state, tx) => {
     viewer = access.permit(state, tx.user_id, :report_job)
     _ = viewer.job(state, id)
-    dispatch.board(edit state, id, tx.now) catch refusal { fail conflict(refusal) }
+    dispatch.board(edit state, id, tx.now, at) catch refusal { fail error_for(refusal) }
     job_response(viewer, state, tx.members, id)
   })
 }
@@ -159,7 +175,7 @@ fn finish(caller: SignedIn<Text>, request: Request, id: Str) -> Response {
   database.write(request, caller, (state, tx) => {
     viewer = access.permit(state, tx.user_id, :report_job)
     _ = viewer.job(state, id)
-    dispatch.finish(edit state, id, tx.now) catch refusal { fail conflict(refusal) }
+    dispatch.finish(edit state, id, tx.now) catch refusal { fail error_for(refusal) }
     job_response(viewer, state, tx.members, id)
   })
 }
@@ -169,13 +185,13 @@ fn cancel(caller: SignedIn<Text>, request: Request, id: Str) -> Response {
     viewer = access.permit(state, tx.user_id, :cancel_job)
     _ = viewer.job(state, id)
     cancellation = Cancellation { by: tx.user_id, at: tx.now }
-    dispatch.cancel(edit state, id, cancellation) catch refusal { fail conflict(refusal) }
+    dispatch.cancel(edit state, id, cancellation) catch refusal { fail error_for(refusal) }
     job_response(viewer, state, tx.members, id)
   })
 }
 
-fn conflict(refusal: Refusal) -> error.Error {
-  error.conflict("{refusal.message}", code: "{refusal}")
+fn error_for(refusal: Refusal) -> error.Error {
+  error.new(refusal.status, "{refusal.message}", code: "{refusal}")
 }
 
 fn job_response(viewer: Viewer, state: State, everyone: Members, id: Str) -> Response {

@@ -16,11 +16,13 @@ pub data Job {
   requested_at: Moment,
   assignment: Assignment? = none,
   boarded_at: Moment? = none,
+  boarding_reported_at: Moment? = none,  // only if the report gave its own time for boarding
   finished_at: Moment? = none,
   cancellation: Cancellation? = none,
 }
   where boarded_at is none or assignment is not none,
-    if finished_at is some(to) { boarded_at is some(from) and from <= to }
+    if finished_at is some(to) { boarded_at is some(from) and from <= to },
+    if boarding_reported_at is some(reported) { boarded_at is some(from) and from <= reported }
 
 pub type Status = open | assigned | underway | finished | canceled
 
@@ -50,6 +52,17 @@ pub fn Job.is_canceled_before_boarding(self) -> Bool {
   @cancellation is not none and @boarded_at is none
 }
 
+// Whether the pilot had this job at that time, which isn't in the future.
+pub fn Job.could_be_boarded_at(self, at: Moment, now: Moment) -> Bool {
+  @assignment is some(given) and given.at <= at <= min(now, @cancellation?.at else now)
+}
+
+// The time to record if the pilot finishes now, or none if they haven't boarded. They were aboard
+// when they reported boarding, so it's no earlier, even if the clock has been set back since.
+pub fn Job.finishing_time(self, now: Moment) -> Moment? {
+  max(now, try (@boarding_reported_at else @boarded_at))
+}
+
 // The time that the pilot was aboard, once that's over.
 pub fn Job.spell(self) -> Spell? { Spell { from: try @boarded_at, to: try @finished_at } }
 
@@ -59,6 +72,11 @@ pub fn Job.adds_to(self, earlier: Job) -> Bool {
     ..earlier,
     assignment: earlier.assignment else @assignment,
     boarded_at: earlier.boarded_at else @boarded_at,
+    boarding_reported_at: if earlier.boarded_at is none {
+      @boarding_reported_at
+    } else {
+      earlier.boarding_reported_at
+    },
     finished_at: earlier.finished_at else @finished_at,
     cancellation: earlier.cancellation else @cancellation,
   }

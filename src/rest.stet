@@ -118,6 +118,11 @@ fn WorkLimit.earliest_start(self, work: WorkLog, now: Moment, length: Minutes) -
   now
 }
 
+// Whether any job started at this time or later. The log never forgets its latest.
+pub fn WorkLog.has_start_since(self, since: Moment) -> Bool {
+  @spells.any(spell => spell.from >= since)
+}
+
 // Returns the log with one more spell, and without those that no rule can look back to any more.
 pub fn WorkLog.plus(self, latest: Spell) -> WorkLog {
   claim result.spells.last() == latest

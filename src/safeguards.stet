@@ -137,11 +137,11 @@ fn is_fit_to_board(before: State, after: State, tx: Tx) -> Bool {
     later = job else return true
     if later.boarded_at == was?.boarded_at { return true }
 
-    later.boarded_at == tx.now
-      and was?.held_pilot() == tx.user_id
+    later.boarded_at is some(boarded_at)
+      and was?.assignment?.pilot == tx.user_id
       and before.pilots.get(tx.user_id) is some(pilot)
       and after.port.licenses(pilot.license, later.movement.ship)
-      and after.port.rest.allow(pilot.work, tx.now, later.movement.expected_minutes)
+      and after.port.rest.allow(pilot.work, boarded_at, later.movement.expected_minutes)
   })
 }
 
@@ -174,15 +174,18 @@ fn turns_are_kept(before: State, after: State) -> Bool {
     later = pilot else return true
     earlier = was else return later.turn >= rotation.last_turn(before)
 
-    // `is_assigned_in_turn` covers a pilot who takes a job.
-    id = earlier.job else return later.job is not none or later.turn == earlier.turn
+    // A free pilot takes a job by being assigned it, or by reporting that they had boarded it.
+    id = earlier.job else {
+      return later.turn == if later.job is none { earlier.turn } else { rotation.last_turn(before) }
+    }
+
     job = after.jobs.get(id) else return false
     if job.is_canceled_before_boarding() { return job.assignment?.turn == later.turn }
     later.turn == earlier.turn
   })
 }
 
-// An earlier time for finishing would shorten a pilot's rest. `is_fit_to_board` covers boarding.
+// An earlier time for finishing would shorten a pilot's rest.
 fn steps_are_timely(before: State, after: State, now: Moment) -> Bool {
   after.jobs.all_changes(before.jobs, (_, was, job) => {
     later = job else return true
@@ -190,11 +193,18 @@ fn steps_are_timely(before: State, after: State, now: Moment) -> Bool {
 
     (later.assignment == earlier.assignment
         or (earlier.status() is :open and later.assignment?.at == now))
+      and (later.boarded_at == earlier.boarded_at or is_boarding_timely(earlier, later, now))
       and (later.finished_at == earlier.finished_at
-        or (earlier.boarded_at is some(boarded_at) and later.finished_at == max(now, boarded_at)))
+        or later.finished_at == earlier.finishing_time(now))
       and (later.cancellation == earlier.cancellation
         or (earlier.finished_at is none and later.cancellation?.at == now))
   })
+}
+
+fn is_boarding_timely(earlier: Job, later: Job, now: Moment) -> Bool {
+  at = later.boarded_at else return false
+  reported_at = later.boarding_reported_at else return earlier.status() is :assigned and at == now
+  reported_at == now and later.could_be_boarded_at(at, now)
 }
 
 // This doesn't ask access.stet, so that a slip there isn't made here too.

@@ -245,6 +245,66 @@ test "a step is recorded at the time that it's taken" {
     == broken
 }
 
+// Pia was given job 1 three hours ago, and it was canceled an hour ago.
+fn with_canceled_job() -> State {
+  var state = with_open_job()
+  dispatch.assign(edit state, "1", Moment.epoch() - 3h)
+  dispatch.cancel(edit state, "1", Cancellation { by: "dee", at: Moment.epoch() - 1h })
+  state
+}
+
+// Makes a valid late report, and then puts these times in it.
+fn report_late(edit state: State, at: Moment, reported_at: Moment? = Moment.epoch()) {
+  dispatch.board(edit state, "1", Moment.epoch(), at: Moment.epoch() - 1h)
+  state.edit_job("1", job => {
+    job = Job { ..job, boarded_at: at, boarding_reported_at: reported_at }
+  })
+}
+
+test "a late report is recorded as one, and is of a time at which the pilot had the job" {
+  now = Moment.epoch()
+  reports: List<(Moment, Moment?, Text)> = [
+    (now - 3h, now, ""),
+    (now - 3h - 1us, now, timely),
+    (now - 1h + 1us, now, timely),
+    (now - 2h, now - 1m, timely),
+    (now - 2h, none, timely),
+    (now, none, timely),
+  ]
+
+  for (at, reported_at, broken) in reports {
+    expect broken_rule(
+      with_canceled_job(),
+      "pia",
+      state => report_late(edit state, at, reported_at),
+    ) == broken
+  }
+
+  expect broken_rule(with_assigned_job(), "pia", state => state.edit_job("1", job => {
+    job.boarded_at = now + 1m
+  })) == timely
+
+  expect broken_rule(with_pilot_aboard(), "pia", state => state.edit_job("1", job => {
+    job.boarding_reported_at = now
+  })) == "a job's record is only added to"
+}
+
+test "a late report spends the turn, and needs rest as of boarding" {
+  now = Moment.epoch()
+  var before = with_canceled_job()
+  expect broken_rule(before, "pia", state => {
+    report_late(edit state, now - 2h)
+    state.edit_pilot("pia", pilot => { pilot.turn = 0 })
+  }) == "a turn changes only when it's taken or given back"
+
+  before.edit_pilot("pia", pilot => {
+    pilot.work = pilot.work.plus(Spell { from: now - 5h, to: now - 3h })
+  })
+
+  expect broken_rule(before, "pia", state => report_late(edit state, now - 2h))
+    == "only a job's own pilot boards, licensed and rested"
+}
+
 test "a job starts out open, and can't be canceled once it's finished" {
   expect broken_rule(staffed(), "ann", state => {
     state.jobs.put("1", new_job())

@@ -36,10 +36,12 @@ pub fn moment(time_of_day: Str, days_later: Int = 0) -> Moment {
   (time.parse("2027-03-02T{time_of_day}:00Z") else panic("that isn't a time")) + 24h * days_later
 }
 
-// A time in a reply, without the milliseconds that requests take.
-pub fn minute_of(reply: Reply, field: Str) -> Moment {
-  (time.parse(reply.text_at(field)) else panic("that isn't a time")).round_down(1m)
+pub fn time_of(reply: Reply, field: Str) -> Moment {
+  time.parse(reply.text_at(field)) else panic("that isn't a time")
 }
+
+// A time in a reply, without the milliseconds that requests take.
+pub fn minute_of(reply: Reply, field: Str) -> Moment { time_of(reply, field).round_down(1m) }
 
 pub fn set_clock(time_of_day: Str) {
   move_clock(moment(time_of_day) - Moment.from_ms(checkpoint().at))
