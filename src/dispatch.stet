@@ -2,7 +2,7 @@
 // Who may take a step is up to access.stet.
 import ./jobs { Assignment, Cancellation, Job }
 import ./pilots { Pilot }
-import ./rest { Spell }
+import ./rest { Minutes, Spell }
 import ./rotation
 import ./state { State }
 
@@ -216,4 +216,44 @@ pub fn assigned_and_canceled(take state: State, id: Str, cancellation: Cancellat
   assign(edit state, id, cancellation.at) catch _ { return state }
   cancel(edit state, id, cancellation) catch _ { return state }
   state
+}
+
+// Whoever is rested in `state`, for any job at any time, is rested for it in `other` too.
+pub spec fn rests_no_sooner(state: State, other: State) -> Bool {
+  every id: Text {
+    every start: Moment {
+      every length: Minutes {
+        if state.pilots.row(id) is some(pilot)
+            and state.port.rest.is_rested(pilot.work, start, length) {
+          other.pilots.row(id) is some(same) and other.port.rest.is_rested(same.work, start, length)
+        }
+      }
+    }
+  }
+}
+
+// This is here for its claim. A late report leaves nobody rested sooner than no report would.
+pub fn report_late_and_finish(edit state: State, id: Str, at: Moment, now: Moment, ends: Moment) {
+  claim rests_no_sooner(state, old state)
+
+  board(edit state, id, now, at)
+  finish(edit state, id, ends)
+}
+
+// So is this. Nor does it leave anyone rested sooner than a report that gave no time would.
+pub fn reported_both_ways(
+  state: State,
+  id: Str,
+  at: Moment,
+  now: Moment,
+  ends: Moment,
+) -> (State, State) {
+  claim if succeeds { rests_no_sooner(result.0, result.1) }
+
+  var late = copy state, plain = copy state
+  board(edit late, id, now, at)
+  finish(edit late, id, ends)
+  board(edit plain, id, now)
+  finish(edit plain, id, ends)
+  (late, plain)
 }

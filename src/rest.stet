@@ -135,6 +135,17 @@ pub fn WorkLog.plus(self, latest: Spell) -> WorkLog {
     result.spells.has(spell) or latest.to - spell.to >= 1m * longest_rule_minutes
   }
 
+  // Any period that a rule can look back to has all the work that it had, and the new spell's.
+  claim every opens: Int {
+    every closes: Int {
+      if opens >= latest.to.micros() - longest_rule_minutes * 60_000_000 {
+        work_in(result.spells, opens, closes)
+          == work_in(@spells, opens, closes)
+            + overlap(latest.from.micros(), latest.to.micros(), opens, closes)
+      }
+    }
+  }
+
   recent = @spells.filter(spell => latest.to - spell.to < 1m * longest_rule_minutes)
   WorkLog { spells: recent + [latest] }
 }
