@@ -48,6 +48,27 @@ test "a movement needs a real ship and a real length of time" {
   })
 }
 
+test "a movement starts in the years 2000 to 2099, in UTC" {
+  with_server(() => {
+    ann = appointed("ann", "agent")
+    for starts_at in [
+      "9999-12-31T23:59:59-05:00", "2099-12-31T23:59:59-05:00", "2100-01-01T00:00:00Z",
+      "2000-01-01T00:30:00+01:00", "1999-12-31T23:59:59.999999Z", "0000-01-01T00:00:00+05:00",
+    ] {
+      refused = ann.post("/jobs", movement(100, 60, starts_at))
+      expect refused.status() == 400 and refused.text_at("field") == "starts_at"
+    }
+
+    expect ann.get("/jobs").int_at("items.size") == 0
+    for starts_at in [
+      "2000-01-01T00:00:00Z", "1999-12-31T23:30:00-01:00", "2099-12-31T23:59:59Z",
+      "2099-12-31T23:59:59.999999Z",
+    ] {
+      expect ann.post("/jobs", movement(100, 60, starts_at)).status() == 201
+    }
+  })
+}
+
 test "an agent who keeps requesting and canceling is stopped for the day, and nobody else is" {
   set_time_limit(120s)
   with_server(() => {

@@ -90,7 +90,7 @@ pub fn line_seen_by(viewer: TestClient) -> Text {
   names.join(" ")
 }
 
-pub fn movement(length_m: Int, minutes: Int) -> Text {
+pub fn movement(length_m: Int, minutes: Int, starts_at: Str = "2027-03-01T10:00:00Z") -> Text {
   ship = json.object()
     .put("name", "Tern")
     .put("length_m", length_m)
@@ -101,7 +101,7 @@ pub fn movement(length_m: Int, minutes: Int) -> Text {
     .object("ship", ship)
     .put("from", "sea")
     .put("to", "berth 4")
-    .put("starts_at", "2027-03-01T10:00:00Z")
+    .put("starts_at", starts_at)
     .put("expected_minutes", minutes)
     .finish()
 }
