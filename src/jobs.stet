@@ -1,9 +1,14 @@
 // A job is one ship movement, and the record of what became of it.
+import time
 import ./licenses { Name, Ship }
 import ./rest { Minutes, Spell }
 
 // `starts_at` is the agent's plan. It's for people to read, and no rule depends on it.
 pub data Movement { ship: Ship, from: Name, to: Name, starts_at: Moment, expected_minutes: Minutes }
+
+// Whether a new job may start then, which is in the years 2000 to 2099 in UTC. Movement doesn't
+// require this, since some stored jobs are outside those years.
+pub fn is_allowed_start(at: Moment) -> Bool { 2000 <= time.date(at).year <= 2099 }
 
 // `turn` is the one that the pilot spent on the job.
 pub data Assignment { pilot: Text, at: Moment, turn: Int }

@@ -34,6 +34,11 @@ pub State is saved_state.Stored {
     kept_history = tx.keeps_rule("a job's record is only added to", history_is_kept(before, after))
     proved require kept_history
 
+    starts_allowed =
+      jobs.all_new_values(before.jobs, job => job.movement.starts_at, is_allowed_start)
+    kept_starts = tx.keeps_rule("a new job starts in the years 2000 to 2099", starts_allowed)
+    proved require kept_starts
+
     kept_order = tx.keeps_rule(
       "a job goes to the first pilot who qualifies, who goes to the back",
       is_assigned_in_turn(before, after, tx.now),

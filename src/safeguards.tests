@@ -63,6 +63,16 @@ test "a job's record is only added to" {
   })) == rule
 }
 
+test "a new job starts in the years 2000 to 2099, and a stored one needn't" {
+  var job = new_job(), before = staffed()
+  job.movement.starts_at = Moment.epoch() + 24h * 365 * each(-3_000, 0, 200, 9_000)
+  expect broken_rule(before, "ann", state => state.jobs.put("1", job))
+    == "a new job starts in the years 2000 to 2099"
+
+  before.jobs.put("1", job)
+  expect broken_rule(before, "dee", state => state.force("1", "pia")) == ""
+}
+
 test "an agent has at most 1,000 open jobs" {
   for (count, broken) in [(1_000, ""), (1_001, "You have too many open jobs.")] {
     expect broken_rule(

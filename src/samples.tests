@@ -1,4 +1,5 @@
 // Stored data for the tests that need no server.
+import time
 import ./jobs { Job, Movement }
 import ./licenses { LicenseClass, Ship }
 import ./pilots { Pilot }
@@ -31,7 +32,7 @@ pub fn new_job() -> Job {
     ship,
     from: "sea",
     to: "berth",
-    starts_at: Moment.epoch(),
+    starts_at: time.Date { year: 2027, month: 3, day: 1 }.start_of_day(),
     expected_minutes: 60,
   }
 

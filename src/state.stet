@@ -5,7 +5,7 @@ part safeguards
 import server/saved_state { Tx }
 import server/store
 import ./consistency
-import ./jobs { Job, Status }
+import ./jobs { is_allowed_start, Job, Status }
 import ./pilots { Pilot }
 import ./port_rules { PortRules }
 import ./rotation
