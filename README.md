@@ -62,7 +62,7 @@ The other reasons are `busy`, `not_licensed` and `on_leave`.
 | `GET /rules` | any role | Shows the port's rules |
 | `GET /pilots` | admin, dispatcher, pilot | Shows the line in order, and who is busy, resting or on leave |
 | `PUT /pilots/:id/leave` | dispatcher | Sets `on_leave` |
-| `POST /jobs` | agent | Requests a movement |
+| `POST /jobs` | agent | Requests a movement, whose `starts_at` is in the years 2000 to 2099 in UTC |
 | `GET /jobs`, `GET /jobs/:id` | any role | The history, newest first. Agents and pilots see only their own |
 | `POST /jobs/:id/assign` | dispatcher | Gives an open job to the next pilot who qualifies |
 | `POST /jobs/:id/board` | its pilot | Reports boarding, now or at an earlier time `at` |

@@ -7,7 +7,7 @@ import server/verbs { Verbs }
 import ./access { Viewer }
 import ./accounts
 import ./dispatch { Refusal }
-import ./jobs { Cancellation, Job, Movement, Status }
+import ./jobs { Cancellation, is_allowed_start, Job, Movement, Status }
 import ./licenses { Name, Ship }
 import ./paging { Page, PageSize }
 import ./pilots { Obstacle, Pilot }
@@ -120,11 +120,13 @@ fn show(caller: SignedIn<Text>, id: Str) -> JobView {
   JobView.of(viewer, database.members(), id, job)
 }
 
+type StartTime = Moment where is_allowed_start(it), "must be in the years 2000 to 2099, in UTC"
+
 data NewJob is Json {
   ship: Ship,
   from: Name,
   to: Name,
-  starts_at: Moment,
+  starts_at: StartTime,
   expected_minutes: Minutes,
 }
 

@@ -14,19 +14,27 @@ data Session is Json { id: Text, token: Text }
 data Named is Json { id: Text }
 data Job is Json { id: Text, pilot: Named? }
 data Jobs is Json { items: List<Job> }
+data OldJob is Json { id: Text, status: Text, starts_at: Text }
+data OldJobs is Json { items: List<OldJob> }
 data Line is Json { pilots: List<Named> }
 
 const port_rules: [u8] = embed "../port-rules.json"
+
+// What a build saved before there were late reports, a least length or a limit on start times. It
+// has Ann, Dee and Pia, and one open job that starts in the year 10000.
+const old_data = embed "old-data/"
+
 const password = "a long password"
 const pilot_count = 40
 const most_open_jobs = 1_000
 
 // Starts the server, and waits until it says that it's ready.
-fn start() -> exec.Child {
+fn start(folder: Setting = "data") -> exec.Child {
   program = settings.program("PROGRAM") else panic("PROGRAM isn't set")
   options = exec.Start {
     output: :pipe,
     settings: [
+      exec.EnvVar { name: "DATA", value: folder },
       exec.EnvVar { name: "ADMIN_NAME", value: "admin" },
       exec.EnvVar { name: "ADMIN_PASSWORD", value: password },
     ],
@@ -65,7 +73,7 @@ fn largest_movement() -> Text {
     .object("ship", ship)
     .put("from", name)
     .put("to", name)
-    .put("starts_at", "9999-12-31T23:59:59Z")
+    .put("starts_at", "2099-12-31T23:59:59.999999Z")
     .put("expected_minutes", 720)
     .finish()
 }
@@ -74,8 +82,25 @@ fn status_of(api: web.Client, path: Url, body: web.Body) -> u16 {
   api.send(path, web.Request { method: "POST", body }).status() else panic("there was no response")
 }
 
+fn check_old_data() {
+  io.make_folders("old-data")
+  for (name, contents) in old_data { io.save("old-data/{name}", contents) }
+  server = start("old-data")
+  (_, dispatcher) = sign_in("/login", "dee")
+  [job] = dispatcher.get_json<OldJobs>("/jobs").items else panic("the old job should be listed")
+  if job.starts_at != "+010000-01-01T04:59:59.000Z" { panic("the old job's start has changed") }
+  for (step, status) in [("assign", "assigned"), ("cancel", "canceled")] {
+    if dispatcher.post_json<OldJob>("/jobs/{job.id}/{step}", `{}`) != (OldJob { ..job, status }) {
+      panic("the old job should be {status}")
+    }
+  }
+
+  _ = exec.stop(server, :term, 10s)
+}
+
 fn main() {
   io.save("port-rules.json", port_rules)
+  check_old_data()
   var server = start()
   (_, admin) = sign_in("/login", "admin")
   agent = appoint(admin, "ann", `{"role":"agent"}`)
