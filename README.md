@@ -21,6 +21,10 @@ NOTES.md has the rules, and the choices that SPEC.md left open.
 `minutes_after_job` is the least rest after each job. Each of `work_limits` is the most work in any
 period of that length, up to 31 days. A license class has no limit on a measure that it leaves out.
 
+`rest` may also have `least_job_minutes`, from 1 to 44,640 and no more than any `max_work_minutes`. It's 1 if
+it's left out. Wherever rest is judged, a job counts as at least that long, whatever its `expected_minutes`.
+**Longer estimates are still taken on trust,** so a job that outlasts both can take its pilot over a work limit.
+
 ## Trying it
 
     call() { curl -s -X "$2" "127.0.0.1:8080$3" -H "Authorization: Bearer $1" ${4:+--json "$4"}; echo; }

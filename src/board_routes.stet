@@ -24,7 +24,7 @@ fn show_rules(caller: SignedIn<Text>) -> PortRules {
   state.port
 }
 
-// `resting_until` is when the pilot could take the shortest of jobs, if they can't yet.
+// `resting_until` is when the pilot could take a job of the port's least length, if they can't yet.
 data PilotView {
   id: Text,
   name: Text,
@@ -48,11 +48,12 @@ fn PilotView.of(
   claim if result.resting_until is some(at) { at > now }
   claim every later: Moment {
     if rest.is_ahead(later, now) {
-      rules.is_rested(pilot.work, later, 1) == ((result.resting_until else now) <= later)
+      rules.is_rested(pilot.work, later, rules.least_job_minutes)
+        == ((result.resting_until else now) <= later)
     }
   }
 
-  rested_at = rules.earliest_start(pilot.work, now, 1)
+  rested_at = rules.earliest_start(pilot.work, now, rules.least_job_minutes)
   PilotView {
     id,
     name: accounts.name_of(everyone, id),

@@ -2,7 +2,7 @@
 // Who may take a step is up to access.stet.
 import ./jobs { Assignment, Cancellation, Job }
 import ./pilots { Pilot }
-import ./rest { Minutes, Spell }
+import ./rest { Spell }
 import ./rotation
 import ./state { State }
 
@@ -220,14 +220,9 @@ pub fn assigned_and_canceled(take state: State, id: Str, cancellation: Cancellat
 
 // Whoever is rested in `state`, for any job at any time, is rested for it in `other` too.
 pub spec fn rests_no_sooner(state: State, other: State) -> Bool {
-  every id: Text {
-    every start: Moment {
-      every length: Minutes {
-        if state.pilots.row(id) is some(pilot)
-            and state.port.rest.is_rested(pilot.work, start, length) {
-          other.pilots.row(id) is some(same) and other.port.rest.is_rested(same.work, start, length)
-        }
-      }
+  state.port == other.port and every id: Text {
+    if state.pilots.row(id) is some(pilot) {
+      other.pilots.row(id) is some(same) and state.port.rest.rests_no_sooner(pilot.work, same.work)
     }
   }
 }
@@ -255,5 +250,13 @@ pub fn reported_both_ways(
   finish(edit late, id, ends)
   board(edit plain, id, now)
   finish(edit plain, id, ends)
+  prove rests_no_sooner(late, plain) by {
+    if state.jobs.row(id)?.assignment is some(given)
+        and late.pilots.row(given.pilot)?.work is some(more)
+        and plain.pilots.row(given.pilot)?.work is some(less) {
+      rest.longer_spell_needs_more_rest(state.port.rest, more, less)
+    }
+  }
+
   (late, plain)
 }

@@ -12,7 +12,18 @@ pub type Minutes = Int where 1 <= it <= longest_rule_minutes
 pub data WorkLimit is Json { max_work_minutes: Minutes, period_minutes: Minutes }
   where max_work_minutes <= period_minutes
 
-pub data RestRules is Json { minutes_after_job: Minutes, work_limits: List<WorkLimit> }
+pub data RestRules is Json {
+  minutes_after_job: Minutes,
+  work_limits: List<WorkLimit>,
+  least_job_minutes: Minutes = 1,
+}
+  where work_limits.all(limit => least_job_minutes <= limit.max_work_minutes),
+    "has a least_job_minutes that's above a max_work_minutes"
+
+// How long a job counts as until it's finished, given its agent's estimate.
+fn RestRules.counted_length(self, estimate: Minutes) -> Minutes {
+  max(estimate, @least_job_minutes)
+}
 
 // The time that a pilot spent on one ship.
 pub data Spell { from: Moment, to: Moment } where from <= to
@@ -34,7 +45,8 @@ fn WorkLimit.allows(self, work: WorkLog, start: Moment, length: Minutes) -> Bool
 }
 
 // The least rest has passed since every spell, and the job fits within every work limit.
-pub spec fn RestRules.is_rested(self, work: WorkLog, start: Moment, length: Int) -> Bool {
+pub spec fn RestRules.is_rested(self, work: WorkLog, start: Moment, estimate: Int) -> Bool {
+  length = max(estimate, @least_job_minutes)
   ends = start.micros() + length * 60_000_000
   (every spell in work.spells {
     start.micros() - spell.to.micros() >= @minutes_after_job * 60_000_000
@@ -45,25 +57,26 @@ pub spec fn RestRules.is_rested(self, work: WorkLog, start: Moment, length: Int)
     })
 }
 
-// Whether a pilot who has done this work may start a job of this length.
-pub fn RestRules.allow(self, work: WorkLog, start: Moment, length: Minutes) -> Bool {
-  claim result == @is_rested(work, start, length)
+// Whether a pilot who has done this work may start a job with this estimate.
+pub fn RestRules.allow(self, work: WorkLog, start: Moment, estimate: Minutes) -> Bool {
+  claim result == @is_rested(work, start, estimate)
 
   work.spells.all(spell => start - spell.to >= 1m * @minutes_after_job)
-    and @work_limits.all(limit => limit.allows(work, start, length))
+    and @work_limits.all(limit => limit.allows(work, start, @counted_length(estimate)))
 }
 
 // Returns the first moment that `allow` accepts, counting from `now`. It's none if the job by
 // itself is over a work limit. This is only for telling people, and doesn't decide anything.
-pub fn RestRules.earliest_start(self, work: WorkLog, now: Moment, length: Minutes) -> Moment? {
-  claim (result is none) == any limit in @work_limits { length > limit.max_work_minutes }
+pub fn RestRules.earliest_start(self, work: WorkLog, now: Moment, estimate: Minutes) -> Moment? {
+  claim (result is none) == any limit in @work_limits { estimate > limit.max_work_minutes }
   claim if result is some(at) { at >= now }
   claim every start: Moment {
     if is_ahead(start, now) {
-      @is_rested(work, start, length) == (result is some(at) and at <= start)
+      @is_rested(work, start, estimate) == (result is some(at) and at <= start)
     }
   }
 
+  length = @counted_length(estimate)
   var earliest = now
   if work.spells.last() is some(last) {
     earliest = max(earliest, last.to + 1m * @minutes_after_job)
@@ -182,17 +195,62 @@ pub proof fn rest_is_never_cut_short(
   }
 }
 
-// If the job takes no longer than expected, no period that includes any of it is over a limit.
+// A pilot with this work who is rested, for any job at any time, would be with the other work too.
+pub spec fn RestRules.rests_no_sooner(self, work: WorkLog, other: WorkLog) -> Bool {
+  every start: Moment {
+    every length: Minutes {
+      if @is_rested(work, start, length) { @is_rested(other, start, length) }
+    }
+  }
+}
+
+// If two logs differ only in when their last spell began, the longer one is rested no sooner.
+pub proof fn longer_spell_needs_more_rest(rules: RestRules, more: WorkLog, less: WorkLog) {
+  claim if more.spells.last() is some(long)
+      and less.spells.last() is some(short)
+      and long.from <= short.from
+      and long.to == short.to
+      and more.spells[..more.spells.size - 1] == less.spells[..less.spells.size - 1] {
+    rules.rests_no_sooner(more, less)
+  }
+}
+
+// No estimate gets a pilot a job that they'd be refused at the port's least length.
+pub proof fn no_estimate_beats_the_least(
+  rules: RestRules,
+  work: WorkLog,
+  now: Moment,
+  estimate: Minutes,
+) {
+  claim if rules.allow(work, now, estimate) { rules.allow(work, now, rules.least_job_minutes) }
+
+  spec least = rules.least_job_minutes
+  spec length = max(estimate, least)
+  prove every limit in rules.work_limits {
+    if limit.has_room(work, now, length) { limit.has_room(work, now, least) }
+  } by {
+    earlier_opening_adds_little(
+      work.spells,
+      limit.period_start(now, least),
+      limit.period_start(now, length),
+    )
+  }
+}
+
+// If the job takes no longer than expected, or than the port's least length, no period that
+// includes any of it is over a limit.
 pub proof fn no_period_is_overworked(
   rules: RestRules,
   work: WorkLog,
   now: Moment,
-  length: Minutes,
+  estimate: Minutes,
   job: Spell,
   limit: WorkLimit,
   opens: Int,
 ) {
-  require rules.allow(work, now, length) and rules.work_limits.has(limit)
+  spec length = max(estimate, rules.least_job_minutes)
+
+  require rules.allow(work, now, estimate) and rules.work_limits.has(limit)
   require job.from >= now and job.to.micros() - job.from.micros() <= length * 60_000_000
 
   spec closes = opens + limit.period_minutes * 60_000_000
@@ -217,6 +275,17 @@ proof fn earlier_work_fits(spells: [Spell], opens: Int, closes: Int, judged: Int
 
   if not spells.is_empty() {
     earlier_work_fits(spells[..spells.size - 1], opens, closes, judged)
+  }
+}
+
+// The same, for periods that have no end.
+proof fn earlier_opening_adds_little(spells: [Spell], earlier: Int, later: Int) {
+  require every i in 1..spells.size { spells[i - 1].to <= spells[i].from }
+  claim work_after(spells, earlier) - work_after(spells, later)
+    <= if spells.last() is some(last) { max(min(later, last.to.micros()) - earlier, 0) } else { 0 }
+
+  if not spells.is_empty() {
+    earlier_opening_adds_little(spells[..spells.size - 1], earlier, later)
   }
 }
 

@@ -63,7 +63,7 @@ fn timesheet_allows(rules: RestRules, past: [Bool], length: Int) -> Bool {
   if past.last_items(rules.minutes_after_job).has(true) { return false }
 
   var sheet = copy past
-  for _ in 0..length {
+  for _ in 0..max(length, rules.least_job_minutes) {
     sheet.push(true)
     for limit in rules.work_limits {
       worked = sheet.last_items(limit.period_minutes).count(busy => busy)
@@ -74,13 +74,20 @@ fn timesheet_allows(rules: RestRules, past: [Bool], length: Int) -> Bool {
   true
 }
 
-test "the rules agree with a timesheet" (rest: Few, limits: Limits, stints: Stints, length: Few) {
+test "the rules agree with a timesheet" (
+  rest: Few,
+  limits: Limits,
+  stints: Stints,
+  length: Few,
+  least: Few,
+) {
   rules = RestRules {
     minutes_after_job: rest,
     work_limits: limits.map(((most, spare)) => WorkLimit {
       max_work_minutes: most,
       period_minutes: most + 3 * spare,
     }),
+    least_job_minutes: min(least, limits.map(limit => limit.0).min() else least),
   }
 
   var work = WorkLog {}, sheet = List<Bool>()

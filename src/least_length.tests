@@ -1,0 +1,91 @@
+// The port's least length for a job, which stops an agent from understating one.
+import server/scenarios { TestClient, kill, move_clock, run_command, start, write_file }
+import ./scenes {
+  appointed, board_at, dispatched, licensed, minute_of, moment, requested, set_clock, time_of,
+  twelve_hour_rules, with_rules,
+}
+
+with scenarios
+
+fn rules_with(least: Int?) -> Text {
+  minutes = least else return twelve_hour_rules
+  twelve_hour_rules.replace(`"work_limits"`, "\"least_job_minutes\": {minutes}, \"work_limits\"")
+}
+
+// The pilot works from 09:00 to 19:00, without the extra milliseconds that requests take.
+fn work_ten_hours(agent: TestClient, dispatcher: TestClient, pilot: TestClient) {
+  job = dispatched(agent, dispatcher, 600)
+  set_clock("19:00")
+  ends = time_of(agent.get(requested(agent, 100, 1)), "requested_at")
+  move_clock(-30s)  // The store's time stands still until the clock has caught up.
+  expect board_at(pilot, job, ends - 10h).status() == 200
+  expect time_of(pilot.post("{job}/finish", ""), "finished_at") == ends
+}
+
+test "a short estimate counts as the port's least length" {
+  least: Int? = each(none, some(120), some(180))
+  with_rules(rules_with(least), () => {
+    (agent, dispatcher) = (appointed("ann", "agent"), appointed("dee", "dispatcher"))
+    work_ten_hours(agent, dispatcher, licensed("pia", "senior"))
+    set_clock("21:01")
+    job = requested(agent, 100, 5)
+    reply = dispatcher.post("{job}/assign", "")
+    expect agent.get(job).int_at("expected_minutes") == 5
+    if least != 180 {
+      expect reply.text_at("pilot.name") == "pia"
+      return
+    }
+
+    expect reply.status() == 409 and reply.json_at("pilots.0.reasons") == `["needs_rest"]`
+    rested_at = moment("07:00", days_later: 1)
+    expect minute_of(reply, "pilots.0.rested_at") == rested_at
+    expect minute_of(dispatcher.get("/pilots"), "pilots.0.resting_until") == rested_at
+  })
+}
+
+test "the least length counts at boarding too" {
+  with_rules(rules_with(none), () => {
+    (agent, dispatcher) = (appointed("ann", "agent"), appointed("dee", "dispatcher"))
+    pia = licensed("pia", "senior")
+    work_ten_hours(agent, dispatcher, pia)
+    set_clock("21:01")
+    job = dispatched(agent, dispatcher, 5)
+
+    write_file("port-rules.json", rules_with(180))
+    start([])
+    set_clock("22:00")
+    for reply in [pia.post("{job}/board", ""), board_at(pia, job, moment("21:30"))] {
+      expect reply.text_at("error") == "needs_rest"
+    }
+  })
+}
+
+test "finished work counts at its real length" {
+  with_rules(rules_with(600), () => {
+    (agent, dispatcher) = (appointed("ann", "agent"), appointed("dee", "dispatcher"))
+    pia = licensed("pia", "senior")
+    job = dispatched(agent, dispatcher, 5)
+    set_clock("10:00")
+    expect board_at(pia, job, moment("09:00")).status() == 200
+    expect pia.post("{job}/finish", "").status() == 200
+    set_clock("12:01")
+    expect dispatcher.post("{requested(agent, 100, 5)}/assign", "").status() == 200
+  })
+}
+
+test "the service starts only with a least length that a pilot could work, and shows it" {
+  with_rules(rules_with(none), () => {
+    agent = appointed("ann", "agent")
+    expect agent.get("/rules").int_at("rest.least_job_minutes") == 1
+    kill()
+    for least in [0, 721] {
+      write_file("port-rules.json", rules_with(least))
+      ended = run_command("")
+      expect ended.exit_code == 2 and ended.stderr.contains("least_job_minutes")
+    }
+
+    write_file("port-rules.json", rules_with(720))
+    start([])
+    expect agent.get("/rules").int_at("rest.least_job_minutes") == 720
+  })
+}
