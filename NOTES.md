@@ -1,7 +1,9 @@
 # Notes
 
 ## Open questions about the spec
-None.
+- **Should time aboard count if its late report is refused?** It doesn't. Until a pilot reports on a canceled
+  job, they count as free and rested, and once they've boarded another, it's too late. Time is also lost if
+  their license or the port's rules have changed against the job.
 
 ## What must always hold
 1. No pilot is given a job, or boards a ship, without the rest that the port requires, whoever asks.

@@ -97,16 +97,18 @@ unreadable time gets 400, and otherwise the first of these that applies:
 
 **Proved for every route,** and checked again on each change as it runs (src/safeguards.stet):
 - A job goes only to the first pilot in line who is free, licensed, rested and not on leave, and they go
-  to the back. A pilot boards only if they're licensed and rested at that moment.
+  to the back. A boarding is recorded only if the pilot is licensed now, and was rested when they boarded.
 - A job's record is only added to. Its steps come in order, and each is recorded at the time of its
-  request, except that finishing is never recorded as earlier than boarding.
+  request, with two exceptions. A late report records its own time, and a time of boarding at which the pilot
+  had the job. Finishing is never recorded as earlier than the report of boarding.
+- A new job's `starts_at` has passed the check of its year. That this allows just 2000 to 2099 is only tested.
 - Only an agent requests a job, only a dispatcher assigns it or sets leave, only its pilot boards and
   finishes, and only its agent or a dispatcher cancels it.
 - Only an admin gives licenses and roles, apart from the admin who comes from the settings. Nobody who is
   signed in changes the port's rules, and no pilot is forgotten.
 - Nobody has two jobs. Finishing logs the time aboard as work, and nothing else changes a pilot's log.
 - A cancellation before boarding gives back the turn that was spent. Nothing else moves a turn, apart from
-  taking a job.
+  taking a job or reporting a canceled one late, and both send the pilot to the back.
 
 The last two are proved of data that's consistent (src/consistency.stet). A new store is, and every route
 is proved to keep it so, but nothing checks data that came from elsewhere. In consistent data, no two pilots
@@ -116,30 +118,36 @@ finished within 31 days of their latest.
 **Proved of the functions that the routes call:**
 - "Rested" means that the least rest has passed since every job that the pilot has finished, and that, by
   the work that's logged, no period that includes the new job goes over a work limit, provided that it
-  takes no longer than its agent said. The log never forgets a job that a limit looks back to.
-- A valid step isn't refused. An open job is refused only if nobody qualifies, and an assigned pilot only if
-  they're no longer licensed or rested. A pilot who is aboard can finish, and a job that isn't over can be
-  canceled. A step that's refused changes nothing. The route can still refuse a caller whose role has
-  ended, even a pilot who is aboard, or a change that can't be saved.
-- Each role is allowed just the actions that the table above lists for it.
+  takes no longer than its agent said, or than the port's least length. The log never forgets a job that a
+  limit looks back to.
+- No estimate makes a pilot count as rested who wouldn't be for a job of the port's least length.
+- Reporting boarding late and then finishing leaves nobody rested sooner, for any job, than making no report
+  would, or than making the same reports without `at`.
+- A valid step isn't refused. An open job is refused only if nobody qualifies, an assigned pilot who gives no
+  time only if they're no longer licensed or rested, and a late report just if a row of its table applies. A
+  pilot who is aboard can finish, and a job that isn't over can be canceled. A step that's refused changes
+  nothing. The route can still refuse a caller whose role has ended, even a pilot who is aboard, or a change
+  that can't be saved.
+- Each role is allowed just the actions that the table of routes lists for it.
 - Every route that replies with a job does so only for its agent, its pilot, a dispatcher or an admin.
   Looking up a job by its id gives the same answer, or the same refusal, whether or not someone else's exists.
 - A job's reply has the ship, places, ids and times that were recorded, each in its own field.
 - A refusal lists each pilot in line with exactly the reasons that apply. Its `rested_at` is the first moment
-  that they're rested for that job, and the line's `resting_until` is the same for a job of one minute.
+  that they're rested for that job, and the line's `resting_until` is the same for one of the least length.
 - Giving someone another role tells the store to withhold the responses that it kept for their retries.
 
 **Where the proofs stop.** They take the store, sign-in and the clock on trust. To them a pilot is an account,
-and work is what that account has reported, so they don't cover unreported time or a second account.
-They're about calls that don't panic, and a request that does panic saves nothing. Those about replies end at
-the record that's turned into JSON. A new route that built a job's reply without `JobView.of`, or set a role
-without `give_role`, would be outside the proof of who sees a job, or of withholding.
+and work is what that account has reported, so they don't cover unreported time, an `at` that isn't true or a
+second account. They're about calls that don't panic, and a request that does panic saves nothing. Those about
+replies end at the record that's turned into JSON. A new route that built a job's reply without `JobView.of`,
+or set a role without `give_role`, would be outside the proof of who sees a job, or of withholding.
 
 **Only checked at run time:** an agent's limits of 1,000 open jobs and 2,000 requests a day.
 
 **Only tested:**
 - That each route asks for the right action as the real caller, passes on the right job and time, and saves
   the movement, role, license or leave that was sent.
+- Which refusal a late report gets, and that data from an earlier build still opens.
 - That a list has just the jobs that fit its filters, in order, and that people's names in replies are right.
 - That no reply to another agent or pilot depends on whether an agent's open job exists, and that a
   retry after a change of role shows nothing.
