@@ -1,9 +1,7 @@
 # Notes
 
 ## Open questions about the spec
-- **Should time aboard count if its late report is refused?** It doesn't. Until a pilot reports on a canceled
-  job, they count as free and rested, and once they've boarded another, it's too late. Time is also lost if
-  their license or the port's rules have changed against the job.
+None.
 
 ## What must always hold
 1. No pilot is given a job, or boards a ship, without the rest that the port requires, whoever asks.
@@ -19,6 +17,12 @@
 7. No estimate gets a pilot a job that they'd be refused at the port's least length.
 8. A late report of boarding can only add to a pilot's work. It never makes anyone rested sooner, or gives
    a pilot two jobs.
+9. If all goes as a forecast assumes, assigning each job at its `call_at` gives it to the pilot shown, and
+   nobody qualified for it sooner once it was due.
+10. Asking for a forecast changes nothing and reserves nobody. Looking further ahead never changes a call
+    that a shorter look shows.
+11. A forecast never shows an agent or a pilot the id, ship or people of a job that isn't theirs. The times
+    that it shows them may depend on such jobs.
 
 ## Other rules
 - The port's rest rules are a least rest after each job, and any number of limits of the form "at most so
@@ -42,7 +46,12 @@
 - Wherever rest is judged, a job counts at the agent's `expected_minutes` or the port's `least_job_minutes`,
   whichever is more. Once it's finished, it counts at its real length, whether that's longer or shorter.
   A job that's longer than a limit can never be assigned.
-- A job's `starts_at` is only for people to read. Dispatchers choose which open job to assign, and when.
+- Only the forecast goes by a job's `starts_at` and the port's `notice_minutes`. Dispatchers choose which
+  open job to assign, and when, and a pilot may board at once.
+- A job that's overdue stays in the forecast, due now, until it's assigned or canceled.
+- A pilot's `next_call_at` is for a job that's still open, so a job that they already have isn't a call.
+- A job's `pilots` are as they'd be when its turn comes to be tried, so they count the calls for jobs ahead
+  of it at the same moment. With nobody in the line, it's an empty list.
 - A change to the port's file applies from the next start, to past work too. A class that it drops covers
   no ship. A pilot whose license or rest no longer allows their job can't board it.
 - Whether a pilot has boarded another job since this one was assigned goes by the other's `boarded_at`, and
@@ -57,6 +66,9 @@
 - A token lasts for 30 days at most, and then its owner has to sign in again.
 
 ## Limits
+- Time aboard doesn't count if its late report is refused. Until a pilot reports on a canceled job, they count
+  as free and rested, and once they've boarded another, it's too late. Time is also lost if their license or
+  the port's rules have changed against the job.
 - The server's times stand, even if its clock is wrong. Setting it back during a job takes that much off the
   pilot's work, and a job that's finished while it's a year fast keeps its pilot resting for that year.
 - There's no password reset, so someone who forgets theirs needs a new account. Nothing checks for second
