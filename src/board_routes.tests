@@ -1,7 +1,7 @@
-import server/scenarios { kill, start }
+import server/scenarios { kill, run_command, start, write_file }
 import ./scenes {
   appointed, id_of, joined, license, licensed, line_seen_by, logged_in, mark_leave, requested,
-  with_server,
+  rules_with_notice, with_server,
 }
 
 with scenarios
@@ -15,6 +15,25 @@ test "the port's rules come from its file, each time the server starts" {
     kill()
     start(["PORT_RULES=stricter.json"])
     expect agent.get("/rules").int_at("rest.minutes_after_job") == 480
+  })
+}
+
+test "the service starts only with a notice of 0 to 1,440 whole minutes, and shows it" {
+  with_server(() => {
+    agent = appointed("ann", "agent")
+    expect agent.get("/rules").int_at("notice_minutes") == 0
+    kill()
+    for notice in ["-1", "1441", "1.5", `"60"`, "null"] {
+      write_file("port-rules.json", rules_with_notice(notice))
+      ended = run_command("")
+      expect ended.exit_code == 2 and ended.stderr.contains("notice_minutes")
+    }
+
+    for notice in [1_440, 0] {
+      write_file("port-rules.json", rules_with_notice("{notice}"))
+      start([])
+      expect agent.get("/rules").int_at("notice_minutes") == notice
+    }
   })
 }
 

@@ -8,7 +8,14 @@ type LicenseClasses = List<LicenseClass>
   where it.all(class => it.count(other => other.name == class.name) == 1),
     "has two classes with one name"
 
-pub data PortRules is Json { rest: RestRules, license_classes: LicenseClasses }
+type NoticeMinutes = Int where 0 <= it <= 1_440
+
+pub data PortRules is Json {
+  rest: RestRules,
+  license_classes: LicenseClasses,
+  // The time from a pilot's call to boarding. Only the forecast uses it.
+  notice_minutes: NoticeMinutes = 0,
+}
 
 // What a new store has until the file's rules are saved. Nobody is licensed under these.
 pub const unset = PortRules {

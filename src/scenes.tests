@@ -20,6 +20,11 @@ pub fn with_server(scene: fn()) { with_rules(usual_rules, scene) }
 // Two hours' rest after a job, and at most twelve hours' work in a day.
 pub const twelve_hour_rules: Text = usual_rules.replace("600", "720")
 
+// The same, with this JSON as the port's `notice_minutes`.
+pub fn rules_with_notice(minutes: Str) -> Text {
+  twelve_hour_rules.replace(`"rest"`, "\"notice_minutes\": {minutes}, \"rest\"")
+}
+
 pub fn with_rules(rules: Str, scene: fn()) {
   // Eight hours' rest, and no junior class.
   stricter = usual_rules.replace("120", "480").replace("junior", "cadet")
