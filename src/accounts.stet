@@ -31,6 +31,12 @@ pub fn name_of(everyone: members.Members, id: Str) -> Text {
   member.name
 }
 
+pub data Named { id: Text, name: Text }
+
+pub fn Named.of(everyone: members.Members, id: Str) -> Named {
+  Named { id, name: name_of(everyone, id) }
+}
+
 fn show_caller(caller: SignedIn<Text>) -> Person {
   Person.of(database.state(), error.found(database.members().get(caller.id)))
 }

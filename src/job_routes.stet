@@ -5,15 +5,13 @@ import server/http { Created, Reply, Request, Response, SignedIn }
 import server/members { Members }
 import server/verbs { Verbs }
 import ./access { Viewer }
-import ./accounts
+import ./accounts { Named }
 import ./dispatch { Refusal }
 import ./jobs { Cancellation, is_allowed_start, Job, Movement, Status }
 import ./licenses { Name, Ship }
 import ./paging { Page, PageSize }
-import ./pilots { Obstacle, Pilot }
-import ./port_rules { PortRules }
+import ./passed_over { PassedOver }
 import ./rest { Minutes, WorkLog }
-import ./rotation
 import ./state { database, listing_key, State }
 
 pub fn add_routes(edit router: http.Router<Text>) {
@@ -28,12 +26,6 @@ pub fn add_routes(edit router: http.Router<Text>) {
   router.with(http.Options { ignores_unknown_names: true }, group => {
     group.write("POST /jobs/:id/board", board)
   })
-}
-
-data Named { id: Text, name: Text }
-
-fn Named.of(everyone: Members, id: Str) -> Named {
-  Named { id, name: accounts.name_of(everyone, id) }
 }
 
 data JobView is Json {
@@ -205,49 +197,10 @@ fn job_response(viewer: Viewer, state: State, everyone: Members, id: Str) -> Res
 // The usual fields of an error, and then what stops each pilot in the line.
 data NoPilot is Json { error: Text, message: Text, pilots: List<PassedOver> }
 
-// `rested_at` comes with `needs_rest`, unless no rest would be enough for a job this long. It goes
-// by finished work, so it will move if the pilot is also busy.
-data PassedOver { id: Text, name: Text, reasons: List<Obstacle>, rested_at: Moment? }
-
-fn PassedOver.of(
-  everyone: Members,
-  id: Str,
-  pilot: Pilot,
-  port: PortRules,
-  movement: Movement,
-  now: Moment,
-) -> PassedOver {
-  claim result.id == id and result.reasons == pilot.obstacles(port, movement, now)
-  claim if not result.reasons.has(:needs_rest) { result.rested_at is none }
-
-  // A dispatcher who waits until `rested_at` finds the pilot rested for this job, and no sooner.
-  claim every later: Moment {
-    if result.reasons.has(:needs_rest) and rest.is_ahead(later, now) {
-      port.rest.is_rested(pilot.work, later, movement.expected_minutes)
-        == (result.rested_at is some(at) and at <= later)
-    }
-  }
-
-  reasons = pilot.obstacles(port, movement, now)
-  rested_at = if reasons.has(:needs_rest) {
-    port.rest.earliest_start(pilot.work, now, movement.expected_minutes)
-  } else {
-    none
-  }
-
-  PassedOver { id, name: accounts.name_of(everyone, id), reasons, rested_at }
-}
-
 fn NoPilot.of(state: State, everyone: Members, movement: Movement, now: Moment) -> NoPilot {
-  spec line = rotation.line(state)
-  claim result.pilots.size == line.size
-  claim every i in 0..line.size {
-    result.pilots[i] == PassedOver.of(everyone, line[i].0, line[i].1, state.port, movement, now)
-  }
+  claim result.pilots == passed_over.whole_line(state, everyone, movement, now)
 
-  pilots = rotation.line(state)
-    .map(((id, pilot)) => PassedOver.of(everyone, id, pilot, state.port, movement, now))
-
+  pilots = passed_over.whole_line(state, everyone, movement, now)
   message = if not state.port.rest.allow(WorkLog {}, now, movement.expected_minutes) {
     "the job is longer than the rest rules let any pilot work"
   } else if pilots.is_empty() {
