@@ -22,7 +22,7 @@ pub fn stored_job(state: State, id: Str) -> Job {
   state.jobs.get(id) else panic("the caller has found this job")
 }
 
-fn stored_pilot(state: State, id: Str) -> Pilot {
+pub fn stored_pilot(state: State, id: Str) -> Pilot {
   state.pilots.get(id) else panic("a pilot is never forgotten")
 }
 

@@ -3,7 +3,7 @@ import time
 import ./licenses { Name, Ship }
 import ./rest { Minutes, Spell }
 
-// `starts_at` is the agent's plan. It's for people to read, and no rule depends on it.
+// `starts_at` is the agent's plan. The forecast goes by it, but no step of a job does.
 pub data Movement { ship: Ship, from: Name, to: Name, starts_at: Moment, expected_minutes: Minutes }
 
 // Whether a new job may start then, which is in the years 2000 to 2099 in UTC. Movement doesn't

@@ -21,7 +21,7 @@ pub data RestRules is Json {
     "has a least_job_minutes that's above a max_work_minutes"
 
 // How long a job counts as until it's finished, given its agent's estimate.
-fn RestRules.counted_length(self, estimate: Minutes) -> Minutes {
+pub fn RestRules.counted_length(self, estimate: Minutes) -> Minutes {
   max(estimate, @least_job_minutes)
 }
 
@@ -66,7 +66,7 @@ pub fn RestRules.allow(self, work: WorkLog, start: Moment, estimate: Minutes) ->
 }
 
 // Returns the first moment that `allow` accepts, counting from `now`. It's none if the job by
-// itself is over a work limit. This is only for telling people, and doesn't decide anything.
+// itself is over a work limit. This is only for looking ahead, and doesn't decide who gets a job.
 pub fn RestRules.earliest_start(self, work: WorkLog, now: Moment, estimate: Minutes) -> Moment? {
   claim (result is none) == any limit in @work_limits { estimate > limit.max_work_minutes }
   claim if result is some(at) { at >= now }
