@@ -9,6 +9,7 @@ pub type Action =
   | see_line
   | set_leave
   | see_jobs
+  | see_forecast
   | request_job
   | assign_job
   | report_job
@@ -17,6 +18,7 @@ pub type Action =
 table may(role: Role, action: Action) -> Bool {
   :unassigned                     | _                         => false
   _                               | :see_rules or :see_jobs   => true
+  _                               | :see_forecast             => true
   :admin                          | :manage_people            => true
   :admin or :dispatcher or :pilot | :see_line                 => true
   :dispatcher                     | :set_leave or :assign_job => true
@@ -30,7 +32,7 @@ table may(role: Role, action: Action) -> Bool {
 spec fn is_listed_for(action: Action, role: Role) -> Bool {
   match action {
     :manage_people => role is :admin
-    :see_rules | :see_jobs => role is :admin | :dispatcher | :agent | :pilot
+    :see_rules | :see_jobs | :see_forecast => role is :admin | :dispatcher | :agent | :pilot
     :see_line => role is :admin | :dispatcher | :pilot
     :set_leave | :assign_job => role is :dispatcher
     :request_job => role is :agent
@@ -40,7 +42,7 @@ spec fn is_listed_for(action: Action, role: Role) -> Bool {
 }
 
 // Someone whose role allows what they asked to do.
-pub check Viewer { id: Text, role: Role }
+pub check Viewer { pub readonly id: Text, role: Role }
 
 // Call this in the same read or change as the action, so that a role that has just been taken away
 // can't be used.
@@ -64,6 +66,12 @@ fn Viewer.sees_every_job(self) -> Bool { @role is :admin | :dispatcher }
 pub fn Viewer.whose_jobs(self) -> Text {
   if @sees_every_job() { "" } else { @id }
 }
+
+// Whether the forecast names pilots to this viewer. Those who are passed over are on other jobs.
+pub fn Viewer.sees_forecast_pilots(self) -> Bool { @sees_every_job() }
+
+// Whether the forecast gives this viewer just their next call, in place of a list of jobs.
+pub fn Viewer.sees_only_next_call(self) -> Bool { @role is :pilot }
 
 // "Agents and pilots see only their own jobs."
 pub spec fn Viewer.is_entitled_to(self, job: Job) -> Bool {

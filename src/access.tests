@@ -54,8 +54,10 @@ test "an agent who becomes a pilot no longer sees the jobs that they requested" 
   })
 }
 
+// A job that Jo could be called for may move their forecasts, so this one is too big, or far off.
 test "no reply to another agent or pilot depends on an agent's job" {
   set_time_limit(5m)
+  secret = each(movement(200, 60), movement(100, 60, "2027-04-01T10:00:00Z"))
   two_worlds.run(with_server, worlds => {
     (ann, bob, jo) =
       (appointed("ann", "agent"), appointed("bob", "agent"), licensed("jo", "junior"))
@@ -63,8 +65,34 @@ test "no reply to another agent or pilot depends on an agent's job" {
     _ = worlds.secretly(
       owner: ann,
       outsiders: [bob, jo, joined("stranger"), anonymous()],
-      () => ann.post("/jobs", movement(100, 60)),
+      () => ann.post("/jobs", secret),
     )
     worlds.also_get(["/jobs?limit=1", "/jobs?status=open", "/jobs?person={id_of(ann)}"])
+  })
+}
+
+test "a job that moves other people's forecasts doesn't show them whose it is, or what ship" {
+  set_time_limit(5m)
+  two_worlds.run(with_server, worlds => {
+    (ann, cy) = (appointed("ann", "agent"), appointed("cy", "agent"))
+    (bob, jo) = (appointed("bob", "agent"), licensed("jo", "junior"))
+    _ = requested(bob, 100, 60)
+    start = "2027-03-01T09:30:00Z"
+    secret = worlds.secretly_either(
+      owner: ann,
+      outsiders: [bob, jo, joined("stranger"), anonymous()],
+      () => ann.post("/jobs", movement(100, 60, start)),
+      () => cy.post(
+        "/jobs",
+        movement(120, 60, start).replace("Tern", "Skua").replace("sea", "dock"),
+      ),
+    )
+
+    (bobs, jos) = (bob.get("/forecast"), jo.get("/forecast"))
+    expect bobs.int_at("jobs.0.late_minutes") == 150
+    expect jos.text_at("next_call_at") == "2027-03-01T09:30:00.000Z"
+    for hidden in [secret.text_at("id"), id_of(jo)] {
+      expect not bobs.body.contains(hidden) and not jos.body.contains(hidden)
+    }
   })
 }

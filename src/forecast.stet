@@ -23,6 +23,7 @@ pub fn entries(state: State, now: Moment, until: Moment) -> List<Entry> {
   var play = Play.new(state, now, until)
   while play.next_step() is some((at, step)) and at <= until {
     match step {
+      // allow(lost-edit): a forecast saves nothing.
       :finish(id) => play.finish(id, at)
       :assign(index) => play.assign(index, at)
     }

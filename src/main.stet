@@ -12,6 +12,7 @@ import server/rules
 import server/saved_state
 import ./accounts
 import ./board_routes
+import ./forecast_routes
 import ./job_routes
 import ./people
 import ./port_rules
@@ -22,6 +23,7 @@ fn add_routes(edit router: http.Router<Text>) {
   people.add_routes(edit router)
   board_routes.add_routes(edit router)
   job_routes.add_routes(edit router)
+  forecast_routes.add_routes(edit router)
   router.health("/healthz", () => true)
 }
 

@@ -29,6 +29,7 @@ test "each route refuses the roles that README.md doesn't list for it" {
       ("POST", "/jobs", movement(100, 60), "agent"),
       ("POST", "{job}/assign", "", "dispatcher"),
       ("GET", "/jobs", "", "admin dispatcher agent pilot"),
+      ("GET", "/forecast", "", "admin dispatcher agent pilot"),
       ("GET", job, "", "admin dispatcher agent pilot"),
       ("POST", "{job}/board", "", "pilot"),
       ("POST", "{job}/finish", "", "pilot"),
@@ -70,7 +71,10 @@ fn set_up_customer(name: Str) -> Customer {
 
 test "each route keeps agents apart" {
   set_time_limit(5m)
-  access_test.run(with_server, set_up_customer)
+
+  // A forecast's times may depend on other agents' jobs. access.tests checks that nothing else
+  // does.
+  access_test.run(with_server, set_up_customer, [:shared_reply("GET /forecast")])
 }
 
 // This sends thousands of generated requests, and fails if one breaks a rule in safeguards.stet,

@@ -1,0 +1,99 @@
+// The route for the forecast, and what each role is shown of it.
+import json { Json }
+import server/http { Request, Response, SignedIn }
+import server/members { Members }
+import server/verbs { Verbs }
+import ./access { Viewer }
+import ./accounts { Named }
+import ./forecast { Entry }
+import ./licenses { Ship }
+import ./passed_over { PassedOver }
+import ./state { database }
+
+pub fn add_routes(edit router: http.Router<Text>) {
+  // A long forecast gives way to other requests, where it would otherwise be stopped for them.
+  router.with(http.Options { slow: :finish }, group => { group.read("GET /forecast", show) })
+}
+
+data EntryView {
+  id: Text,
+  ship: Ship,
+  starts_at: Moment,
+  due_at: Moment,
+  pilot: Named?,
+  call_at: Moment?,
+  boards_at: Moment?,
+  finishes_at: Moment?,
+  late_minutes: Int?,
+  pilots: List<PassedOver>?,
+}
+
+fn EntryView.of(viewer: Viewer, everyone: Members, entry: Entry) -> EntryView {
+  proved require viewer.is_entitled_to(entry.job)
+
+  movement = entry.job.movement
+  var view = EntryView {
+    id: entry.id,
+    ship: movement.ship,
+    starts_at: movement.starts_at,
+    due_at: entry.due_at,
+    pilot: none,
+    call_at: entry.call?.at,
+    boards_at: entry.call?.boards_at,
+    finishes_at: entry.call?.finishes_at,
+    late_minutes: entry.call.map(call => (call.boards_at - movement.starts_at) / 1m),
+    pilots: none,
+  }
+
+  if viewer.sees_forecast_pilots() {
+    view.pilot = entry.call.map(call => Named.of(everyone, call.pilot))
+    if entry.refused_in is some(state) {
+      view.pilots = passed_over.whole_line(state, everyone, movement, entry.due_at)
+    }
+  }
+
+  view
+}
+
+data ForecastView is Json {
+  as_of: Moment,
+  until: Moment,
+  jobs: List<EntryView>? = none,
+  next_call_at: Moment? = none,
+}
+
+fn ForecastView.of(
+  viewer: Viewer,
+  everyone: Members,
+  entries: [Entry],
+  as_of: Moment,
+  until: Moment,
+) -> ForecastView {
+  if viewer.sees_only_next_call() {
+    calls = entries.filter_map(entry => entry.call).filter(call => call.pilot == viewer.id)
+    return ForecastView { as_of, until, next_call_at: calls.map(call => call.at).min() }
+  }
+
+  var jobs = List<EntryView>()
+  for entry in entries {
+    if viewer.may_see(entry.job) { jobs.push(EntryView.of(viewer, everyone, entry)) }
+  }
+
+  ForecastView { as_of, until, jobs }
+}
+
+type Hours = Int where 1 <= it <= 72
+
+data Wanted is http.Query { hours: Hours = 24 }
+
+fn show(caller: SignedIn<Text>, request: Request, wanted: Wanted) -> Response {
+  state = database.state()
+  viewer = access.permit(state, caller.id, :see_forecast)
+  everyone = database.members()
+  now = Clock.now()
+  until = now + 1h * wanted.hours
+  request.compute(() => {
+    entries = forecast.entries(state, now, until)
+    http.json_of(200, ForecastView.of(viewer, everyone, entries, now, until))
+  })
+}
