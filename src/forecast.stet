@@ -2,7 +2,9 @@
 // dispatch.stet on a copy of the data, so all that's decided here is when each step is tried.
 import ./dispatch
 import ./jobs { Job, Movement, Status }
+import ./passed_over { Standing }
 import ./port_rules { PortRules }
+import ./rest { Minutes }
 import ./rotation
 import ./state { listing_key, State }
 
@@ -13,8 +15,7 @@ pub data Entry {
   id: Text,
   job: Job,
   due_at: Moment,
-  // If nobody qualified at `due_at`, the data as it stood then. Copies of it share their rows.
-  refused_in: Frozen<State>? = none,
+  refusal: List<Standing>? = none,  // if nobody qualified at `due_at`
   call: Call? = none,
 }
 
@@ -48,7 +49,7 @@ fn finishing_time(port: PortRules, movement: Movement, boarded_at: Moment, now: 
 // keeps each free pilot's first chance of taking it, and isn't tried again until the earliest.
 data DueJob { entry: Entry, try_at: Moment?, chances: Map<Text, Moment> = Map() }
 
-fn DueJob.is_waiting(self) -> Bool { @entry.refused_in is not none and @entry.call is none }
+fn DueJob.is_waiting(self) -> Bool { @entry.refusal is not none and @entry.call is none }
 
 fn DueJob.add_chance(edit self, pilot: Str, at: Moment) {
   @chances[pilot] = at
@@ -57,6 +58,18 @@ fn DueJob.add_chance(edit self, pilot: Str, at: Moment) {
 
 fn DueJob.drop_chance(edit self, pilot: Str) {
   if @chances.swap_remove(pilot) == @try_at { @try_at = @chances.values().min() }
+}
+
+// A job is refused once at most, since it's tried again only when someone qualifies.
+fn DueJob.wait(edit self, take refusal: List<Standing>) {
+  @try_at = none
+  for standing in refusal {
+    if standing.reasons == [:needs_rest] and standing.rested_at is some(at) {
+      @add_chance(standing.id, at)
+    }
+  }
+
+  @entry.refusal = refusal
 }
 
 type Play {
@@ -123,39 +136,36 @@ fn Play.finish(edit self, id: Str, now: Moment) {
   @finishes.swap_remove(id)
 
   pilot = dispatch.stored_pilot(@state, freed)
+  if pilot.is_on_leave { return }
+
+  // Each of these goes through the pilot's log, so jobs with the same estimate share one.
+  var rested_for = Map<Minutes, Moment?>()
   for edit due in @jobs {
-    if due.is_waiting()
-        and pilot.first_chance(@state.port, due.entry.job.movement, now) is some(at) {
-      due.add_chance(freed, at)
+    if not due.is_waiting() { continue }
+    if not @state.port.licenses(pilot.license, due.entry.job.movement.ship) { continue }
+    estimate = due.entry.job.movement.expected_minutes
+    if not rested_for.has(estimate) {
+      rested_for[estimate] = @state.port.rest.earliest_start(pilot.work, now, estimate)
     }
+
+    if rested_for[estimate] is some(at) { due.add_chance(freed, at) }
   }
 }
 
 fn Play.assign(edit self, index: Int, now: Moment) {
   (id, movement) = (copy @jobs[index].entry.id, copy @jobs[index].entry.job.movement)
-  dispatch.assign(edit @state, id, now) catch _ { return @keep_waiting(index, now) }
+  dispatch.assign(edit @state, id, now) catch _ {
+    return @jobs[index].wait(passed_over.standings(@state, movement, now))
+  }
 
   given = dispatch.stored_job(@state, id).assignment else panic("it has just been assigned")
   boards_at = boarding_time(@state.port, movement, now, now)
   finishes_at = finishing_time(@state.port, movement, boards_at, now)
-  call = Call { pilot: given.pilot, at: now, boards_at, finishes_at }
-  @jobs[index] = DueJob { entry: Entry { ..@jobs[index].entry, call }, try_at: none }
+  @jobs[index].entry.call = Call { pilot: given.pilot, at: now, boards_at, finishes_at }
+  @jobs[index].try_at = none
   for edit due in @jobs {
     if due.is_waiting() { due.drop_chance(given.pilot) }
   }
 
   @send_out(id, now)
-}
-
-// A job is refused once at most, since it's tried again only when someone qualifies.
-fn Play.keep_waiting(edit self, index: Int, now: Moment) {
-  refused_in = Frozen.of(copy @state)
-  var due = DueJob { entry: Entry { ..@jobs[index].entry, refused_in }, try_at: none }
-  for (id, pilot) in rotation.line(@state) {
-    if pilot.first_chance(@state.port, due.entry.job.movement, now) is some(at) {
-      due.add_chance(id, at)
-    }
-  }
-
-  @jobs[index] = due
 }

@@ -1,7 +1,6 @@
 // Compares the forecast with what happens if people really do as it assumes, a minute at a time.
 import ./jobs { Cancellation }
 import ./licenses { LicenseClass, Ship }
-import ./pilots { Pilot }
 import ./rest { RestRules, WorkLimit }
 import ./samples { new_job }
 
@@ -113,14 +112,13 @@ fn harbor_after(rules: Rules, history: History, orders: Orders) -> Harbor {
   harbor
 }
 
-// An entry, with just the line from the data that it was refused in.
-data Outcome { id: Text, due_at: Moment?, line: List<(Text, Pilot)>?, call: Call? }
+data Outcome { id: Text, due_at: Moment?, refusal: List<Standing>?, call: Call? }
 
 fn forecast_for(harbor: Harbor, minutes: Int) -> List<Outcome> {
   entries(harbor.state, harbor.now, harbor.now + 1m * minutes).map(entry => Outcome {
     id: entry.id,
     due_at: entry.due_at,
-    line: entry.refused_in.map(state => rotation.line(state)),
+    refusal: entry.refusal,
     call: entry.call,
   })
 }
@@ -132,7 +130,7 @@ fn lived_through(harbor: Harbor, minutes: Int) -> List<Outcome> {
   var outcomes = harbor.ids
     .filter(id => dispatch.stored_job(state, id).status() is :open)
     .sorted_by(id => dispatch.stored_job(state, id).movement.starts_at)
-    .map(id => Outcome { id, due_at: none, line: none, call: none })
+    .map(id => Outcome { id, due_at: none, refusal: none, call: none })
   var turned_away = Set<Text>()
 
   for minute in 0..=minutes {
@@ -149,7 +147,7 @@ fn lived_through(harbor: Harbor, minutes: Int) -> List<Outcome> {
       if outcome.call is not none or now + notice < movement.starts_at { continue }
       outcome.due_at = outcome.due_at else now
       dispatch.assign(edit state, outcome.id, now) catch _ {
-        if outcome.line is none { outcome.line = rotation.line(state) }
+        outcome.refusal = outcome.refusal else passed_over.standings(state, movement, now)
         continue
       }
 

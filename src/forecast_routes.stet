@@ -47,9 +47,7 @@ fn EntryView.of(viewer: Viewer, everyone: Members, entry: Entry) -> EntryView {
 
   if viewer.sees_forecast_pilots() {
     view.pilot = entry.call.map(call => Named.of(everyone, call.pilot))
-    if entry.refused_in is some(state) {
-      view.pilots = passed_over.whole_line(state, everyone, movement, entry.due_at)
-    }
+    view.pilots = entry.refusal.map(line => passed_over.with_names(everyone, line))
   }
 
   view

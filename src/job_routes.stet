@@ -198,9 +198,10 @@ fn job_response(viewer: Viewer, state: State, everyone: Members, id: Str) -> Res
 data NoPilot is Json { error: Text, message: Text, pilots: List<PassedOver> }
 
 fn NoPilot.of(state: State, everyone: Members, movement: Movement, now: Moment) -> NoPilot {
-  claim result.pilots == passed_over.whole_line(state, everyone, movement, now)
+  claim result.pilots
+    == passed_over.with_names(everyone, passed_over.standings(state, movement, now))
 
-  pilots = passed_over.whole_line(state, everyone, movement, now)
+  pilots = passed_over.with_names(everyone, passed_over.standings(state, movement, now))
   message = if not state.port.rest.allow(WorkLog {}, now, movement.expected_minutes) {
     "the job is longer than the rest rules let any pilot work"
   } else if pilots.is_empty() {

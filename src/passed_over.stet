@@ -10,16 +10,15 @@ import ./state { State }
 
 // `rested_at` comes with `needs_rest`, unless no rest would be enough for a job this long. It goes
 // by finished work, so it will move if the pilot is also busy.
-pub data PassedOver { id: Text, name: Text, reasons: List<Obstacle>, rested_at: Moment? }
+pub data Standing { id: Text, reasons: List<Obstacle>, rested_at: Moment? }
 
-fn PassedOver.of(
-  everyone: Members,
+fn Standing.of(
   id: Str,
   pilot: Pilot,
   port: PortRules,
   movement: Movement,
   now: Moment,
-) -> PassedOver {
+) -> Standing {
   claim result.id == id and result.reasons == pilot.obstacles(port, movement, now)
   claim if not result.reasons.has(:needs_rest) { result.rested_at is none }
 
@@ -38,21 +37,31 @@ fn PassedOver.of(
     none
   }
 
-  PassedOver { id, name: accounts.name_of(everyone, id), reasons, rested_at }
+  Standing { id, reasons, rested_at }
 }
 
-pub fn whole_line(
-  state: State,
-  everyone: Members,
-  movement: Movement,
-  now: Moment,
-) -> List<PassedOver> {
+pub fn standings(state: State, movement: Movement, now: Moment) -> List<Standing> {
   spec line = rotation.line(state)
   claim result.size == line.size
   claim every i in 0..line.size {
-    result[i] == PassedOver.of(everyone, line[i].0, line[i].1, state.port, movement, now)
+    result[i] == Standing.of(line[i].0, line[i].1, state.port, movement, now)
   }
 
-  rotation.line(state)
-    .map(((id, pilot)) => PassedOver.of(everyone, id, pilot, state.port, movement, now))
+  rotation.line(state).map(((id, pilot)) => Standing.of(id, pilot, state.port, movement, now))
+}
+
+pub data PassedOver { id: Text, name: Text, reasons: List<Obstacle>, rested_at: Moment? }
+
+pub fn with_names(everyone: Members, line: [Standing]) -> List<PassedOver> {
+  claim result.size == line.size
+  claim every i in 0..line.size {
+    result[i].id == line[i].id
+      and result[i].reasons == line[i].reasons
+      and result[i].rested_at == line[i].rested_at
+  }
+
+  line.map(standing => {
+    Standing { id, reasons, rested_at } = standing
+    PassedOver { id, name: accounts.name_of(everyone, id), reasons, rested_at }
+  })
 }

@@ -32,12 +32,6 @@ pub fn Pilot.obstacles(self, port: PortRules, movement: Movement, now: Moment) -
   found
 }
 
-// The first moment from `now` at which the pilot qualifies for this movement, if nothing changes.
-pub fn Pilot.first_chance(self, port: PortRules, movement: Movement, now: Moment) -> Moment? {
-  if @is_on_leave or @job is not none or not port.licenses(@license, movement.ship) { return none }
-  port.rest.earliest_start(@work, now, movement.expected_minutes)
-}
-
 // "Free, licensed for that ship and rested."
 pub spec fn Pilot.qualifies(self, port: PortRules, movement: Movement, now: Moment) -> Bool {
   @job is none

@@ -20,10 +20,11 @@ pub fn line(state: State) -> List<(Text, Pilot)> {
     every j in i..result.size { result[i].1.turn <= result[j].1.turn }
   }
 
-  state.pilots.all()
-    .to_list()
-    .filter(((id, _)) => state.role_of(id) is :pilot)
-    .sorted_by(((_, pilot)) => pilot.turn)
+  // This works in place, since each copy of a pilot copies their log.
+  var pilots = state.pilots.all().to_list()
+  pilots.retain(((id, _)) => state.role_of(id) is :pilot)
+  pilots.sort_by(((_, pilot)) => pilot.turn)
+  pilots
 }
 
 pub spec fn is_candidate(state: State, id: Str, movement: Movement, now: Moment) -> Bool {
@@ -52,6 +53,7 @@ pub fn next_pilot(state: State, movement: Movement, now: Moment) -> Text? {
   }
 
   for (id, pilot) in line(state) {
+    if pilot.job is not none { continue }  // This saves going through their log.
     if pilot.obstacles(state.port, movement, now).is_empty() { return id }
   }
 
