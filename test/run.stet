@@ -17,12 +17,18 @@ data Jobs is Json { items: List<Job> }
 data OldJob is Json { id: Text, status: Text, starts_at: Text }
 data OldJobs is Json { items: List<OldJob> }
 data Line is Json { pilots: List<Named> }
+data Entry is Json { starts_at: Text, pilot: Named?, pilots: List<Named>? }
+data Forecast is Json { jobs: List<Entry> }
 
 const port_rules: [u8] = embed "../port-rules.json"
 
 // What a build saved before there were late reports, a least length or a limit on start times. It
 // has Ann, Dee and Pia, and one open job that starts in the year 10000.
 const old_data = embed "old-data/"
+
+// What the last build without forecasts saved. It has the same people, and open jobs that start in
+// 2020 and 2099.
+const before_forecasts = embed "before-forecasts/"
 
 const password = "a long password"
 const pilot_count = 40
@@ -61,7 +67,7 @@ fn appoint(admin: web.Client, name: Str, appointment: Text) -> web.Client {
   api
 }
 
-fn largest_movement() -> Text {
+fn largest_movement(starts_at: Str = "2099-12-31T23:59:59.999999Z", minutes: Int = 720) -> Text {
   name = "🚢".repeat(100)
   ship = json.object()
     .put("name", name)
@@ -73,8 +79,8 @@ fn largest_movement() -> Text {
     .object("ship", ship)
     .put("from", name)
     .put("to", name)
-    .put("starts_at", "2099-12-31T23:59:59.999999Z")
-    .put("expected_minutes", 720)
+    .put("starts_at", starts_at)
+    .put("expected_minutes", minutes)
     .finish()
 }
 
@@ -89,6 +95,10 @@ fn check_old_data() {
   (_, dispatcher) = sign_in("/login", "dee")
   [job] = dispatcher.get_json<OldJobs>("/jobs").items else panic("the old job should be listed")
   if job.starts_at != "+010000-01-01T04:59:59.000Z" { panic("the old job's start has changed") }
+  if not dispatcher.get_json<Forecast>("/forecast").jobs.is_empty() {
+    panic("the old job isn't due")
+  }
+
   for (step, status) in [("assign", "assigned"), ("cancel", "canceled")] {
     if dispatcher.post_json<OldJob>("/jobs/{job.id}/{step}", `{}`) != (OldJob { ..job, status }) {
       panic("the old job should be {status}")
@@ -98,9 +108,50 @@ fn check_old_data() {
   _ = exec.stop(server, :term, 10s)
 }
 
+fn check_forecast_of_old_data() {
+  io.make_folders("before-forecasts")
+  for (name, contents) in before_forecasts { io.save("before-forecasts/{name}", contents) }
+  server = start("before-forecasts")
+  (_, dispatcher) = sign_in("/login", "dee")
+  [job] = dispatcher.get_json<Forecast>("/forecast").jobs else panic("one old job is due")
+  if job.starts_at != "2020-01-01T00:00:00.000Z" or job.pilot is none {
+    panic("the overdue job should have a call")
+  }
+
+  _ = exec.stop(server, :term, 10s)
+}
+
+// 50 pilots and 1,000 jobs that are due now, so that all but 50 wait. The pilots have no history,
+// since the real clock can't give them one.
+fn check_large_forecast() {
+  server = start("large-forecast")
+  (_, admin) = sign_in("/login", "admin")
+  agent = appoint(admin, "ann", `{"role":"agent"}`)
+  for i in 0..50 {
+    _ = appoint(admin, "pilot{i}", `{"role":"pilot","license":"first"}`)
+  }
+
+  for i in 0..most_open_jobs {
+    _ = agent.post_json<Job>("/jobs", largest_movement("2020-01-01T00:00:00Z", 1 + i % 240))
+  }
+
+  began = Clock.monotonic()
+  jobs = admin.get_json<Forecast>("/forecast?hours=72").jobs
+  took = Clock.monotonic() - began
+  if took > 2s { panic("the forecast took {took}") }
+  if jobs.size != most_open_jobs
+      or jobs.count(job => job.pilots?.size == 50) != most_open_jobs - 50 {
+    panic("all but 50 jobs should wait, and list every pilot")
+  }
+
+  _ = exec.stop(server, :term, 10s)
+}
+
 fn main() {
   io.save("port-rules.json", port_rules)
   check_old_data()
+  check_forecast_of_old_data()
+  check_large_forecast()
   var server = start()
   (_, admin) = sign_in("/login", "admin")
   agent = appoint(admin, "ann", `{"role":"agent"}`)
