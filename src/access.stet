@@ -73,6 +73,8 @@ pub fn Viewer.sees_forecast_pilots(self) -> Bool { @sees_every_job() }
 // Whether the forecast gives this viewer just their next call, in place of a list of jobs.
 pub fn Viewer.sees_only_next_call(self) -> Bool { @role is :pilot }
 
+pub spec fn Viewer.has_role(self, role: Role) -> Bool { @role == role }
+
 // "Agents and pilots see only their own jobs."
 pub spec fn Viewer.is_entitled_to(self, job: Job) -> Bool {
   match @role {

@@ -31,6 +31,26 @@ data EntryView {
 fn EntryView.of(viewer: Viewer, everyone: Members, entry: Entry) -> EntryView {
   proved require viewer.is_entitled_to(entry.job)
 
+  claim result.id == entry.id
+    and result.ship == entry.job.movement.ship
+    and result.starts_at == entry.job.movement.starts_at
+    and result.due_at == entry.due_at
+  claim result.call_at == entry.call?.at
+    and result.boards_at == entry.call?.boards_at
+    and result.finishes_at == entry.call?.finishes_at
+
+  // Only the port's own people are told of any pilot.
+  claim if viewer.has_role(:dispatcher) or viewer.has_role(:admin) {
+    result.pilot?.id == entry.call?.pilot
+      and if entry.refusal is some(line) {
+        result.pilots == passed_over.with_names(everyone, line)
+      } else {
+        result.pilots is none
+      }
+  } else {
+    result.pilot is none and result.pilots is none
+  }
+
   movement = entry.job.movement
   var view = EntryView {
     id: entry.id,
@@ -67,6 +87,32 @@ fn ForecastView.of(
   as_of: Moment,
   until: Moment,
 ) -> ForecastView {
+  claim (result.jobs is none) == viewer.has_role(:pilot)
+  claim if result.jobs is some(shown) {
+    every view in shown {
+      any entry in entries {
+        viewer.is_entitled_to(entry.job) and view == EntryView.of(viewer, everyone, entry)
+      }
+    }
+  }
+
+  claim if result.jobs is some(shown) {
+    shown.size == entries.count(entry => viewer.is_entitled_to(entry.job))
+  }
+
+  // A pilot is shown one of their own calls, and has none before it.
+  claim if result.next_call_at is some(at) {
+    any entry in entries {
+      entry.call is some(call) and call.pilot == viewer.id and call.at == at
+    }
+  }
+
+  claim every entry in entries {
+    if viewer.has_role(:pilot) and entry.call is some(call) and call.pilot == viewer.id {
+      result.next_call_at is some(at) and at <= call.at
+    }
+  }
+
   if viewer.sees_only_next_call() {
     calls = entries.filter_map(entry => entry.call).filter(call => call.pilot == viewer.id)
     return ForecastView { as_of, until, next_call_at: calls.map(call => call.at).min() }
