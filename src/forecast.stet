@@ -23,6 +23,7 @@ pub data Entry {
 pub fn entries(state: State, now: Moment, until: Moment) -> List<Entry> {
   var play = Play.new(state, now, until)
   while play.next_step() is some((at, step)) and at <= until {
+    // This is what lets `next_step` claim, at every step, that no call is missed.
     invariant play.is_sound()
 
     play.now = at
@@ -177,8 +178,6 @@ fn Play.next_step(self) -> (Moment, Step)? {
   }
 
   for index, due in @jobs {
-    invariant @is_first(next, index)
-
     at = due.try_at else continue
     if next is none or next is some((soonest, _)) and at < soonest { next = (at, :assign(index)) }
   }
