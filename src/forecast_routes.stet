@@ -134,7 +134,7 @@ fn show(caller: SignedIn<Text>, request: Request, wanted: Wanted) -> Response {
   state = database.state()
   viewer = access.permit(state, caller.id, :see_forecast)
   everyone = database.members()
-  now = Clock.now()
+  now = Clock.now().round_down(1ms)  // as a real step's time is
   until = now + 1h * wanted.hours
   request.compute(() => {
     entries = forecast.entries(state, now, until)

@@ -89,6 +89,7 @@ test "the forecast says who is called when, and taking those steps gives the sam
 
     reply = dee.get("/forecast")
     expect minute_of(reply, "as_of") == moment("09:00")
+    expect time_of(reply, "as_of").micros() % 1_000 == 0
     expect time_of(reply, "until") - time_of(reply, "as_of") == 24h
     for field in ["id", "ship", "starts_at"] {
       expect reply.json_at("jobs.0.{field}") == dee.get(a).json_at(field)
