@@ -77,4 +77,7 @@ None.
   in fail. A stranger may make 600 accounts an hour from one address.
 - An agent may have 1,000 open jobs, and may request 2,000 in a day, from midnight UTC, even if they're
   canceled.
+- A forecast lists every pilot for each job that waits, and has to fit in a request's 256 MiB. With 50 pilots,
+  10,000 waiting jobs fit, but 19,000 get 507, whoever asks. Someone with four or more long forecasts running
+  may get 429 for another.
 - A ship's or a place's name may have 100 characters. Lengths and drafts are in meters, to two places.

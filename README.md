@@ -25,6 +25,9 @@ period of that length, up to 31 days. A license class has no limit on a measure 
 it's left out. Wherever rest is judged, a job counts as at least that long, whatever its `expected_minutes`.
 **Longer estimates are still taken on trust,** so a job that outlasts both can take its pilot over a work limit.
 
+The file may have a top-level `notice_minutes`, the time from a pilot's call to boarding, from 0 to 1,440.
+It's 0 if it's left out, and only the forecast uses it.
+
 ## Trying it
 
     call() { curl -s -X "$2" "127.0.0.1:8080$3" -H "Authorization: Bearer $1" ${4:+--json "$4"}; echo; }
@@ -72,6 +75,7 @@ The other reasons are `busy`, `not_licensed` and `on_leave`.
 | `POST /jobs/:id/board` | its pilot | Reports boarding, now or at an earlier time `at` |
 | `POST /jobs/:id/finish` | its pilot | Reports finishing, which can't be backdated |
 | `POST /jobs/:id/cancel` | its agent, dispatcher | Cancels a job that isn't over |
+| `GET /forecast` | any role | Says who would be called when, over the next `hours` |
 | `GET /healthz` | anyone | Says that the service is up |
 
 `GET /jobs` filters by `status` (`open`, `assigned`, `underway`, `finished` or `canceled`) and by
@@ -92,6 +96,39 @@ unreadable time gets 400, and otherwise the first of these that applies:
 | 422 `bad_time` | `at` is before `assigned_at`, after any `canceled_at`, or in the future |
 | 409 `not_licensed` | The pilot's present license doesn't cover the ship |
 | 409 `needs_rest` | The pilot wasn't rested as of `at` |
+
+## The forecast
+
+`GET /forecast?hours=24` plays the board forward from now (`as_of`) to `until`, ends included. `hours` is a
+whole number from 1 to 72, and 24 if it's left out. **A forecast is no booking.** It changes nothing and reserves
+nobody, a dispatcher still has to assign each job, and the next request or a late ship can change it. It assumes:
+
+- An open job falls due `notice_minutes` before its `starts_at`, or now if that's past. It's called at the first
+  moment from then that someone qualifies, by the real rules, counting the work that's forecast so far.
+- A job that's waiting doesn't hold up others. At one moment, finishing comes first, and then jobs are tried by
+  `starts_at`, with ties in the order requested.
+- An assigned pilot boards at the latest of `starts_at`, `notice_minutes` after the assignment, and now. One who
+  would be refused boarding then stays busy throughout.
+- A pilot aboard, even on a canceled job, finishes `expected_minutes` or `least_job_minutes` after boarding,
+  whichever is more, or now if that's past.
+- Leave, licenses and roles stay as they are, and nothing is requested or canceled.
+
+Dispatchers and admins get every open job that's due by `until`, in the order that jobs are tried. Here the notice
+is an hour, and the Tern has to wait an hour for Pia to be rested:
+
+    {"as_of": "2027-03-02T14:00:00.000Z", "until": "2027-03-03T14:00:00.000Z", "jobs": [
+      {"id": "…", "ship": {"name": "Tern", "length_m": 180.00, "draft_m": 9.50, "gross_tonnage": 24000},
+       "starts_at": "2027-03-02T15:00:00.000Z", "due_at": "2027-03-02T14:00:00.000Z",
+       "pilot": {"id": "…", "name": "pia"}, "call_at": "2027-03-02T15:00:00.000Z",
+       "boards_at": "2027-03-02T16:00:00.000Z", "finishes_at": "2027-03-02T17:00:00.000Z", "late_minutes": 60,
+       "pilots": [{"id": "…", "name": "pia", "reasons": ["needs_rest"], "rested_at": "2027-03-02T15:00:00.000Z"},
+                  {"id": "…", "name": "jo", "reasons": ["busy"]}]}]}
+
+A job has the fields from `pilot` to `late_minutes` only if it's called by `until`. It has `pilots` only if it isn't
+called at its `due_at`, and they're as the refusal of its assignment would list them then.
+
+An agent gets only their own jobs, without `pilot` or `pilots`. A pilot gets only `as_of`, `until` and
+`next_call_at`, which is left out if they have no call. The times that they see may depend on other people's jobs.
 
 ## What's proved, and what isn't
 
@@ -134,13 +171,20 @@ finished within 31 days of their latest.
 - A job's reply has the ship, places, ids and times that were recorded, each in its own field.
 - A refusal lists each pilot in line with exactly the reasons that apply. Its `rested_at` is the first moment
   that they're rested for that job, and the line's `resting_until` is the same for one of the least length.
+- At each step of a forecast, a job goes to the first pilot in line who qualifies, and is refused only if nobody
+  does. No step is taken after a moment when someone qualified for a job that was due and still had no call.
+  That's by the forecast's own times for falling due, boarding and finishing, which are only tested.
+- A forecast lists for an agent only their own jobs, and names no pilot to them. A pilot gets no jobs, and only
+  the time of their own earliest call.
 - Giving someone another role tells the store to withhold the responses that it kept for their retries.
 
 **Where the proofs stop.** They take the store, sign-in and the clock on trust. To them a pilot is an account,
 and work is what that account has reported, so they don't cover unreported time, an `at` that isn't true or a
 second account. They're about calls that don't panic, and a request that does panic saves nothing. Those about
-replies end at the record that's turned into JSON. A new route that built a job's reply without `JobView.of`,
-or set a role without `give_role`, would be outside the proof of who sees a job, or of withholding.
+replies end at the record that's turned into JSON. A new route that built a job's reply without `JobView.of`
+or `EntryView.of`, or set a role without `give_role`, would be outside the proof of who sees a job, or of withholding.
+
+**Checked by the compiler:** asking for a forecast saves nothing.
 
 **Only checked at run time:** an agent's limits of 1,000 open jobs and 2,000 requests a day.
 
@@ -149,8 +193,12 @@ or set a role without `give_role`, would be outside the proof of who sees a job,
   the movement, role, license or leave that was sent.
 - Which refusal a late report gets, and that data from an earlier build still opens.
 - That a list has just the jobs that fit its filters, in order, and that people's names in replies are right.
-- That no reply to another agent or pilot depends on whether an agent's open job exists, and that a
-  retry after a change of role shows nothing.
+- That no reply to another agent or pilot depends on whether an agent's open job exists, apart from the times in
+  a forecast, and that a retry after a change of role shows nothing.
+- That a forecast lists the right jobs in order, with the right times, and that looking further ahead changes no
+  call. It's compared with a dispatcher and pilots who take the real steps, a minute at a time.
+- That a forecast for 50 pilots and 1,000 jobs takes under two seconds. With a month's history, that was measured
+  by hand: 0.3 s with 6,000 past jobs, and 1.4 s with 62,000.
 - Reading the port's file, requests that race, and recovery from crashes and disk faults.
 
 One test also compares the whole server with a plain model.
