@@ -198,7 +198,7 @@ or `EntryView.of`, or set a role without `give_role`, would be outside the proof
 - That a forecast lists the right jobs in order, with the right times, and that looking further ahead changes no
   call. It's compared with a dispatcher and pilots who take the real steps, a minute at a time.
 - That a forecast for 50 pilots and 1,000 jobs takes under two seconds. With a month's history, that was measured
-  by hand: 0.3 s with 6,000 past jobs, and 1.4 s with 62,000.
+  by hand: 0.3 s with 6,000 past jobs, and 1.4 to 1.9 s with 62,000.
 - Reading the port's file, requests that race, and recovery from crashes and disk faults.
 
 One test also compares the whole server with a plain model.
