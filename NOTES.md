@@ -1,11 +1,16 @@
 # Notes
 
 ## Open questions about the spec
-None.
+- What should happen when an assigned ship turns out too deep for its pilot? The ticket on amendments says
+  that an assigned job may be amended and keeps its pilot, but here that would break rule 2. So a deeper draft
+  that the pilot's license doesn't cover gets 409 `not_licensed`, and the job has to be canceled and requested
+  again. Until then it shows the old draft, and its pilot can board. Reopening the job would save that
+  cancellation, but an amendment would then change an assignment and a turn.
 
 ## What must always hold
 1. No pilot is given a job, or boards a ship, without the rest that the port requires, whoever asks.
-2. No pilot is given a ship that's too big for their license, or two jobs at once.
+2. No pilot is given a ship that's too big for their license, or two jobs at once. Nor does an amendment
+   make their ship too big for it.
 3. A job goes to the first pilot in line who qualifies, and that pilot goes to the back. If nobody
    qualifies, the job stays open, nobody moves, and the dispatcher is told why.
 4. A cancellation before boarding gives the pilot the same turn back, and one after boarding doesn't.
@@ -23,6 +28,9 @@ None.
     that a shorter look shows.
 11. A forecast never shows an agent or a pilot the id, ship or people of a job that isn't theirs. The times
     that it shows them may depend on such jobs.
+12. An amendment changes nothing but that job's start time, draft and list of amendments. One that's refused
+    changes nothing at all.
+13. What was first requested, and who changed it when, can always be read from the job.
 
 ## Other rules
 - The port's rest rules are a least rest after each job, and any number of limits of the form "at most so
@@ -48,7 +56,9 @@ None.
   A job that's longer than a limit can never be assigned.
 - Only the forecast goes by a job's `starts_at` and the port's `notice_minutes`. Dispatchers choose which
   open job to assign, and when, and a pilot may board at once.
-- A job that's overdue stays in the forecast, due now, until it's assigned or canceled.
+- A job that's overdue stays in the forecast, due now, until it's assigned, canceled or moved later.
+- If a pilot's license has stopped covering a job that they hold, its start can still be amended, and its draft
+  made less. They can board only if the license then covers it.
 - A pilot's `next_call_at` is for a job that's still open, so a job that they already have isn't a call.
 - A job's `pilots` are as they'd be when its turn comes to be tried, so they count the calls for jobs ahead
   of it at the same moment. With nobody in the line, it's an empty list.
@@ -77,6 +87,8 @@ None.
   in fail. A stranger may make 600 accounts an hour from one address.
 - An agent may have 1,000 open jobs, and may request 2,000 in a day, from midnight UTC, even if they're
   canceled.
+- A draft is taken on trust. Someone who raises it before the job is assigned, and lowers it afterwards, has
+  junior pilots passed over. They keep their places, and the job's amendments show who did it.
 - A forecast lists every pilot for each job that waits, and has to fit in a request's 256 MiB. With 50 pilots,
   10,000 waiting jobs fit, but 19,000 get 507, whoever asks. Someone with four or more long forecasts running
   may get 429 for another.
