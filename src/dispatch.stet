@@ -1,21 +1,24 @@
 // The steps of a job. Each changes the job and its pilot together, or fails and changes nothing.
 // Who may take a step is up to access.stet.
-import ./jobs { Assignment, Cancellation, Job }
+import ./jobs { Amendment, Assignment, Cancellation, Job, max_amendments }
+import ./licenses { Meters }
 import ./pilots { Pilot }
 import ./rest { Spell }
 import ./rotation
 import ./state { State }
 
-pub table Refusal  | status: u16 | message: Literal {
-  not_open         | 409         | "the job isn't open"
-  nobody_qualifies | 409         | "no pilot is free, licensed for this ship and rested"
-  not_assigned     | 409         | "the job isn't waiting for its pilot to board"
-  other_job        | 409         | "the pilot has another job, or has boarded one since this was assigned"
-  bad_time         | 422         | "the time is in the future, before the assignment or after the cancellation"
-  not_licensed     | 409         | "the pilot's license no longer covers this ship"
-  needs_rest       | 409         | "the pilot isn't rested under the port's present rules"
-  not_aboard       | 409         | "the pilot isn't aboard"
-  already_over     | 409         | "the job is already finished or canceled"
+pub table Refusal     | status: u16 | message: Literal {
+  not_open            | 409         | "the job isn't open"
+  nobody_qualifies    | 409         | "no pilot is free, licensed for this ship and rested"
+  not_assigned        | 409         | "the job isn't waiting for its pilot to board"
+  other_job           | 409         | "the pilot has another job, or has boarded one since this was assigned"
+  bad_time            | 422         | "the time is in the future, before the assignment or after the cancellation"
+  not_licensed        | 409         | "the pilot's license no longer covers this ship"
+  needs_rest          | 409         | "the pilot isn't rested under the port's present rules"
+  not_aboard          | 409         | "the pilot isn't aboard"
+  already_over        | 409         | "the job is already finished or canceled"
+  too_late            | 409         | "the job is already underway, finished or canceled"
+  too_many_amendments | 409         | "the job has as many amendments as it may"
 }
 
 pub fn stored_job(state: State, id: Str) -> Job {
@@ -206,6 +209,35 @@ pub fn cancel(edit state: State, id: Str, cancellation: Cancellation) {
   }
 
   job.cancellation = cancellation
+  state.jobs.put(id, job)
+}
+
+// Changes the job's start, its draft or both, and records what they were. It keeps any pilot, so
+// the ship can be made deeper only within their license. Rest doesn't go by the start.
+pub fn amend(
+  edit state: State,
+  id: Str,
+  by: Str,
+  now: Moment,
+  starts_at: Moment?,
+  draft_m: Meters?,
+) {
+  var job = stored_job(state, id)
+  if job.status() is not :open | :assigned { fail Refusal.too_late }
+
+  (old_starts_at, old_draft_m) = (job.movement.starts_at, job.movement.ship.draft_m)
+  movement =
+    job.movement.with_start_and_draft(starts_at else old_starts_at, draft_m else old_draft_m)
+  if movement == job.movement { return }
+  if job.amendments.size == max_amendments { fail Refusal.too_many_amendments }
+  if job.assignment is some(given)
+      and movement.ship.draft_m > old_draft_m
+      and not state.port.licenses(stored_pilot(state, given.pilot).license, movement.ship) {
+    fail Refusal.not_licensed
+  }
+
+  job.movement = movement
+  job.amendments.push(Amendment { by, at: now, old_starts_at, old_draft_m })
   state.jobs.put(id, job)
 }
 

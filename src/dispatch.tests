@@ -15,3 +15,22 @@ test "jobs go to the pilots in turn, until none is free" {
   expect pilot_of(state, "2") == "pat"
   expect assign(edit state, "3", Moment.epoch()) fails :nobody_qualifies
 }
+
+test "an amendment records both old values, unless it changes neither" {
+  var state = staffed()
+  state.jobs.put("1", new_job())
+  (now, start) = (Moment.epoch(), new_job().movement.starts_at)
+
+  amend(edit state, "1", "ann", now, start + 1h, none)
+  amend(edit state, "1", "dee", now + 1m, none, 9)
+  amend(edit state, "1", "ann", now + 2m, start + 1h, 9)
+  job = stored_job(state, "1")
+  expect job.movement.starts_at == start + 1h and job.movement.ship.draft_m == 9
+  expect job.amendments == [
+    Amendment { by: "ann", at: now, old_starts_at: start, old_draft_m: 7 },
+    Amendment { by: "dee", at: now + 1m, old_starts_at: start + 1h, old_draft_m: 7 },
+  ]
+
+  cancel(edit state, "1", Cancellation { by: "ann", at: now + 3m })
+  expect amend(edit state, "1", "ann", now + 4m, start, none) fails :too_late
+}

@@ -1,19 +1,30 @@
 // A job is one ship movement, and the record of what became of it.
 import time
-import ./licenses { Name, Ship }
+import ./licenses { Meters, Name, Ship }
 import ./rest { Minutes, Spell }
 
 // `starts_at` is the agent's plan. The forecast goes by it, but no step of a job does.
 pub data Movement { ship: Ship, from: Name, to: Name, starts_at: Moment, expected_minutes: Minutes }
 
-// Whether a new job may start then, which is in the years 2000 to 2099 in UTC. Movement doesn't
-// require this, since some stored jobs are outside those years.
+pub fn Movement.with_start_and_draft(self, starts_at: Moment, draft_m: Meters) -> Movement {
+  Movement { ..self, starts_at, ship: Ship { ..@ship, draft_m } }
+}
+
+// Whether a job may be given this start, which is in the years 2000 to 2099 in UTC. Movement
+// doesn't require this, since some stored jobs are outside those years.
 pub fn is_allowed_start(at: Moment) -> Bool { 2000 <= time.date(at).year <= 2099 }
 
 // `turn` is the one that the pilot spent on the job.
 pub data Assignment { pilot: Text, at: Moment, turn: Int }
 
 pub data Cancellation { by: Text, at: Moment }
+
+// Who changed a job's start or draft and when, with both as they were just before.
+pub data Amendment { by: Text, at: Moment, old_starts_at: Moment, old_draft_m: Meters }
+
+pub const max_amendments = 50
+
+pub type Amendments = List<Amendment> where it.size <= max_amendments
 
 pub data Job {
   agent: Text,
@@ -24,6 +35,7 @@ pub data Job {
   boarding_reported_at: Moment? = none,  // only if the report gave its own time for boarding
   finished_at: Moment? = none,
   cancellation: Cancellation? = none,
+  amendments: Amendments = [],  // oldest first
 }
   where boarded_at is none or assignment is not none,
     if finished_at is some(to) { boarded_at is some(from) and from <= to },
