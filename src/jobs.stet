@@ -98,3 +98,14 @@ pub fn Job.adds_to(self, earlier: Job) -> Bool {
     cancellation: earlier.cancellation else @cancellation,
   }
 }
+
+// Whether this is the earlier record with one more amendment, which keeps all that it replaced.
+pub fn Job.amends(self, earlier: Job) -> Bool {
+  latest = @amendments.last() else return false
+  @amendments == earlier.amendments + [latest]
+    and earlier == Job {
+      ..self,
+      movement: @movement.with_start_and_draft(latest.old_starts_at, latest.old_draft_m),
+      amendments: earlier.amendments,
+    }
+}

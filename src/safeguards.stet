@@ -36,7 +36,7 @@ pub State is saved_state.Stored {
 
     starts_allowed =
       jobs.all_new_values(before.jobs, job => job.movement.starts_at, is_allowed_start)
-    kept_starts = tx.keeps_rule("a new job starts in the years 2000 to 2099", starts_allowed)
+    kept_starts = tx.keeps_rule("a new start is in the years 2000 to 2099", starts_allowed)
     proved require kept_starts
 
     kept_order = tx.keeps_rule(
@@ -50,6 +50,12 @@ pub State is saved_state.Stored {
       is_fit_to_board(before, after, tx),
     )
     proved require kept_boarding
+
+    kept_drafts = tx.keeps_rule(
+      "a pilot's ship is made deeper only within their license",
+      drafts_are_licensed(before, after),
+    )
+    proved require kept_drafts
 
     busy_matches = jobs_match_pilots(before, after)
     tx.guard_rule("a pilot is busy just while a job holds them", busy_matches)
@@ -121,7 +127,7 @@ fn roles_are_from_admins(before: State, after: State, tx: Tx) -> Bool {
 fn history_is_kept(before: State, after: State) -> Bool {
   after.jobs.all_changes(before.jobs, (_, was, job) => {
     earlier = was else return true
-    job is some(later) and later.adds_to(earlier)
+    job is some(later) and (later.adds_to(earlier) or later.amends(earlier))
   })
 }
 
@@ -147,6 +153,18 @@ fn is_fit_to_board(before: State, after: State, tx: Tx) -> Bool {
       and before.pilots.get(tx.user_id) is some(pilot)
       and after.port.licenses(pilot.license, later.movement.ship)
       and after.port.rest.allow(pilot.work, boarded_at, later.movement.expected_minutes)
+  })
+}
+
+fn drafts_are_licensed(before: State, after: State) -> Bool {
+  after.jobs.all_changes(before.jobs, (_, was, job) => {
+    later = job else return true
+    earlier = was else return true
+    given = later.assignment else return true
+    if later.movement.ship.draft_m <= earlier.movement.ship.draft_m { return true }
+
+    after.pilots.get(given.pilot) is some(pilot)
+      and after.port.licenses(pilot.license, later.movement.ship)
   })
 }
 
@@ -194,7 +212,10 @@ fn turns_are_kept(before: State, after: State) -> Bool {
 fn steps_are_timely(before: State, after: State, now: Moment) -> Bool {
   after.jobs.all_changes(before.jobs, (_, was, job) => {
     later = job else return true
-    earlier = was else return later.status() is :open and later.requested_at == now
+    earlier = was
+      else return later.status() is :open
+        and later.requested_at == now
+        and later.amendments.is_empty()
 
     (later.assignment == earlier.assignment
         or (earlier.status() is :open and later.assignment?.at == now))
@@ -203,6 +224,8 @@ fn steps_are_timely(before: State, after: State, now: Moment) -> Bool {
         or later.finished_at == earlier.finishing_time(now))
       and (later.cancellation == earlier.cancellation
         or (earlier.finished_at is none and later.cancellation?.at == now))
+      and (later.amendments == earlier.amendments
+        or (earlier.status() is :open | :assigned and later.amendments.last()?.at == now))
   })
 }
 
@@ -226,6 +249,8 @@ fn steps_are_by_role(before: State, after: State, user_id: Str) -> Bool {
       and (later.finished_at == earlier.finished_at or is_its_pilot)
       and (later.cancellation == earlier.cancellation
         or (later.cancellation?.by == user_id and (is_its_agent or role is :dispatcher)))
+      and (later.amendments == earlier.amendments
+        or (later.amendments.last()?.by == user_id and (is_its_agent or role is :dispatcher)))
   })
 }
 

@@ -1,8 +1,8 @@
 // These tests break each rule on purpose. The routes never do, so nothing else would notice if a
 // rule were weakened or removed.
 import ./dispatch
-import ./jobs { Assignment, Cancellation, Job }
-import ./licenses { LicenseClass }
+import ./jobs { Amendment, Assignment, Cancellation, Job }
+import ./licenses { LicenseClass, Meters }
 import ./pilots { Pilot }
 import ./port_rules { PortRules }
 import ./rest { Spell, WorkLog }
@@ -67,7 +67,7 @@ test "a new job starts in the years 2000 to 2099, and a stored one needn't" {
   var job = new_job(), before = staffed()
   job.movement.starts_at = Moment.epoch() + 24h * 365 * each(-3_000, 0, 200, 9_000)
   expect broken_rule(before, "ann", state => state.jobs.put("1", job))
-    == "a new job starts in the years 2000 to 2099"
+    == "a new start is in the years 2000 to 2099"
 
   before.jobs.put("1", job)
   expect broken_rule(before, "dee", state => state.force("1", "pia")) == ""
@@ -362,4 +362,88 @@ test "only a dispatcher sets leave" {
   expect who_may(staffed(), "only a dispatcher sets leave", (state, _) => {
     state.edit_pilot("pia", pilot => { pilot.is_on_leave = true })
   }) == "dee"
+}
+
+// Amends job 1's draft with none of the checks.
+fn amend_unchecked(edit state: State, by: Str, draft_m: Meters = 8, at: Moment = Moment.epoch()) {
+  state.edit_job("1", job => {
+    (old_starts_at, old_draft_m) = (job.movement.starts_at, job.movement.ship.draft_m)
+    job.amendments.push(Amendment { by, at, old_starts_at, old_draft_m })
+    job.movement.ship.draft_m = draft_m
+  })
+}
+
+type Slip = unrecorded | wrong_start | wrong_draft | other_field | lost_entry | rewritten_entry
+
+test "an amendment keeps what it replaced, and the amendments before it" {
+  var before = with_open_job()
+  amend_unchecked(edit before, "dee", 6)
+  expect broken_rule(before, "ann", state => amend_unchecked(edit state, "ann")) == ""
+
+  slip = each(Slip.all)
+  expect broken_rule(before, "ann", state => {
+    amend_unchecked(edit state, "ann")
+    state.edit_job("1", job => match slip {
+      :unrecorded => job.amendments.truncate(1)
+      :wrong_start => job.amendments[1].old_starts_at += 1m
+      :wrong_draft => job.amendments[1].old_draft_m = 7
+      :other_field => job.movement.ship.length_m = 99
+      :lost_entry => _ = job.amendments.remove(0)
+      :rewritten_entry => job.amendments[0].by = "ann"
+    })
+  }) == "a job's record is only added to"
+}
+
+test "an amended start is in the years 2000 to 2099, and one that's left alone needn't be" {
+  (now, long_ago) = (Moment.epoch(), Moment.epoch() - 24h)
+  var before = with_open_job()
+  expect broken_rule(
+    before,
+    "ann",
+    state => dispatch.amend(edit state, "1", "ann", now, long_ago, none),
+  ) == "a new start is in the years 2000 to 2099"
+
+  before.edit_job("1", job => { job.movement.starts_at = long_ago })
+  expect broken_rule(before, "ann", state => dispatch.amend(edit state, "1", "ann", now, none, 8))
+    == ""
+}
+
+test "a pilot's ship is made deeper only within their license" {
+  rule = "a pilot's ship is made deeper only within their license"
+
+  // The ship's draft is 7.
+  cases: List<(Meters, Meters, Str)> = [(8, 8, ""), (8, 8.01, rule), (5, 6, ""), (5, 7.01, rule)]
+  for (max_draft_m, draft_m, broken) in cases {
+    var before = with_assigned_job()
+    before.adopt(PortRules {
+      ..before.port,
+      license_classes: [LicenseClass { name: "any", max_draft_m }],
+    })
+
+    expect broken_rule(before, "dee", state => amend_unchecked(edit state, "dee", draft_m))
+      == broken
+  }
+}
+
+test "an amendment is recorded when it's made, and only while the job is open or assigned" {
+  for at in [Moment.epoch() - 1m, Moment.epoch() + 1m] {
+    expect broken_rule(with_open_job(), "ann", state => amend_unchecked(edit state, "ann", at: at))
+      == timely
+  }
+
+  for before in [with_pilot_aboard(), with_canceled_job()] {
+    expect broken_rule(before, "ann", state => amend_unchecked(edit state, "ann")) == timely
+  }
+
+  expect broken_rule(staffed(), "ann", state => {
+    state.jobs.put("1", new_job())
+    amend_unchecked(edit state, "ann")
+  }) == timely
+}
+
+test "only a job's agent or a dispatcher amends it, in their own name" {
+  expect who_may(with_assigned_job(), by_role, (state, user) => amend_unchecked(edit state, user))
+    == "dee ann"
+  expect who_may(with_assigned_job(), by_role, (state, _) => amend_unchecked(edit state, "ann"))
+    == "ann"
 }
