@@ -75,6 +75,7 @@ The other reasons are `busy`, `not_licensed` and `on_leave`.
 | `POST /jobs/:id/board` | its pilot | Reports boarding, now or at an earlier time `at` |
 | `POST /jobs/:id/finish` | its pilot | Reports finishing, which can't be backdated |
 | `POST /jobs/:id/cancel` | its agent, dispatcher | Cancels a job that isn't over |
+| `POST /jobs/:id/amend` | its agent, dispatcher | Changes the `starts_at` or `draft_m` of a job that's open or assigned |
 | `GET /forecast` | any role | Says who would be called when, over the next `hours` |
 | `GET /healthz` | anyone | Says that the service is up |
 

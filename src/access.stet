@@ -14,6 +14,7 @@ pub type Action =
   | assign_job
   | report_job
   | cancel_job
+  | amend_job
 
 table may(role: Role, action: Action) -> Bool {
   :unassigned                     | _                         => false
@@ -24,7 +25,7 @@ table may(role: Role, action: Action) -> Bool {
   :dispatcher                     | :set_leave or :assign_job => true
   :agent                          | :request_job              => true
   :pilot                          | :report_job               => true
-  :agent or :dispatcher           | :cancel_job               => true
+  :agent or :dispatcher           | :cancel_job or :amend_job => true
   _                               | _                         => false
 }
 
@@ -37,7 +38,7 @@ spec fn is_listed_for(action: Action, role: Role) -> Bool {
     :set_leave | :assign_job => role is :dispatcher
     :request_job => role is :agent
     :report_job => role is :pilot
-    :cancel_job => role is :agent | :dispatcher
+    :cancel_job | :amend_job => role is :agent | :dispatcher
   }
 }
 

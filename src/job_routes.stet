@@ -7,8 +7,8 @@ import server/verbs { Verbs }
 import ./access { Viewer }
 import ./accounts { Named }
 import ./dispatch { Refusal }
-import ./jobs { Cancellation, is_allowed_start, Job, Movement, Status }
-import ./licenses { Name, Ship }
+import ./jobs { Amendment, Cancellation, is_allowed_start, Job, Movement, Status }
+import ./licenses { Meters, Name, Ship }
 import ./paging { Page, PageSize }
 import ./passed_over { PassedOver }
 import ./rest { Minutes, WorkLog }
@@ -21,11 +21,19 @@ pub fn add_routes(edit router: http.Router<Text>) {
   router.write("POST /jobs/:id/assign", assign)
   router.write("POST /jobs/:id/finish", finish)
   router.write("POST /jobs/:id/cancel", cancel)
+  router.write("POST /jobs/:id/amend", amend)
 
   // A report of boarding is never refused for having other fields than `at`.
   router.with(http.Options { ignores_unknown_names: true }, group => {
     group.write("POST /jobs/:id/board", board)
   })
+}
+
+data AmendmentView { by: Named, at: Moment, old_starts_at: Moment, old_draft_m: Meters }
+
+fn AmendmentView.of(everyone: Members, amendment: Amendment) -> AmendmentView {
+  Amendment { by, at, old_starts_at, old_draft_m } = amendment
+  AmendmentView { by: Named.of(everyone, by), at, old_starts_at, old_draft_m }
 }
 
 data JobView is Json {
@@ -45,6 +53,7 @@ data JobView is Json {
   finished_at: Moment?,
   canceled_by: Named?,
   canceled_at: Moment?,
+  amendments: List<AmendmentView>?,
 }
 
 // Every reply that shows a job is made here, so each route has to prove that its viewer may see it.
@@ -69,6 +78,7 @@ fn JobView.of(viewer: Viewer, everyone: Members, id: Str, job: Job) -> JobView {
     and result.canceled_at == job.cancellation?.at
 
   Movement { ship, from, to, starts_at, expected_minutes } = job.movement
+  amendments = job.amendments.map(amendment => AmendmentView.of(everyone, amendment))
   JobView {
     id,
     status: job.status(),
@@ -86,6 +96,7 @@ fn JobView.of(viewer: Viewer, everyone: Members, id: Str, job: Job) -> JobView {
     finished_at: job.finished_at,
     canceled_by: job.cancellation.map(cancellation => Named.of(everyone, cancellation.by)),
     canceled_at: job.cancellation?.at,
+    amendments: if amendments.is_empty() { none } else { amendments },
   }
 }
 
@@ -180,6 +191,26 @@ fn cancel(caller: SignedIn<Text>, request: Request, id: Str) -> Response {
     _ = viewer.job(state, id)
     cancellation = Cancellation { by: tx.user_id, at: tx.now }
     dispatch.cancel(edit state, id, cancellation) catch refusal { fail error_for(refusal) }
+    job_response(viewer, state, tx.members, id)
+  })
+}
+
+data Changes is Json { starts_at: StartTime?, draft_m: Meters? }
+  where starts_at is not none or draft_m is not none, "must have starts_at, draft_m or both"
+
+fn amend(caller: SignedIn<Text>, request: Request, id: Str, changes: Changes) -> Response {
+  database.write(request, caller, (state, tx) => {
+    viewer = access.permit(state, tx.user_id, :amend_job)
+    _ = viewer.job(state, id)
+    Changes { starts_at, draft_m } = changes
+    dispatch.amend(edit state, id, tx.user_id, tx.now, starts_at, draft_m) catch refusal {
+      if refusal is not :not_licensed { fail error_for(refusal) }
+      fail error.conflict(
+        "the pilot's license wouldn't cover the ship, so cancel the job and request it again",
+        code: "{refusal}",
+      )
+    }
+
     job_response(viewer, state, tx.members, id)
   })
 }

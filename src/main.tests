@@ -31,6 +31,7 @@ test "each route refuses the roles that README.md doesn't list for it" {
       ("GET", "/jobs", "", "admin dispatcher agent pilot"),
       ("GET", "/forecast", "", "admin dispatcher agent pilot"),
       ("GET", job, "", "admin dispatcher agent pilot"),
+      ("POST", "{job}/amend", `{"draft_m":7}`, "dispatcher agent"),
       ("POST", "{job}/board", "", "pilot"),
       ("POST", "{job}/finish", "", "pilot"),
       ("POST", "{job}/cancel", "", "dispatcher agent"),
@@ -55,6 +56,7 @@ fn set_up_customer(name: Str) -> Customer {
   (dispatcher, pilot) = (appointed("desk-{name}", "dispatcher"), licensed("pilot-{name}", "senior"))
   job = "/jobs/{agent.post("/jobs", movement(100, 60).replace("Tern", name)).text_at("id")}"
   _ = dispatcher.post("{job}/assign", "")
+  _ = agent.post("{job}/amend", `{"starts_at":"2027-03-01T11:00:00Z","draft_m":7}`)
   _ = pilot.post("{job}/board", "")
   _ = pilot.post("{job}/finish", "")
   _ = agent.post("{requested(agent, 100, 60)}/cancel", "")

@@ -1,0 +1,241 @@
+// Amending a job's start time and draft.
+import json
+import server/scenarios { Reply, TestClient, anonymous, kill, start, stored_rows }
+import ./scenes {
+  appointed, id_of, joined, license, licensed, line_seen_by, logged_in, minute_of, moment, movement,
+  rules_with_notice, set_clock, time_of, with_rules,
+}
+
+with scenarios
+
+// Jo may take a draft of 7.5, and Pia, who is behind her, any ship. `a` is the path of Ann's job.
+data Desk { ann: TestClient, dee: TestClient, jo: TestClient, pia: TestClient, a: Text }
+
+// Returns the path of a new job, with a draft of 6.
+fn request(agent: TestClient, ship: Str, starts: Str) -> Text {
+  body = movement(100, 60, "{moment(starts)}").replace("Tern", ship).replace("7.25", "6")
+  "/jobs/{agent.post("/jobs", body).text_at("id")}"
+}
+
+// A scene starts at 09:00, with an hour's notice, and with A requested for 11:00.
+fn with_desk(scene: fn(Desk)) {
+  with_rules(rules_with_notice("60").replace(`"max_length_m": 150`, `"max_draft_m": 7.5`), () => {
+    (ann, dee) = (appointed("ann", "agent"), appointed("dee", "dispatcher"))
+    (jo, pia) = (licensed("jo", "junior"), licensed("pia", "senior"))
+    set_clock("09:00")
+    a = request(ann, "A", "11:00")
+    scene(Desk { ann, dee, jo, pia, a })
+  })
+}
+
+fn move_to(person: TestClient, job: Str, starts_at: Moment) -> Reply {
+  person.post("{job}/amend", json.object().put("starts_at", "{starts_at}").finish())
+}
+
+fn set_draft(person: TestClient, job: Str, draft_m: F64) -> Reply {
+  person.post("{job}/amend", json.object().put("draft_m", draft_m).finish())
+}
+
+fn both(starts: Str, draft_m: F64) -> Text {
+  json.object().put("starts_at", "{moment(starts)}").put("draft_m", draft_m).finish()
+}
+
+// A line such as "A jo 10:00" for each job in the forecast.
+fn calls(dispatcher: TestClient) -> List<Text> {
+  reply = dispatcher.get("/forecast")
+  List.filled_by(reply.int_at("jobs.size"), i => {
+    (ship, pilot) = (reply.text_at("jobs.{i}.ship.name"), reply.text_at("jobs.{i}.pilot.name"))
+    "{ship} {pilot} {reply.text_at("jobs.{i}.call_at")[11..16]}"
+  })
+}
+
+fn expect_refused(status: u16, code: Str, send: fn() -> Reply) {
+  stored = (stored_rows("jobs"), stored_rows("pilots"))
+  reply = send()
+  expect reply.status() == status and reply.text_at("error") == code
+  expect (stored_rows("jobs"), stored_rows("pilots")) == stored
+}
+
+test "a new start is recorded on the same job, and the forecast goes by it" {
+  with_desk(desk => {
+    Desk { ann, dee, a, .. } = desk
+    first = ann.get(a)
+    expect not first.contains("amendments") and calls(dee) == ["A jo 10:00"]
+
+    set_clock("09:10")
+    reply = move_to(ann, a, moment("14:00"))
+    expect reply.status() == 200 and reply.body == ann.get(a).body
+    expect reply.text_at("status") == "open" and time_of(reply, "starts_at") == moment("14:00")
+    for field in ["id", "requested_at", "ship"] {
+      expect reply.json_at(field) == first.json_at(field)
+    }
+
+    expect reply.int_at("amendments.size") == 1
+    expect reply.text_at("amendments.0.by.id") == id_of(ann)
+    expect reply.text_at("amendments.0.by.name") == "ann"
+    expect minute_of(reply, "amendments.0.at") == moment("09:10")
+    expect time_of(reply, "amendments.0.old_starts_at") == moment("11:00")
+    expect reply.json_at("amendments.0.old_draft_m") == "6.00"
+    expect calls(dee) == ["A jo 13:00"]
+  })
+}
+
+test "an open job is assigned by its new draft" {
+  with_desk(desk => {
+    Desk { ann, dee, a, .. } = desk
+    reply = ann.post("{a}/amend", each(`{"draft_m":9}`, `{"starts_at":null,"draft_m":9}`))
+    expect reply.json_at("ship.draft_m") == "9.00"
+      and time_of(reply, "starts_at") == moment("11:00")
+    expect calls(dee) == ["A pia 10:00"]
+    expect dee.post("{a}/assign", "").text_at("pilot.name") == "pia"
+    expect line_seen_by(dee) == "jo pia"
+  })
+}
+
+test "an assigned job keeps its pilot, who sees the change and can still get their turn back" {
+  with_desk(desk => {
+    Desk { ann, dee, jo, a, .. } = desk
+    assigned_at = dee.post("{a}/assign", "").text_at("assigned_at")
+    set_clock("09:10")
+    expect dee.post("{a}/amend", both("15:00", 5.5)).status() == 200
+    expect line_seen_by(dee) == "pia jo"
+    for viewer in [jo, copy ann] {
+      for (shown, prefix) in [(viewer.get(a), ""), (viewer.get("/jobs"), "items.0.")] {
+        expect shown.text_at("{prefix}status") == "assigned"
+        expect shown.text_at("{prefix}pilot.name") == "jo"
+        expect shown.text_at("{prefix}assigned_at") == assigned_at
+        expect time_of(shown, "{prefix}starts_at") == moment("15:00")
+        expect shown.json_at("{prefix}ship.draft_m") == "5.50"
+        expect shown.text_at("{prefix}amendments.0.by.name") == "dee"
+      }
+    }
+
+    expect ann.post("{a}/cancel", "").int_at("amendments.size") == 1
+    expect line_seen_by(dee) == "jo pia"
+  })
+}
+
+test "a job that's moved keeps its place in the order requested" {
+  with_desk(desk => {
+    Desk { ann, dee, a, .. } = desk
+    _ = request(ann, "B", "12:00")
+    expect move_to(ann, a, moment("12:00")).status() == 200
+    expect calls(dee) == ["A jo 11:00", "B pia 11:00"]
+
+    reply = move_to(ann, a, moment("12:30"))
+    expect calls(dee) == ["B jo 11:00", "A pia 11:30"]
+    expect time_of(reply, "amendments.0.old_starts_at") == moment("11:00")
+    expect time_of(reply, "amendments.1.old_starts_at") == moment("12:00")
+  })
+}
+
+test "a bad body or the wrong caller is refused, and changes nothing" {
+  with_desk(desk => {
+    Desk { ann, dee, jo, a, .. } = desk
+    if each(false, true) { expect dee.post("{a}/assign", "").status() == 200 }
+    first = ann.get(a).body
+    for body in [
+      "",
+      `{}`,
+      `{"starts_at": null}`,
+      `{"starts_at": null, "draft_m": null}`,
+      `{"draft_m": -1}`,
+      `{"draft_m": 0}`,
+      `{"draft_m": 5.001}`,
+      `{"starts_at": "noon"}`,
+      `{"starts_at": "1999-12-31T23:59:59Z"}`,
+      `{"draft_m": 5, "starts_at": "2100-01-01T00:00:00Z"}`,
+      `{"draft_m": 5, "expected_minutes": 30}`,
+      `{"draft_m": 5, "expected_minutes": null}`,
+    ] {
+      expect ann.post("{a}/amend", body).status() == 400
+    }
+
+    expect set_draft(appointed("bob", "agent"), a, 5).status() == 404
+    expect set_draft(ann, "/jobs/missing", 5).status() == 404
+    for person in [jo, logged_in("admin"), joined("stranger")] {
+      expect set_draft(person, a, 5).status() == 403
+    }
+
+    expect set_draft(anonymous(), a, 5).status() == 401
+    expect ann.get(a).body == first
+  })
+}
+
+test "it's too late once a job is underway, finished or canceled, even for the values that it has" {
+  with_desk(desk => {
+    Desk { ann, dee, jo, a, .. } = desk
+    starts_at = moment(each("11:00", "14:00"))
+    expect dee.post("{a}/assign", "").status() == 200
+    for step in ["board", "finish"] {
+      expect jo.post("{a}/{step}", "").status() == 200
+      expect_refused(409, "too_late", () => move_to(ann, a, starts_at))
+    }
+
+    b = request(ann, "B", "11:00")
+    expect ann.post("{b}/cancel", "").status() == 200
+    expect_refused(409, "too_late", () => move_to(ann, b, starts_at))
+  })
+}
+
+test "a job may have 50 amendments, and sending the values that it has doesn't count" {
+  with_desk(desk => {
+    Desk { ann, dee, a, .. } = desk
+    same = ann.post("{a}/amend", both("11:00", 6))
+    expect same.status() == 200 and not same.contains("amendments")
+    expect ann.post("{a}/amend", `{"starts_at":"2027-03-02T12:00:00+01:00"}`).body == same.body
+
+    for minutes in 1..=50 {
+      expect move_to(ann, a, moment("11:00") + 1m * minutes).status() == 200
+    }
+
+    expect_refused(409, "too_many_amendments", () => move_to(ann, a, moment("11:51")))
+    expect move_to(ann, a, moment("11:50")).status() == 200
+
+    kill()
+    start([])
+    reply = ann.get(a)
+    expect time_of(reply, "starts_at") == moment("11:50") and reply.int_at("amendments.size") == 50
+    expect time_of(reply, "amendments.0.old_starts_at") == moment("11:00")
+    expect dee.post("{a}/assign", "").status() == 200
+  })
+}
+
+test "sending back the start that a job shows adds no entry, however exact it was" {
+  with_desk(desk => {
+    Desk { ann, a, .. } = desk
+    shown =
+      ann.post("{a}/amend", `{"starts_at":"2027-03-02T12:00:00.123456Z"}`).text_at("starts_at")
+    again = ann.post("{a}/amend", json.object().put("starts_at", shown).finish())
+    expect again.int_at("amendments.size") == 1
+  })
+}
+
+test "an assigned ship can't be made too deep for its pilot" {
+  with_desk(desk => {
+    Desk { ann, dee, jo, a, .. } = desk
+    expect dee.post("{a}/assign", "").text_at("pilot.name") == "jo"
+    for person in [copy ann, dee] {
+      expect_refused(409, "not_licensed", () => person.post("{a}/amend", both("15:00", 7.51)))
+    }
+
+    expect set_draft(ann, a, 7.5).status() == 200
+    expect jo.post("{a}/board", "").status() == 200
+  })
+}
+
+test "a ship that its pilot's license no longer covers can be moved or lightened, but not deepened" {
+  with_desk(desk => {
+    Desk { ann, dee, pia, a, .. } = desk
+    expect set_draft(ann, a, 9).status() == 200
+    expect dee.post("{a}/assign", "").text_at("pilot.name") == "pia"
+    expect license(pia, "junior").status() == 200
+
+    expect ann.post("{a}/amend", both("15:00", 9)).status() == 200
+    expect set_draft(ann, a, 8).status() == 200
+    expect_refused(409, "not_licensed", () => set_draft(ann, a, 8.5))
+    expect_refused(409, "not_licensed", () => pia.post("{a}/board", ""))
+    expect set_draft(ann, a, 7).status() == 200
+    expect pia.post("{a}/board", "").status() == 200
+  })
+}
