@@ -1,5 +1,6 @@
 // Amending a job's start time and draft.
 import json
+import tasks
 import server/scenarios { Reply, TestClient, anonymous, kill, start, stored_rows }
 import ./scenes {
   appointed, id_of, joined, license, licensed, line_seen_by, logged_in, minute_of, moment, movement,
@@ -237,5 +238,47 @@ test "a ship that its pilot's license no longer covers can be moved or lightened
     expect_refused(409, "not_licensed", () => pia.post("{a}/board", ""))
     expect set_draft(ann, a, 7).status() == 200
     expect pia.post("{a}/board", "").status() == 200
+  })
+}
+
+test "when a deeper draft races with an assignment, the ship fits whoever gets it" {
+  with_desk(desk => {
+    Desk { ann, dee, a, .. } = desk
+    (amended, assigned) = simulate(
+      only: [],
+      () => tasks.all(() => set_draft(ann, a, 9), () => dee.post("{a}/assign", "")),
+    )
+    (pilot, draft) = (assigned.text_at("pilot.name"), ann.get(a).json_at("ship.draft_m"))
+    expect (amended.status(), pilot[..], draft[..]) is (200, "pia", "9.00") | (409, "jo", "6.00")
+  })
+}
+
+test "when two people amend at once, both changes are kept, and so is what was requested" {
+  with_desk(desk => {
+    Desk { ann, dee, a, .. } = desk
+    _ = simulate(
+      only: [],
+      () => tasks.all(() => set_draft(ann, a, 7), () => move_to(dee, a, moment("12:00"))),
+    )
+    job = ann.get(a)
+    expect job.json_at("ship.draft_m") == "7.00" and time_of(job, "starts_at") == moment("12:00")
+    expect job.int_at("amendments.size") == 2 and job.json_at("amendments.0.old_draft_m") == "6.00"
+    expect time_of(job, "amendments.0.old_starts_at") == moment("11:00")
+  })
+}
+
+test "whatever fails, an amendment is saved with its entry, and a retry doesn't undo a later one" {
+  with_desk(desk => {
+    Desk { ann, dee, a, .. } = desk
+    once = ann.with_header("idempotency-key", "deeper")
+    reply = simulate(() => set_draft(once, a, 7))
+    job = ann.get(a)
+    expect job.json_at("ship.draft_m") == if job.contains("amendments") { "7.00" } else { "6.00" }
+    expect job.contains("amendments") or reply.end is not :status(200)
+
+    expect set_draft(once, a, 7).status() == 200
+    later = set_draft(dee, a, 5)
+    expect later.int_at("amendments.size") == 2
+    expect set_draft(once, a, 7).status() == 200 and ann.get(a).body == later.body
   })
 }
