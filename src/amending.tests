@@ -20,7 +20,7 @@ fn request(agent: TestClient, ship: Str, starts: Str) -> Text {
 
 // A scene starts at 09:00, with an hour's notice, and with A requested for 11:00.
 fn with_desk(scene: fn(Desk)) {
-  with_rules(rules_with_notice("60").replace(`"max_length_m": 150`, `"max_draft_m": 7.5`), () => {
+  with_rules(rules_with_notice("60"), () => {
     (ann, dee) = (appointed("ann", "agent"), appointed("dee", "dispatcher"))
     (jo, pia) = (licensed("jo", "junior"), licensed("pia", "senior"))
     set_clock("09:00")

@@ -21,7 +21,7 @@ fn Rules.port(self) -> PortRules {
       least_job_minutes: min(@least, 4),
     },
     license_classes: [
-      LicenseClass { name: "small", max_length_m: 100 },
+      LicenseClass { name: "small", max_length_m: 100, max_draft_m: 7 },
       LicenseClass { name: "any" },
     ],
     notice_minutes: @notice,
@@ -37,6 +37,7 @@ type Event =
   | board(Who, is_late: Bool)
   | finish(Who)
   | cancel(Who)
+  | amend(which: Few, starts_in: Offset, is_deep: Bool)
   | leave(Who)
   | license(Who, is_small: Bool)
   | end_role(Who)
@@ -88,6 +89,18 @@ fn Harbor.undergo(edit self, event: Event) {
     :cancel(who) => {
       id = @job_of(who) else return
       dispatch.cancel(edit @state, id, Cancellation { by: "dee", at: @now }) catch _ {}
+    }
+    :amend(which, starts_in, is_deep) => {
+      if @ids.is_empty() { return }
+      (id, starts_at) = (@ids[which % @ids.size], @now + 1m * starts_in)
+      dispatch.amend(
+        edit @state,
+        id,
+        "dee",
+        @now,
+        starts_at,
+        if is_deep { 8 } else { 6 },
+      ) catch _ {}
     }
     :leave(who) => _ = @state.pilots.update(who.name, pilot => { pilot.is_on_leave = true })
     :license(who, is_small) => {

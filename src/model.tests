@@ -21,10 +21,14 @@ table Wait | minutes: Int {
   night    | 700
 }
 
+// A job's start and draft. It's requested as neither postponed nor deep.
+data Plan { is_postponed: Bool = false, is_deep: Bool = false }
+
 type Step =
   | dispatch(is_big: Bool, length: Length)
   | report(Who)
   | cancel(Who)
+  | amend(Who, Plan)
   | work(Who, Wait)
   | work_unreported(Who, Wait, is_canceled: Bool)
   | report_late(Who)
@@ -42,6 +46,7 @@ data Climb { job: Text, at: Moment, minute: Int, boarded_since: List<Text> = [] 
 
 data Sailor {
   job: Text? = none,
+  plans: List<Plan> = [],  // each that their job has had
   is_aboard: Bool = false,
   is_canceled: Bool = false,
   is_on_leave: Bool = false,
@@ -106,6 +111,7 @@ fn Port.dispatch(edit self, is_big: Bool, minutes: Int) {
 
   @board.entries.push(Entry { who })
   @board.sailors[Int(who)].job = job
+  @board.sailors[Int(who)].plans = [Plan {}]
 }
 
 // The pilot boards, or finishes if they're aboard.
@@ -173,6 +179,28 @@ fn Port.cancel(edit self, who: Who) {
   }
 }
 
+// Nobody's place, job or rest changes. A deep ship is too much for a junior.
+fn Port.amend(edit self, who: Who, plan: Plan) {
+  edit sailor = @board.sailors[Int(who)]
+  job = sailor.job else return
+  body = json.object()
+    .put(
+      "starts_at",
+      if plan.is_postponed { "2027-03-09T10:00:00Z" } else { "2027-03-01T10:00:00Z" },
+    )
+    .put("draft_m", if plan.is_deep { 7.75 } else { 7.25 })
+  reply = @agent.post("{job}/amend", body.finish())
+  if sailor.is_aboard {
+    expect reply.text_at("error") == "too_late"
+  } else if plan.is_deep and who is :jo {
+    expect reply.text_at("error") == "not_licensed"
+  } else {
+    if sailor.plans.last() != plan { sailor.plans.push(plan) }
+    expect reply.text_at("pilot.name") == who.name
+    expect reply.body.count("old_draft_m") == sailor.plans.size - 1
+  }
+}
+
 fn Port.wait(edit self, minutes: Int) {
   move_clock(1m * minutes)
   for edit sailor in @board.sailors { sailor.timesheet.grow_by(minutes, sailor.is_aboard) }
@@ -183,6 +211,7 @@ fn Port.run(edit self, step: Step) {
     :dispatch(is_big, length) => @dispatch(is_big, length.minutes)
     :report(who) => @report(who)
     :cancel(who) => @cancel(who)
+    :amend(who, plan) => @amend(who, plan)
     :work(who, wait) => {
       @report(who)
       @wait(wait.minutes)

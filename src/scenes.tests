@@ -11,7 +11,10 @@ const usual_rules = `
       "minutes_after_job": 120,
       "work_limits": [{"max_work_minutes": 600, "period_minutes": 1440}]
     },
-    "license_classes": [{"name": "junior", "max_length_m": 150}, {"name": "senior"}]
+    "license_classes": [
+      {"name": "junior", "max_length_m": 150, "max_draft_m": 7.5},
+      {"name": "senior"}
+    ]
   }
   `
 
