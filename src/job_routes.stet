@@ -109,7 +109,9 @@ fn list(caller: SignedIn<Text>, wanted: Wanted) -> Page<JobView> {
   viewer = access.permit(state, caller.id, :see_jobs)
   key = listing_key(viewer.whose_jobs(), wanted.person else "", wanted.status?.name else "")
   newest_first = state.jobs.all_with_key(it => it.listing, key).reversed()
-  page = newest_first.page(wanted.from, wanted.limit, (id, job) => {
+
+  // A job's size is bounded, and the usual limit on bytes would cut a page of amended jobs short.
+  page = newest_first.page(wanted.from, wanted.limit, max_bytes: Int.max_value(), (id, job) => {
     if viewer.may_see(job) { JobView.of(viewer, everyone, id, job) } else { none }
   })
 

@@ -12,7 +12,8 @@ import web
 data Login is Json { name: Text, password: Text }
 data Session is Json { id: Text, token: Text }
 data Named is Json { id: Text }
-data Job is Json { id: Text, pilot: Named? }
+data Amendment is Json { old_starts_at: Text }
+data Job is Json { id: Text, pilot: Named?, amendments: List<Amendment>? }
 data Jobs is Json { items: List<Job> }
 data OldJob is Json { id: Text, status: Text, starts_at: Text }
 data OldJobs is Json { items: List<OldJob> }
@@ -99,6 +100,12 @@ fn check_old_data() {
     panic("the old job isn't due")
   }
 
+  // Its start is no longer allowed, but that doesn't stop its draft from being amended.
+  amended = dispatcher.post_json<Job>("/jobs/{job.id}/amend", `{"draft_m":5}`)
+  if amended.amendments?.first()?.old_starts_at != job.starts_at {
+    panic("the amendment should keep the old start")
+  }
+
   for (step, status) in [("assign", "assigned"), ("cancel", "canceled")] {
     if dispatcher.post_json<OldJob>("/jobs/{job.id}/{step}", `{}`) != (OldJob { ..job, status }) {
       panic("the old job should be {status}")
@@ -116,6 +123,16 @@ fn check_forecast_of_old_data() {
   [job] = dispatcher.get_json<Forecast>("/forecast").jobs else panic("one old job is due")
   if job.starts_at != "2020-01-01T00:00:00.000Z" or job.pilot is none {
     panic("the overdue job should have a call")
+  }
+
+  for stored in dispatcher.get_json<Jobs>("/jobs").items {
+    if stored.amendments is not none { panic("an old job has no amendments") }
+    _ = dispatcher.post_json<Job>("/jobs/{stored.id}/amend", `{"starts_at":"2021-01-01T00:00:00Z"}`)
+  }
+
+  moved = dispatcher.get_json<Forecast>("/forecast").jobs
+  if moved.count(entry => entry.starts_at == "2021-01-01T00:00:00.000Z") != 2 {
+    panic("both old jobs should have been moved")
   }
 
   _ = exec.stop(server, :term, 10s)
@@ -174,6 +191,14 @@ fn main() {
     }
   }
 
+  // The newest page of jobs, each with as many amendments as it may have.
+  _ = tasks.map(
+    ids.last_items(200),
+    id => for draft_m in 1..=50 {
+      _ = agent.post_json<Job>("/jobs/{id}/amend", json.object().put("draft_m", draft_m).finish())
+    },
+  )
+
   // It's all really on the disk.
   _ = exec.stop(server, :kill, 0s)
   server = start()
@@ -187,7 +212,7 @@ fn main() {
     panic("a whole round should leave the same order")
   }
 
-  if agent.get_json<Jobs>("/jobs?limit=200").items.size != 200 {
+  if agent.get_json<Jobs>("/jobs?limit=200").items.count(job => job.amendments?.size == 50) != 200 {
     panic("the largest page is short")
   }
 
