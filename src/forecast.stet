@@ -13,7 +13,7 @@ pub data Call { pilot: Text, at: Moment, boards_at: Moment, finishes_at: Moment 
 // What becomes of an open job.
 pub data Entry {
   id: Text,
-  job: Job,
+  job: Job,  // without its amendments
   due_at: Moment,
   refusal: List<Standing>? = none,  // if nobody qualified at `due_at`
   call: Call? = none,
@@ -36,6 +36,9 @@ pub fn entries(state: State, now: Moment, until: Moment) -> List<Entry> {
 
   play.jobs.map(due => due.entry)
 }
+
+// A forecast has no use for them, and they could take most of a large one's memory.
+fn without_amendments(take job: Job) -> Job { Job { ..job, amendments: [] } }
 
 fn due_time(port: PortRules, movement: Movement, now: Moment) -> Moment {
   max(movement.starts_at - 1m * port.notice_minutes, now)
@@ -134,7 +137,7 @@ fn Play.new(state: State, now: Moment, until: Moment) -> Play {
   // ties.
   jobs = state.jobs
     .all_with_key(it => it.listing, listing_key("", "", Status.open.name))
-    .to_list()
+    .map(row => (copy row.key(), without_amendments(row.value())))
     .filter(((_, job)) => due_time(state.port, job.movement, now) <= until)
     .sorted_by(((_, job)) => job.movement.starts_at)
     .map(((id, job)) => {
@@ -260,7 +263,8 @@ fn Play.finish(edit self, id: Str) {
 }
 
 fn Play.assign(edit self, index: Int) {
-  require dispatch.stored_job(@state, @jobs[index].entry.id) == @jobs[index].entry.job
+  require without_amendments(dispatch.stored_job(@state, @jobs[index].entry.id))
+    == @jobs[index].entry.job
   proved require @is_sound()
   claim @is_sound()
 
