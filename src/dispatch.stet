@@ -1,7 +1,7 @@
 // The steps of a job. Each changes the job and its pilot together, or fails and changes nothing.
 // Who may take a step is up to access.stet.
-import ./jobs { Amendment, Assignment, Cancellation, Job, max_amendments }
-import ./licenses { Meters }
+import ./jobs { Amendment, Assignment, Cancellation, Job, max_amendments, Movement }
+import ./licenses { Meters, Ship }
 import ./pilots { Pilot }
 import ./rest { Spell }
 import ./rotation
@@ -222,6 +222,37 @@ pub fn amend(
   starts_at: Moment?,
   draft_m: Meters?,
 ) {
+  spec before = old state
+  claim if fails { identical(state, before) }
+  claim state.jobs.differs_only_at(before.jobs, id)
+  claim identical(state.pilots, before.pilots)
+    and identical(state.roles, before.roles)
+    and state.port == before.port
+
+  // It's refused only if it's too late, the list is full, or the ship gets too deep for its pilot.
+  claim if before.jobs.row(id) is some(job) {
+    was = job.movement
+    ship = Ship { ..was.ship, draft_m: draft_m else was.ship.draft_m }
+    asked = Movement { ..was, ship, starts_at: starts_at else was.starts_at }
+    entry = Amendment { by, at: now, old_starts_at: was.starts_at, old_draft_m: was.ship.draft_m }
+    succeeds
+        == (job.status() is :open | :assigned
+          and (asked == was or job.amendments.size < 50)
+          and if job.assignment is some(given) and ship.draft_m > was.ship.draft_m {
+            before.pilots.row(given.pilot) is some(pilot)
+              and before.port.licenses(pilot.license, ship)
+          })
+      and if succeeds {
+        state.jobs.row(id) is some(amended)
+          and amended == Job { ..job, movement: asked, amendments: amended.amendments }
+          and if asked == was {
+            amended.amendments == job.amendments
+          } else {
+            amended.amendments == job.amendments + [entry]
+          }
+      }
+  }
+
   var job = stored_job(state, id)
   if job.status() is not :open | :assigned { fail Refusal.too_late }
 
@@ -248,6 +279,29 @@ pub fn assigned_and_canceled(take state: State, id: Str, cancellation: Cancellat
   assign(edit state, id, cancellation.at) catch _ { return state }
   cancel(edit state, id, cancellation) catch _ { return state }
   state
+}
+
+// This is here for its claim. No amendment stops a pilot from reporting that they've boarded, so
+// none can strand a ship, or keep time aboard from counting.
+pub fn can_board_after_amendment(
+  take state: State,
+  id: Str,
+  by: Str,
+  now: Moment,
+  starts_at: Moment?,
+  draft_m: Meters?,
+  reported_at: Moment,
+  at: Moment?,
+) -> Bool {
+  claim result
+
+  var unamended = copy state
+
+  // allow(lost-edit): this only asks whether they could have boarded.
+  board(edit unamended, id, reported_at, at) catch _ { return true }
+  amend(edit state, id, by, now, starts_at, draft_m) catch _ {}
+  board(edit state, id, reported_at, at) catch _ { return false }
+  true
 }
 
 // Whoever is rested in `state`, for any job at any time, is rested for it in `other` too.

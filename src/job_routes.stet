@@ -76,6 +76,15 @@ fn JobView.of(viewer: Viewer, everyone: Members, id: Str, job: Job) -> JobView {
     and result.boarding_reported_at == job.boarding_reported_at
     and result.finished_at == job.finished_at
     and result.canceled_at == job.cancellation?.at
+  claim (result.amendments is none) == job.amendments.is_empty()
+  claim if result.amendments is some(shown) {
+    shown.size == job.amendments.size and every i in 0..shown.size {
+      shown[i].by.id == job.amendments[i].by
+        and shown[i].at == job.amendments[i].at
+        and shown[i].old_starts_at == job.amendments[i].old_starts_at
+        and shown[i].old_draft_m == job.amendments[i].old_draft_m
+    }
+  }
 
   Movement { ship, from, to, starts_at, expected_minutes } = job.movement
   amendments = job.amendments.map(amendment => AmendmentView.of(everyone, amendment))

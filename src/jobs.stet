@@ -109,3 +109,21 @@ pub fn Job.amends(self, earlier: Job) -> Bool {
       amendments: earlier.amendments,
     }
 }
+
+// The movement as it was first requested.
+spec fn Job.first_requested(self) -> Movement {
+  first = @amendments.first() else return @movement
+  Movement {
+    ..@movement,
+    starts_at: first.old_starts_at,
+    ship: Ship { ..@movement.ship, draft_m: first.old_draft_m },
+  }
+}
+
+// safeguards.stet lets a record change in just these two ways, and neither loses what was first
+// requested, or who changed it when.
+pub proof fn the_request_can_still_be_read(earlier: Job, later: Job) {
+  require later.adds_to(earlier) or later.amends(earlier)
+  claim later.first_requested() == earlier.first_requested()
+  claim every i in 0..earlier.amendments.size { later.amendments.get(i) == earlier.amendments[i] }
+}
