@@ -16,7 +16,7 @@
 4. A cancellation before boarding gives the pilot the same turn back, and one after boarding doesn't.
    So a pilot who then reports that they had boarded goes to the back. Nothing else changes a pilot's turn.
 5. A job's steps are recorded in order, when they happen, except that its pilot may report boarding late.
-   The record is never lost or rewritten.
+   The record is never lost or rewritten, so an amendment keeps the values that it replaces.
 6. People do only what their role allows, and agents and pilots see only their own jobs. Repeating a
    request never shows what a former role could see.
 7. No estimate gets a pilot a job that they'd be refused at the port's least length.

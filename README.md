@@ -83,6 +83,26 @@ The other reasons are `busy`, `not_licensed` and `on_leave`.
 `person`, the id of the job's agent or pilot. It and `GET /people` return `items`, up to a `limit` of 200,
 and a `next` to pass as `from`. To retry a write safely, send an `Idempotency-Key` header.
 
+## Amending a job
+
+Send `starts_at`, `draft_m` or both to `/amend`, with the same limits as in a request. One that's left out or null
+stays as it was. The job keeps its id, any pilot, and its place in the order requested. From then on it also shows
+`amendments`, oldest first, each with both values as they were just before it:
+
+    "amendments": [{"by": {"id": "…", "name": "ann"}, "at": "2027-03-01T09:10:00.000Z",
+                    "old_starts_at": "2027-03-01T10:00:00.000Z", "old_draft_m": 9.50}]
+
+Sending the values that the job already has adds no entry. A body with neither value, a bad one or any other field
+gets 400, and otherwise the first of these that applies:
+
+| Refusal | When |
+|-|-|
+| 409 `too_late` | The job is underway, finished or canceled |
+| 409 `too_many_amendments` | It has 50 entries, and this would add another |
+| 409 `not_licensed` | It's assigned, the draft would be deeper, and its pilot's license wouldn't cover the ship |
+
+**A ship that's too deep for its pilot needs another,** so cancel that job and request it again.
+
 ## Reporting boarding late
 
 A pilot who couldn't report at once sends `{"at": "2027-03-01T09:30:00Z"}` to `/board`. Their work counts from
@@ -112,7 +132,7 @@ nobody, a dispatcher still has to assign each job, and the next request or a lat
   would be refused boarding then stays busy throughout.
 - A pilot aboard, even on a canceled job, finishes `expected_minutes` or `least_job_minutes` after boarding,
   whichever is more, or now if that's past.
-- Leave, licenses and roles stay as they are, and nothing is requested or canceled.
+- Leave, licenses and roles stay as they are, and nothing is requested, amended or canceled.
 
 Dispatchers and admins get every open job that's due by `until`, in the order that jobs are tried. Here the notice
 is an hour, and the Tern has to wait an hour for Pia to be rested:
@@ -136,12 +156,16 @@ An agent gets only their own jobs, without `pilot` or `pilots`. A pilot gets onl
 **Proved for every route,** and checked again on each change as it runs (src/safeguards.stet):
 - A job goes only to the first pilot in line who is free, licensed, rested and not on leave, and they go
   to the back. A boarding is recorded only if the pilot is licensed now, and was rested when they boarded.
-- A job's record is only added to. Its steps come in order, and each is recorded at the time of its
-  request, with two exceptions. A late report records its own time, and a time of boarding at which the pilot
+- An assigned ship's draft is made deeper only if its pilot's license then covers the ship.
+- A job's record is only added to, except that an amendment changes its start and draft. That happens only while
+  it's open or assigned, and adds an entry with the caller, the time and both old values. So what was first
+  requested, and who changed it when, is never lost.
+- A job's steps come in order, and each is recorded at the time of its request, with two
+  exceptions. A late report records its own time, and a time of boarding at which the pilot
   had the job. Finishing is never recorded as earlier than the report of boarding.
-- A new job's `starts_at` has passed the check of its year. That this allows just 2000 to 2099 is only tested.
+- A new or changed `starts_at` has passed the check of its year. That this allows just 2000 to 2099 is only tested.
 - Only an agent requests a job, only a dispatcher assigns it or sets leave, only its pilot boards and
-  finishes, and only its agent or a dispatcher cancels it.
+  finishes, and only its agent or a dispatcher amends or cancels it.
 - Only an admin gives licenses and roles, apart from the admin who comes from the settings. Nobody who is
   signed in changes the port's rules, and no pilot is forgotten.
 - Nobody has two jobs. Finishing logs the time aboard as work, and nothing else changes a pilot's log.
@@ -166,10 +190,13 @@ finished within 31 days of their latest.
   pilot who is aboard can finish, and a job that isn't over can be canceled. A step that's refused changes
   nothing. The route can still refuse a caller whose role has ended, even a pilot who is aboard, or a change
   that can't be saved.
+- An amendment sets the values that it's given, and changes nothing else but that job's list of amendments. It's
+  refused just if a row of its table applies, and then changes nothing. It never stops the job's pilot from
+  reporting a boarding of it that they could otherwise have reported.
 - Each role is allowed just the actions that the table of routes lists for it.
 - Every route that replies with a job does so only for its agent, its pilot, a dispatcher or an admin.
   Looking up a job by its id gives the same answer, or the same refusal, whether or not someone else's exists.
-- A job's reply has the ship, places, ids and times that were recorded, each in its own field.
+- A job's reply has the ship, places, ids, times and amendments that were recorded, each in its own field.
 - A refusal lists each pilot in line with exactly the reasons that apply. Its `rested_at` is the first moment
   that they're rested for that job, and the line's `resting_until` is the same for one of the least length.
 - At each step of a forecast, a job goes to the first pilot in line who qualifies, and is refused only if nobody
@@ -191,8 +218,9 @@ or `EntryView.of`, or set a role without `give_role`, would be outside the proof
 
 **Only tested:**
 - That each route asks for the right action as the real caller, passes on the right job and time, and saves
-  the movement, role, license or leave that was sent.
-- Which refusal a late report gets, and that data from an earlier build still opens.
+  the movement, amendment, role, license or leave that was sent.
+- Which refusal a late report or an amendment gets, which bodies get 400, and that data from an earlier build
+  still opens.
 - That a list has just the jobs that fit its filters, in order, and that people's names in replies are right.
 - That no reply to another agent or pilot depends on whether an agent's open job exists, apart from the times in
   a forecast, and that a retry after a change of role shows nothing.
