@@ -160,9 +160,9 @@ An agent gets only their own jobs, without `pilot` or `pilots`. A pilot gets onl
 - A job's record is only added to, except that an amendment changes its start and draft. That happens only while
   it's open or assigned, and adds an entry with the caller, the time and both old values. So what was first
   requested, and who changed it when, is never lost.
-- A job's steps come in order, and each is recorded at the time of its request, with two
-  exceptions. A late report records its own time, and a time of boarding at which the pilot
-  had the job. Finishing is never recorded as earlier than the report of boarding.
+- A job's steps come in order, and each is recorded with the server's time. A late report also gives an earlier
+  time of boarding, at which the pilot had the job. If the clock is set back, finishing is still recorded as no
+  earlier than the report of boarding.
 - A new or changed `starts_at` has passed the check of its year. That this allows just 2000 to 2099 is only tested.
 - Only an agent requests a job, only a dispatcher assigns it or sets leave, only its pilot boards and
   finishes, and only its agent or a dispatcher amends or cancels it.
@@ -172,45 +172,49 @@ An agent gets only their own jobs, without `pilot` or `pilots`. A pilot gets onl
 - A cancellation before boarding gives back the turn that was spent. Nothing else moves a turn, apart from
   taking a job or reporting a canceled one late, and both send the pilot to the back.
 
-The last two are proved of data that's consistent (src/consistency.stet). A new store is, and every route
-is proved to keep it so, but nothing checks data that came from elsewhere. In consistent data, no two pilots
-share a turn, nobody else holds one that may be given back, and a pilot's log has every job that they
-finished within 31 days of their latest.
+The last two assume that the data is consistent (src/consistency.stet): no two pilots share a turn, nobody else
+holds one that may be given back, and a pilot's log has every job that they finished within 31 days of their latest.
+It's proved that a new store starts that way and every route keeps it so, but nothing checks data from elsewhere.
 
 **Proved of the functions that the routes call:**
-- "Rested" means that the least rest has passed since every job that the pilot has finished, and that, by
-  the work that's logged, no period that includes the new job goes over a work limit, provided that it
-  takes no longer than its agent said, or than the port's least length. The log never forgets a job that a
-  limit looks back to.
+- A pilot counts as rested only if `minutes_after_job` has passed since every job that they've finished, and their
+  logged work and the new job fit within every work limit. The new job counts at its `expected_minutes` or the
+  port's `least_job_minutes`, whichever is more, so one that runs longer can still go over a limit.
 - No estimate makes a pilot count as rested who wouldn't be for a job of the port's least length.
-- Reporting boarding late and then finishing leaves nobody rested sooner, for any job, than making no report
-  would, or than making the same reports without `at`.
-- A valid step isn't refused. An open job is refused only if nobody qualifies, an assigned pilot who gives no
-  time only if they're no longer licensed or rested, and a late report just if a row of its table applies. A
-  pilot who is aboard can finish, and a job that isn't over can be canceled. A step that's refused changes
-  nothing. The route can still refuse a caller whose role has ended, even a pilot who is aboard, or a change
-  that can't be saved.
+- Reporting boarding late and then finishing never makes anyone rested sooner than reporting without `at` would,
+  or than not reporting at all.
+- A valid step isn't refused, unless the caller's role has ended or the change can't be saved. A step that's
+  refused changes nothing.
+  - Assigning an open job is refused only if nobody qualifies.
+  - Boarding an assigned job now is refused only if its pilot is no longer licensed or rested.
+  - A late report is refused exactly when the table under "Reporting boarding late" says so.
+  - A pilot who is aboard can finish, and a job that isn't over can be canceled.
 - An amendment sets the values that it's given, and changes nothing else but that job's list of amendments. It's
-  refused just if a row of its table applies, and then changes nothing. It never stops the job's pilot from
-  reporting a boarding of it that they could otherwise have reported.
+  refused exactly when the table under "Amending a job" says so, and then changes nothing.
+- A pilot who could report boarding their job just before it's amended still can just after. If their license or
+  the port's rules change later, a deeper draft may stop them where the old one wouldn't have.
 - Each role is allowed just the actions that the table of routes lists for it.
 - Every route that replies with a job does so only for its agent, its pilot, a dispatcher or an admin.
-  Looking up a job by its id gives the same answer, or the same refusal, whether or not someone else's exists.
+  Looking up someone else's job by its id gets the same refusal as if it didn't exist.
 - A job's reply has the ship, places, ids, times and amendments that were recorded, each in its own field.
-- A refusal lists each pilot in line with exactly the reasons that apply. Its `rested_at` is the first moment
-  that they're rested for that job, and the line's `resting_until` is the same for one of the least length.
-- At each step of a forecast, a job goes to the first pilot in line who qualifies, and is refused only if nobody
-  does. No step is taken after a moment when someone qualified for a job that was due and still had no call.
-  That's by the forecast's own times for falling due, boarding and finishing, which are only tested.
+- When nobody qualifies, the reply lists each pilot in line with exactly the reasons that apply.
+- `rested_at` is the first moment that a pilot is rested for the refused job, and the line's `resting_until` is the
+  same for a job of the least length. Both count only finished work, so a busy pilot may need longer.
+- A forecast calls the first pilot in line who qualifies on its own copy of the board. It never moves past a moment
+  when someone there qualifies for a job that's due. That the copy has the right jobs, times, turns and work, and is
+  played through to `until`, is only tested. **So it isn't proved that a forecast matches what would really happen.**
 - A forecast lists for an agent only their own jobs, and names no pilot to them. A pilot gets no jobs, and only
   the time of their own earliest call.
-- Giving someone another role tells the store to withhold the responses that it kept for their retries.
+- When someone's role changes, the store is told not to replay their earlier replies if they repeat a request.
 
-**Where the proofs stop.** They take the store, sign-in and the clock on trust. To them a pilot is an account,
-and work is what that account has reported, so they don't cover unreported time, an `at` that isn't true or a
-second account. They're about calls that don't panic, and a request that does panic saves nothing. Those about
-replies end at the record that's turned into JSON. A new route that built a job's reply without `JobView.of`
-or `EntryView.of`, or set a role without `give_role`, would be outside the proof of who sees a job, or of withholding.
+**Where the proofs stop:**
+- They take the store, sign-in and the clock on trust, and a ship's size as it was entered.
+- To them a pilot is an account, and work is what that account has reported. So they don't cover unreported time,
+  time whose report was refused, an `at` that isn't true or a second account.
+- They don't rule out a panic, but a request that panics saves nothing.
+- Those about replies end at the record that's turned into JSON.
+- A new route is outside the proof of who sees a job unless it uses `JobView.of` or `EntryView.of`, and outside the
+  one about repeated requests unless it sets roles by `give_role`.
 
 **Checked by the compiler:** asking for a forecast saves nothing.
 
