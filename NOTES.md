@@ -1,11 +1,7 @@
 # Notes
 
 ## Open questions about the spec
-- What should happen when an assigned ship turns out too deep for its pilot? The ticket on amendments says
-  that an assigned job may be amended and keeps its pilot, but here that would break rule 2. So a deeper draft
-  that the pilot's license doesn't cover gets 409 `not_licensed`, and the job has to be canceled and requested
-  again. Until then it shows the old draft, and its pilot can board. Reopening the job would save that
-  cancellation, but an amendment would then change an assignment and a turn.
+None.
 
 ## What must always hold
 1. No pilot is given a job, or boards a ship, without the rest that the port requires, whoever asks.
@@ -57,6 +53,8 @@
 - Only the forecast goes by a job's `starts_at` and the port's `notice_minutes`. Dispatchers choose which
   open job to assign, and when, and a pilot may board at once.
 - A job that's overdue stays in the forecast, due now, until it's assigned, canceled or moved later.
+- An amendment to a draft that's too deep for the assigned pilot is refused, so the job has to be canceled and
+  requested again.
 - If a pilot's license has stopped covering a job that they hold, its start can still be amended, and its draft
   made less. They can board only if the license then covers it.
 - A pilot's `next_call_at` is for a job that's still open, so a job that they already have isn't a call.
@@ -89,6 +87,7 @@
   canceled.
 - A draft is taken on trust. Someone who raises it before the job is assigned, and lowers it afterwards, has
   junior pilots passed over. They keep their places, and the job's amendments show who did it.
+- When a deeper draft is refused, the job still shows the old one, and its pilot can board until it's canceled.
 - A forecast lists every pilot for each job that waits, and has to fit in a request's 256 MiB. With 50 pilots,
   10,000 waiting jobs fit, but 19,000 get 507, whoever asks. Someone with four or more long forecasts running
   may get 429 for another.
