@@ -1,9 +1,10 @@
 // A pilot who reports boarding late, and says when it was.
+import json
 import tasks
 import server/scenarios { TestClient, kill, start }
 import ./scenes {
   appointed, board_at, dispatched, license, licensed, line_seen_by, minute_of, moment, requested,
-  set_clock, time_of, twelve_hour_rules, with_rules,
+  set_clock, time_of, twelve_hour_rules, with_rules, Example, requested_deep, with_example_port,
 }
 
 with scenarios
@@ -108,6 +109,32 @@ test "a report that gives no time is of boarding now" {
     expect minute_of(reply, "boarded_at") == moment("12:00")
     expect not reply.contains("boarding_reported_at")
     expect refusal_of(pia, job, moment("11:00")) == "409 not_assigned"
+  })
+}
+
+test "a report with a misplaced time is refused, so the pilot can still report their hours" {
+  with_example_port(example => {
+    Example { ann, dee, pia, job, .. } = example
+    assigned = dee.post("{job}/assign", "")
+    set_clock("19:00")
+    at = moment("09:05")
+    for (query, body) in [
+      ("", json.object().put("boarded_at", "{at}").finish()),
+      ("", json.object().put("at", "{at}").put("note", "fog").finish()),
+      ("?at={at}", ""),
+    ] {
+      expect pia.post("{job}/board{query}", body).status() == 400
+      expect dee.get(job).body == assigned.body
+    }
+
+    expect board_at(pia, job, at).status() == 200
+    expect pia.post("{job}/finish", "").status() == 200
+    set_clock("21:01")
+    refused = dee.post("{requested_deep(ann)}/assign", "")
+    expect refused.status() == 409 and refused.text_at("error") == "nobody_qualifies"
+    expect refused.text_at("pilots.1.name") == "pia"
+    expect refused.json_at("pilots.1.reasons") == `["needs_rest"]`
+    expect minute_of(refused, "pilots.1.rested_at") == moment("07:00", days_later: 1)
   })
 }
 

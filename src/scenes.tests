@@ -129,3 +129,25 @@ pub fn dispatched(agent: TestClient, dispatcher: TestClient, minutes: Int) -> Te
 pub fn board_at(pilot: TestClient, job: Str, at: Moment) -> Reply {
   pilot.post("{job}/board", json.object().put("at", "{at}").finish())
 }
+
+pub const example_rules: Str = embed "../port-rules.json"
+
+// Returns the path of a new job with a draft of 9, which is too deep for the example's third class.
+pub fn requested_deep(agent: TestClient, start: Str = "11:00", minutes: Int = 600) -> Text {
+  body = movement(100, minutes, "{moment(start)}").replace("7.25", "9")
+  "/jobs/{agent.post("/jobs", body).text_at("id")}"
+}
+
+pub data Example { ann: TestClient, dee: TestClient, pia: TestClient, jo: TestClient, job: Text }
+
+// It's 09:00 at the example port. The line is Pia, of the first class, and then Jo, of the third.
+// Ann has requested a deep ship's job, for ten hours from 11:00.
+pub fn with_example_port(scene: fn(Example)) {
+  with_rules(example_rules, () => {
+    (ann, dee) = (appointed("ann", "agent"), appointed("dee", "dispatcher"))
+    (pia, jo) = (licensed("pia", "first"), licensed("jo", "third"))
+    set_clock("09:00")
+    job = requested_deep(ann)
+    scene(Example { ann, dee, pia, jo, job })
+  })
+}
