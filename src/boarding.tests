@@ -138,6 +138,67 @@ test "a report with a misplaced time is refused, so the pilot can still report t
   })
 }
 
+type FieldName = at | capitals | as_in_replies | other(Text)
+
+fn FieldName.spelled(self) -> Text {
+  match self {
+    :at => "at"
+    :capitals => "AT"
+    :as_in_replies => "boarded_at"
+    :other(name) => name
+  }
+}
+
+// A field of a report's body, or a parameter of its query. Its value is a time or a null.
+data Field { name: FieldName, minutes_after_ten: u8? }
+
+fn Field.time(self) -> Moment? { moment("10:00") + 1m * Int(try @minutes_after_ten) }
+
+type Fields = List<Field> where it.size <= 3
+
+fn as_json(fields: Fields) -> Text {
+  members = fields.map(field => "{json.quote(field.name.spelled())}:{json.encode(field.time())}")
+  `{` + members.join(",") + `}`
+}
+
+fn as_form(fields: Fields) -> Text {
+  pairs = fields.map(field => {
+    value = field.time().map(at => "{at}") else ""
+    "{field.name.spelled().percent_encode()}={value}"
+  })
+
+  pairs.join("&")
+}
+
+test "a report is recorded with all that it says, or else gets 400 and records nothing" (
+  fields: Fields,
+  parameters: Fields,
+  is_form: Bool,
+) {
+  with_example_port(example => {
+    Example { dee, pia, job, .. } = example
+    assigned = dee.post("{job}/assign", "")
+    set_clock("19:00")
+    path = if parameters.is_empty() { "{job}/board" } else { "{job}/board?{as_form(parameters)}" }
+    reply = if is_form {
+      pia.post(path, as_form(fields), :form)
+    } else {
+      pia.post(path, as_json(fields))
+    }
+
+    stored = dee.get(job)
+    if reply.status() != 200 {
+      expect reply.status() == 400 and stored.body == assigned.body
+      return
+    }
+
+    for field in fields + parameters {
+      expect field.name.spelled() == "at"
+      expect minute_of(stored, "boarded_at") == (field.time() else moment("19:00"))
+    }
+  })
+}
+
 // Returns the path of a job that was assigned at 09:00 and canceled at 17:00. It's then 17:01.
 fn canceled_after_a_shift(agent: TestClient, dispatcher: TestClient) -> Text {
   set_clock("09:00")
