@@ -27,6 +27,7 @@ None.
 12. An amendment changes nothing but that job's start time, draft and list of amendments. One that's refused
     changes nothing at all.
 13. What was first requested, and who changed it when, can always be read from the job.
+14. A report of boarding that's accepted has had none of its fields or parameters ignored.
 
 ## Other rules
 - The port's rest rules are a least rest after each job, and any number of limits of the form "at most so
@@ -65,7 +66,6 @@ None.
 - Whether a pilot has boarded another job since this one was assigned goes by the other's `boarded_at`, and
   not by when it was reported. A time that overlaps a job that they boarded earlier gets `needs_rest`.
 - A late report has no deadline, and all the time until the pilot reports finishing is work.
-- A report of boarding ignores fields other than `at`, and an `at` of null. A body that isn't JSON is refused.
 - If the clock is set back past a pilot's report of boarding, they can still finish, as of that report.
 - Anyone can make an account, but it can do nothing until an admin gives it a role. A person has one
   role, and an admin can't change their own.

@@ -107,8 +107,10 @@ gets 400, and otherwise the first of these that applies:
 
 A pilot who couldn't report at once sends `{"at": "2027-03-01T09:30:00Z"}` to `/board`. Their work counts from
 then, and the job shows the time of the report as `boarding_reported_at`. If the job was canceled meanwhile, it
-stays canceled, but the pilot is busy until they report finishing, and goes to the back of the line. An
-unreadable time gets 400, and otherwise the first of these that applies:
+stays canceled, but the pilot is busy until they report finishing, and goes to the back of the line.
+
+No body, `{}` and an `at` of null all mean now. A report gets 400 for any other field, any query parameter, a body
+that isn't JSON or an unreadable time, and otherwise the first of these that applies:
 
 | Refusal | When |
 |-|-|
@@ -225,6 +227,7 @@ It's proved that a new store starts that way and every route keeps it so, but no
   the movement, amendment, role, license or leave that was sent.
 - Which refusal a late report or an amendment gets, which bodies get 400, and that data from an earlier build
   still opens.
+- That no field or parameter of an accepted report of boarding is ignored.
 - That a list has just the jobs that fit its filters, in order, and that people's names in replies are right.
 - That no reply to another agent or pilot depends on whether an agent's open job exists, apart from the times in
   a forecast, and that a retry after a change of role shows nothing.

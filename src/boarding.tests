@@ -1,7 +1,7 @@
 // A pilot who reports boarding late, and says when it was.
 import json
 import tasks
-import server/scenarios { TestClient, kill, start }
+import server/scenarios { Reply, TestClient, kill, start }
 import ./scenes {
   appointed, board_at, dispatched, license, licensed, line_seen_by, minute_of, moment, requested,
   set_clock, time_of, twelve_hour_rules, with_rules, Example, requested_deep, with_example_port,
@@ -80,7 +80,8 @@ test "only the job's pilot reports late, and only a time at which they had the j
     job = dispatched(agent, dispatcher, 480)
     set_clock("12:00")
     for at in ["08:59", "12:01"] { expect refusal_of(pia, job, moment(at)) == "422 bad_time" }
-    for body in [`{"at":"noon"}`, `{"at":""}`, `{"at":930}`, `{"at":`] {
+    twice = `{"at":"2027-03-02T10:00:00Z","at":null}`
+    for body in [`{"at":"noon"}`, `{"at":""}`, `{"at":930}`, `{"at":`, twice] {
       expect pia.post("{job}/board", body).status() == 400
     }
 
@@ -105,7 +106,7 @@ test "a report that gives no time is of boarding now" {
   with_pia((agent, dispatcher, pia) => {
     job = dispatched(agent, dispatcher, 60)
     set_clock("12:00")
-    reply = pia.post("{job}/board", each("", `{}`, `{"at":null}`, `{"note":"by ladder"}`))
+    reply = pia.post("{job}/board", each("", `{}`, `{"at":null}`))
     expect minute_of(reply, "boarded_at") == moment("12:00")
     expect not reply.contains("boarding_reported_at")
     expect refusal_of(pia, job, moment("11:00")) == "409 not_assigned"
@@ -170,32 +171,40 @@ fn as_form(fields: Fields) -> Text {
   pairs.join("&")
 }
 
+data Report { fields: Fields, parameters: Fields = [], is_form: Bool = false }
+
+fn Report.send(self, pilot: TestClient, job: Str) -> Reply {
+  path = if @parameters.is_empty() { "{job}/board" } else { "{job}/board?{as_form(@parameters)}" }
+  if @is_form { return pilot.post(path, as_form(@fields), :form) }
+  pilot.post(path, as_json(@fields))
+}
+
+type Reports = List<Report> where it.size <= 20
+
 test "a report is recorded with all that it says, or else gets 400 and records nothing" (
-  fields: Fields,
-  parameters: Fields,
-  is_form: Bool,
+  reports: Reports,
 ) {
   with_example_port(example => {
     Example { dee, pia, job, .. } = example
     assigned = dee.post("{job}/assign", "")
     set_clock("19:00")
-    path = if parameters.is_empty() { "{job}/board" } else { "{job}/board?{as_form(parameters)}" }
-    reply = if is_form {
-      pia.post(path, as_form(fields), :form)
-    } else {
-      pia.post(path, as_json(fields))
+    proper = Report { fields: [Field { name: :at, minutes_after_ten: 0 }] }
+    for report in reports + [proper] {
+      (status, stored) = (report.send(pia, job).status(), dee.get(job))
+      if status != 200 {
+        expect status == 400 and stored.body == assigned.body
+        continue
+      }
+
+      for field in report.fields + report.parameters {
+        expect field.name.spelled() == "at"
+        expect minute_of(stored, "boarded_at") == (field.time() else moment("19:00"))
+      }
+
+      break
     }
 
-    stored = dee.get(job)
-    if reply.status() != 200 {
-      expect reply.status() == 400 and stored.body == assigned.body
-      return
-    }
-
-    for field in fields + parameters {
-      expect field.name.spelled() == "at"
-      expect minute_of(stored, "boarded_at") == (field.time() else moment("19:00"))
-    }
+    expect dee.get(job).text_at("status") == "underway"
   })
 }
 

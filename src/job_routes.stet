@@ -19,14 +19,10 @@ pub fn add_routes(edit router: http.Router<Text>) {
   router.read("GET /jobs/:id", show)
   router.write("POST /jobs", request_movement)
   router.write("POST /jobs/:id/assign", assign)
+  router.write("POST /jobs/:id/board", board)
   router.write("POST /jobs/:id/finish", finish)
   router.write("POST /jobs/:id/cancel", cancel)
   router.write("POST /jobs/:id/amend", amend)
-
-  // A report of boarding is never refused for having other fields than `at`.
-  router.with(http.Options { ignores_unknown_names: true }, group => {
-    group.write("POST /jobs/:id/board", board)
-  })
 }
 
 data AmendmentView { by: Named, at: Moment, old_starts_at: Moment, old_draft_m: Meters }
@@ -178,6 +174,11 @@ fn board(
   body: http.Body,
   boarding: http.Later<Boarding>,
 ) -> Response {
+  // If a misplaced time were ignored, the pilot would board now, and lose their hours for good.
+  if request.target().cut('?').1 is some(query) and not query.is_empty() {
+    fail error.bad_request("a report of boarding takes no query, so send `at` in its body")
+  }
+
   at = if body.bytes.trim().is_empty() { none } else { boarding.read().at }
   database.write(request, caller, (state, tx) => {
     viewer = access.permit(state, tx.user_id, :report_job)
