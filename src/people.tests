@@ -1,5 +1,8 @@
 import server/scenarios { kill, start }
-import ./scenes { appointed, id_of, joined, license, licensed, logged_in, requested, with_server }
+import ./scenes {
+  appointed, id_of, joined, license, licensed, logged_in, requested, with_server, Example,
+  with_example_port,
+}
 
 with scenarios
 
@@ -61,5 +64,32 @@ test "a pilot who only gets a new license can still repeat a report" {
     expect repeating.post("{job}/board", "").text_at("status") == "underway"
     expect license(jo, "senior").status() == 200
     expect repeating.post("{job}/board", "").text_at("status") == "underway"
+  })
+}
+
+test "ending a role ends its tokens for good, and their owner can sign in again" {
+  with_example_port(example => {
+    Example { dee, pia, jo, job, .. } = example
+    (admin, stolen, role) = (logged_in("admin"), logged_in("pia"), "/people/{id_of(pia)}/role")
+    expect dee.post("{job}/assign", "").status() == 200
+    expect pia.with_header("idempotency-key", "1").post("{job}/board", "").status() == 200
+    for body in [`{"role":"unassigned"}`, `{"role":"pilot","license":"first"}`] {
+      expect admin.put(role, body).status() == 200
+    }
+
+    for _ in 0..2 {
+      for ended in [pia, stolen] {
+        expect ended.post("{job}/finish", "").status() == 401
+        expect ended.get("/me").status() == 401
+        expect ended.with_header("idempotency-key", "1").post("{job}/board", "").status() == 401
+      }
+
+      expect dee.get(job).text_at("status") == "underway" and jo.get("/me").status() == 200
+      kill()
+      start([])
+    }
+
+    expect logged_in("pia").post("{job}/finish", "").status() == 200
+    expect license(jo, "second").status() == 200 and jo.get("/me").status() == 200
   })
 }
