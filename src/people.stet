@@ -2,6 +2,7 @@
 import error
 import json { Json }
 import server/http { Request, Response, SignedIn }
+import server/members
 import server/saved_state { Tx }
 import server/verbs { Verbs }
 import ./access
@@ -66,6 +67,10 @@ fn give_role(edit state: State, edit tx: Tx, id: Str, role: Role) {
   claim if (old state).roles.row(id) is some(former) and former != role {
     Tx.withhold_stored_responses(user: id) called
   }
+
+  // Otherwise a stolen token would work again once its owner was given a role.
+  claim if succeeds and role is :unassigned { members.end_sessions(id: id) returned _ }
+  claim before members.end_sessions(_, ended, _, _) { ended == id and role is :unassigned }
 
   if state.role_of(id) != role { tx.withhold_stored_responses(id) }
   state.roles.put(id, role)

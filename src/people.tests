@@ -1,4 +1,5 @@
-import server/scenarios { kill, start }
+import tasks
+import server/scenarios { TestClient, kill, move_clock, start, wait }
 import ./scenes {
   appointed, id_of, joined, license, licensed, logged_in, requested, with_server, Example,
   with_example_port,
@@ -91,5 +92,78 @@ test "ending a role ends its tokens for good, and their owner can sign in again"
 
     expect logged_in("pia").post("{job}/finish", "").status() == 200
     expect license(jo, "second").status() == 200 and jo.get("/me").status() == 200
+  })
+}
+
+// The admin is the one who comes from the settings.
+type Who = admin | ann
+
+type Event =
+  | sign_in(Who)
+  | appoint(Who, Role, is_senior: Bool)
+  | end_role(Who)
+  | set_clock_back
+  | crash
+
+type Events = List<Event> where it.size <= 12
+
+data Token { owner: Who, client: TestClient, is_ended: Bool = false }
+
+data Office { deputy: TestClient, ids: List<Text>, tokens: List<Token> }
+
+fn Office.undergo(edit self, event: Event) {
+  match event {
+    :sign_in(who) => @tokens.push(Token { owner: who, client: logged_in(who.name) })
+    :appoint(who, role, is_senior) => {
+      class: Name = if is_senior { "senior" } else { "junior" }
+      body = json.encode(Appointment { role, license: if role is :pilot { class } else { none } })
+      expect @deputy.put("/people/{@ids[Int(who)]}/role", body).status() == 200
+      for edit token in @tokens {
+        if token.owner == who and role is :unassigned { token.is_ended = true }
+      }
+    }
+    :end_role(who) => @undergo(:appoint(who, :unassigned, is_senior: false))
+    :set_clock_back => move_clock(-1h)
+    :crash => {
+      kill()
+      start([])
+    }
+  }
+}
+
+test "a token works just until its owner's role is next set to unassigned" (events: Events) {
+  with_server(() => {
+    (admin, ann) = (logged_in("admin"), joined("ann"))
+    var office = Office {
+      deputy: appointed("deputy", "admin"),
+      ids: [id_of(admin), id_of(ann)],
+      tokens: [Token { owner: :admin, client: admin }, Token { owner: :ann, client: ann }],
+    }
+
+    for event in events {
+      office.undergo(event)
+      for token in office.tokens {
+        expect token.client.get("/me").status() == if token.is_ended { 401 } else { 200 }
+      }
+    }
+  })
+}
+
+test "a request that's still being sent doesn't outlast its token" {
+  with_example_port(example => {
+    Example { dee, pia, job, .. } = example
+    (admin, role) = (logged_in("admin"), "/people/{id_of(pia)}/role")
+    expect dee.post("{job}/assign", "").status() == 200
+    (reply, _) = tasks.all(
+      () => pia.with_slow_body(3s).post("{job}/board", `{"at":null}`),
+      () => {
+        wait(1s)
+        for body in [`{"role":"unassigned"}`, `{"role":"pilot","license":"first"}`] {
+          expect admin.put(role, body).status() == 200
+        }
+      },
+    )
+    expect dee.get(job).text_at("status") == "assigned"
+    expect reply.status() == 401
   })
 }
