@@ -28,6 +28,7 @@ None.
     changes nothing at all.
 13. What was first requested, and who changed it when, can always be read from the job.
 14. A report of boarding that's accepted has had none of its fields or parameters ignored.
+15. A token that someone had when their role was set to `unassigned` never works again.
 
 ## Other rules
 - The port's rest rules are a least rest after each job, and any number of limits of the form "at most so
@@ -79,6 +80,8 @@ None.
   the port's rules have changed against the job.
 - The server's times stand, even if its clock is wrong. Setting it back during a job takes that much off the
   pilot's work, and a job that's finished while it's a year fast keeps its pilot resting for that year.
+- Tokens in data from a build that didn't end them still work, even if their owner's role was ended then. Setting
+  it to `unassigned` again ends them.
 - There's no password reset, so someone who forgets theirs needs a new account. Nothing checks for second
   accounts. A pilot's has none of their past work, so the admin has to wait until they're rested to appoint it.
 - The history and the accounts are kept in memory for good, and once it's full, requesting a job and signing

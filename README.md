@@ -83,6 +83,12 @@ The other reasons are `busy`, `not_licensed` and `on_leave`.
 `person`, the id of the job's agent or pilot. It and `GET /people` return `items`, up to a `limit` of 200,
 and a `next` to pass as `from`. To retry a write safely, send an `Idempotency-Key` header.
 
+## Stopping a stolen token
+
+Setting someone's role to `unassigned`, even if it already is, ends every token that they have. Those get 401 for
+good, even on a repeated request, and the person may sign in again. No other change of role or license ends a token.
+**This doesn't stop a thief who knows the password,** who can sign in again too.
+
 ## Amending a job
 
 Send `starts_at`, `draft_m` or both to `/amend`, with the same limits as in a request. One that's left out or null
@@ -208,6 +214,7 @@ It's proved that a new store starts that way and every route keeps it so, but no
 - A forecast lists for an agent only their own jobs, and names no pilot to them. A pilot gets no jobs, and only
   the time of their own earliest call.
 - When someone's role changes, the store is told not to replay their earlier replies if they repeat a request.
+- The store is told to end someone's tokens whenever their role is set to `unassigned`, and not for another role.
 
 **Where the proofs stop:**
 - They take the store, sign-in and the clock on trust, and a ship's size as it was entered.
@@ -216,7 +223,7 @@ It's proved that a new store starts that way and every route keeps it so, but no
 - They don't rule out a panic, but a request that panics saves nothing.
 - Those about replies end at the record that's turned into JSON.
 - A new route is outside the proof of who sees a job unless it uses `JobView.of` or `EntryView.of`, and outside the
-  one about repeated requests unless it sets roles by `give_role`.
+  ones about repeated requests and tokens unless it sets roles by `give_role`.
 
 **Checked by the compiler:** asking for a forecast saves nothing.
 
@@ -228,6 +235,7 @@ It's proved that a new store starts that way and every route keeps it so, but no
 - Which refusal a late report or an amendment gets, which bodies get 400, and that data from an earlier build
   still opens.
 - That no field or parameter of an accepted report of boarding is ignored.
+- That an ended token gets 401 for good, and that other tokens go on working.
 - That a list has just the jobs that fit its filters, in order, and that people's names in replies are right.
 - That no reply to another agent or pilot depends on whether an agent's open job exists, apart from the times in
   a forecast, and that a retry after a change of role shows nothing.

@@ -66,7 +66,7 @@ test "someone is in the line only while their role is pilot" {
     (admin, zed, amy) = (logged_in("admin"), licensed("zed", "junior"), licensed("amy", "senior"))
     expect admin.put("/people/{id_of(zed)}/role", `{"role":"unassigned"}`).status() == 200
     expect line_seen_by(amy) == "amy"
-    expect license(zed, "junior").status() == 200
+    expect license(logged_in("zed"), "junior").status() == 200
     expect line_seen_by(amy) == "zed amy"
   })
 }

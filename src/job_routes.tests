@@ -267,12 +267,12 @@ test "a ship waits for a pilot's rest, whatever the dispatcher or the admin trie
     mark_leave(dispatcher, jo, false)
     expect logged_in("admin").put("/people/{id_of(jo)}/role", `{"role":"unassigned"}`).status()
       == 200
-    expect license(jo, "senior").status() == 200
+    expect license(logged_in("jo"), "senior").status() == 200
     job = requested(agent, 100, 60)
     refused = dispatcher.post("{job}/assign", `{"override":true}`)
     expect refused.json_at("pilots.0.reasons") == `["needs_rest"]`
     expect refused.text_at("pilots.0.rested_at").starts_with("2027-03-01T12:00")
-    expect jo.get("/pilots").text_at("pilots.0.resting_until")
+    expect logged_in("jo").get("/pilots").text_at("pilots.0.resting_until")
       == refused.text_at("pilots.0.rested_at")
 
     move_clock(1m)

@@ -15,7 +15,8 @@ test "an admin gives a role and takes it away" {
     expect deputy.get("/people?from={listed.text_at("next")}").text_at("items.0.role") == "admin"
 
     expect admin.put("/people/{id_of(deputy)}/role", `{"role":"unassigned"}`).status() == 200
-    expect deputy.get("/people").status() == 403
+    expect deputy.get("/people").status() == 401
+    expect logged_in("deputy").get("/people").status() == 403
   })
 }
 
@@ -49,7 +50,8 @@ test "repeating a request doesn't show what a former role could see" {
       start([])
     }
 
-    repeated = repeating.post(path, "")
+    returning = if role.contains("unassigned") { logged_in("dee") } else { dee }
+    repeated = returning.with_header("idempotency-key", "1").post(path, "")
     expect repeated.text_at("error") == "already_done" and not repeated.contains("Tern")
   })
 }
