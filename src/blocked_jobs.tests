@@ -1,9 +1,9 @@
 // The assigned jobs that a forecast warns of, since their pilots would be refused boarding.
 import json { Json }
-import server/scenarios { TestClient, start, write_file }
+import server/scenarios { TestClient, checkpoint, move_clock, start, write_file }
 import ./scenes {
   Example, appointed, example_rules, id_of, license, logged_in, moment, requested_deep, set_clock,
-  with_example_port,
+  with_example_port, mark_leave, time_of, licensed, dispatched, with_rules, rules_with_notice,
 }
 
 with scenarios
@@ -75,5 +75,104 @@ test "a job is blocked if its pilot wouldn't be rested by the time of boarding" 
     later = json.object().put("starts_at", "{moment("19:00")}").finish()
     expect ann.post("{next}/amend", later).status() == 200
     expect blocked_for(dee) is none
+  })
+}
+
+type Hour = Int where 16 <= it <= 19
+
+type Event = lower_license | end_role | become_agent | go_on_leave | board | cancel | move(Hour)
+type Events = List<Event> where it.size <= 3
+
+// A job, and what happens to it or its pilot once it's assigned.
+data Order { is_anns: Bool, start: Hour, events: Events }
+
+data Held { job: Text, agent: Text, pilot: Text }
+
+fn Held.undergo(self, dispatcher: TestClient, event: Event) {
+  pilot = logged_in(@pilot)
+  match event {
+    :lower_license => expect license(pilot, "junior").status() == 200
+    :end_role => set_role(pilot, "unassigned")
+    :become_agent => set_role(pilot, "agent")
+    :go_on_leave => mark_leave(dispatcher, pilot, true)
+
+    // A step that the rules refuse just doesn't happen.
+    :board => _ = pilot.post("{@job}/board", "")
+    :cancel => _ = dispatcher.post("{@job}/cancel", "")
+    :move(hour) => {
+      body = json.object().put("starts_at", "{moment("{hour}:15")}").finish()
+      _ = dispatcher.post("{@job}/amend", body)
+    }
+  }
+}
+
+// Has the pilot really try to board, when a forecast made at `now` assumes that they will.
+fn Held.refusal(self, dispatcher: TestClient, now: Moment) -> Text? {
+  job = dispatcher.get(@job)
+  if job.text_at("status") != "assigned" { return none }
+  at = max(max(time_of(job, "starts_at"), time_of(job, "assigned_at") + 1h), now)
+  move_clock(at - Moment.from_ms(checkpoint().at))
+  reply = logged_in(@pilot).post("{@job}/board", "")
+  match reply.status() {
+    200 => none
+    403 => "not_a_pilot"
+    else => reply.text_at("error")
+  }
+}
+
+// Adds three pilots, who all finish a job at 10:00.
+fn work_a_morning(agent: TestClient, dispatcher: TestClient) {
+  set_clock("10:00")
+  for name in ["pia", "jo", "max"] {
+    (pilot, job) = (licensed(name, "senior"), dispatched(agent, dispatcher, 60))
+    for step in ["board", "finish"] { expect pilot.post("{job}/{step}", "").status() == 200 }
+  }
+}
+
+test "the forecast warns of just the boardings that are then refused, and says why" (
+  orders: [Order; 3],
+  assigned_at: Hour,
+  asked_at: Hour,
+  is_rest_longer: Bool,
+) {
+  set_time_limit(5m)
+  with_rules(rules_with_notice("60"), () => {
+    (ann, bo) = (appointed("ann", "agent"), appointed("bo", "agent"))
+    dee = appointed("dee", "dispatcher")
+    work_a_morning(ann, dee)
+    set_clock("{assigned_at}:30")
+    jobs = orders.map(
+      order => requested_deep(if order.is_anns { ann } else { bo }, "{order.start}:15", 60)
+    )
+
+    // They're assigned backward, so that the line isn't in the order requested.
+    var all_held = List<Held>()
+    for i, job in reverse jobs {
+      reply = dee.post("{job}/assign", "")
+      held = Held { job, agent: reply.text_at("agent.name"), pilot: reply.text_at("pilot.name") }
+      for event in orders[i].events { held.undergo(dee, event) }
+      all_held.insert(0, held)
+    }
+
+    if is_rest_longer { restart_with_eight_hours_rest(rules_with_notice("60")) }
+    set_clock("{asked_at}:45")
+    viewers = ["dee", "admin", "ann", "bo", "pia", "jo", "max"].filter(
+      name => logged_in(name).get("/me").text_at("role") != "unassigned"
+    )
+    seen = viewers.map(name => blocked_for(logged_in(name), "?hours=1"))
+
+    all_held.sort_by(held => time_of(dee.get(held.job), "starts_at"))
+    refused = all_held.filter_map(
+      held => held.refusal(dee, moment("{asked_at}:45")).map(why => (copy held, why))
+    )
+    for i, name in viewers {
+      expected = if name is "dee" | "admin" {
+        refused.map(((held, why)) => warning(dee, held.job, why))
+      } else {
+        refused.filter(((held, _)) => held.agent == name).map(((held, _)) => warning(dee, held.job))
+      }
+
+      expect seen[i] == if expected.is_empty() { none } else { "[{expected.join(",")}]" }
+    }
   })
 }
