@@ -156,8 +156,16 @@ is an hour, and the Tern has to wait an hour for Pia to be rested:
 A job has the fields from `pilot` to `late_minutes` only if it's called by `until`. It has `pilots` only if it isn't
 called at its `due_at`, and they're as the refusal of its assignment would list them then.
 
-An agent gets only their own jobs, without `pilot` or `pilots`. A pilot gets only `as_of`, `until` and
-`next_call_at`, which is left out if they have no call. The times that they see may depend on other people's jobs.
+`blocked` has every `assigned` job whose pilot would be refused boarding at the time that's assumed, even if that's
+after `until`. They're ordered by `starts_at`, with ties in the order requested, and the field is left out if the
+caller's list is empty. `reason` is the first that applies of `not_a_pilot`, `not_licensed` and `needs_rest`:
+
+    "blocked": [{"id": "…", "ship": {"name": "Skua", …}, "starts_at": "2027-03-02T18:00:00.000Z",
+                 "pilot": {"id": "…", "name": "jo"}, "reason": "not_licensed"}]
+
+In both lists, an agent gets only their own jobs, without `pilot`, `pilots` or `reason`. A pilot gets only `as_of`,
+`until` and `next_call_at`, which is left out if they have no call. The times that they see may depend on other
+people's jobs.
 
 ## What's proved, and what isn't
 
@@ -211,8 +219,8 @@ It's proved that a new store starts that way and every route keeps it so, but no
 - A forecast calls the first pilot in line who qualifies on its own copy of the board. It never moves past a moment
   when someone there qualifies for a job that's due. That the copy has the right jobs, times, turns and work, and is
   played through to `until`, is only tested. **So it isn't proved that a forecast matches what would really happen.**
-- A forecast lists for an agent only their own jobs, and names no pilot to them. A pilot gets no jobs, and only
-  the time of their own earliest call.
+- A forecast lists for an agent only their own jobs, open or blocked, and gives them no pilot or reason. A pilot
+  gets no jobs, and only the time of their own earliest call.
 - When someone's role changes, the store is told not to replay their earlier replies if they repeat a request.
 - The store is told to end someone's tokens whenever their role is set to `unassigned`, and not for another role.
 
@@ -222,8 +230,8 @@ It's proved that a new store starts that way and every route keeps it so, but no
   time whose report was refused, an `at` that isn't true or a second account.
 - They don't rule out a panic, but a request that panics saves nothing.
 - Those about replies end at the record that's turned into JSON.
-- A new route is outside the proof of who sees a job unless it uses `JobView.of` or `EntryView.of`, and outside the
-  ones about repeated requests and tokens unless it sets roles by `give_role`.
+- A new route is outside the proof of who sees a job unless it uses `JobView.of`, `EntryView.of` or `BlockedView.of`,
+  and outside the ones about repeated requests and tokens unless it sets roles by `give_role`.
 
 **Checked by the compiler:** asking for a forecast saves nothing.
 
@@ -241,6 +249,7 @@ It's proved that a new store starts that way and every route keeps it so, but no
   a forecast, and that a retry after a change of role shows nothing.
 - That a forecast lists the right jobs in order, with the right times, and that looking further ahead changes no
   call. It's compared with a dispatcher and pilots who take the real steps, a minute at a time.
+- That `blocked` has the right jobs and reasons, in order. It's compared with pilots who really try to board.
 - That a forecast for 50 pilots and 1,000 jobs takes under two seconds. With a month's history, that was measured
   by hand: 0.3 s with 6,000 past jobs, and 1.4 to 1.9 s with 62,000.
 - Reading the port's file, requests that race, and recovery from crashes and disk faults.

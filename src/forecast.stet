@@ -37,6 +37,47 @@ pub fn entries(state: State, now: Moment, until: Moment) -> List<Entry> {
   play.jobs.map(due => due.entry)
 }
 
+pub type BlockReason = not_a_pilot | not_licensed | needs_rest
+
+// An assigned job whose pilot would be refused boarding.
+pub data Blocked { id: Text, job: Job, pilot: Text, reason: BlockReason }
+
+// Every such job, however far ahead it starts. Nothing that's played forward can change these,
+// since their pilots are busy until they board.
+pub fn blocked(state: State, now: Moment) -> List<Blocked> {
+  jobs_with(state, :assigned)
+    .filter_map(((id, job)) => {
+      given = job.assignment else panic("it's assigned")
+      at = boarding_time(state.port, job.movement, given.at, now)
+      Blocked { id, job, pilot: given.pilot, reason: try why_refused(state, id, given.pilot, at) }
+    })
+    .sorted_by(found => found.job.movement.starts_at)
+}
+
+fn why_refused(state: State, id: Str, pilot: Str, boards_at: Moment) -> BlockReason? {
+  if state.role_of(pilot) is not :pilot { return :not_a_pilot }
+  var trial = copy state
+
+  // allow(lost-edit): a forecast saves nothing.
+  dispatch.board(edit trial, id, boards_at) catch refusal {
+    return match refusal {
+      :not_licensed => :not_licensed
+      :needs_rest => :needs_rest
+      else => panic("nothing else stops a pilot from boarding an assigned job")
+    }
+  }
+
+  none
+}
+
+// These are by id, which is the order requested even if the clock was set back. A sort keeps that
+// for ties.
+fn jobs_with(state: State, status: Status) -> List<(Text, Job)> {
+  state.jobs
+    .all_with_key(it => it.listing, listing_key("", "", status.name))
+    .map(row => (copy row.key(), without_amendments(row.value())))
+}
+
 // A forecast has no use for them, and they could take most of a large one's memory.
 fn without_amendments(take job: Job) -> Job { Job { ..job, amendments: [] } }
 
@@ -133,11 +174,7 @@ spec fn Play.is_sound(self) -> Bool {
 fn Play.new(state: State, now: Moment, until: Moment) -> Play {
   claim result.is_sound()
 
-  // Ids are in the order requested, even if the clock was set back, and the sort keeps that for
-  // ties.
-  jobs = state.jobs
-    .all_with_key(it => it.listing, listing_key("", "", Status.open.name))
-    .map(row => (copy row.key(), without_amendments(row.value())))
+  jobs = jobs_with(state, :open)
     .filter(((_, job)) => due_time(state.port, job.movement, now) <= until)
     .sorted_by(((_, job)) => job.movement.starts_at)
     .map(((id, job)) => {

@@ -5,7 +5,8 @@ import server/members { Members }
 import server/verbs { Verbs }
 import ./access { Viewer }
 import ./accounts { Named }
-import ./forecast { Entry }
+import ./forecast { Blocked, BlockReason, Entry }
+import ./jobs { Movement }
 import ./licenses { Ship }
 import ./passed_over { PassedOver }
 import ./state { database }
@@ -73,10 +74,35 @@ fn EntryView.of(viewer: Viewer, everyone: Members, entry: Entry) -> EntryView {
   view
 }
 
+data BlockedView { id: Text, ship: Ship, starts_at: Moment, pilot: Named?, reason: BlockReason? }
+
+fn BlockedView.of(viewer: Viewer, everyone: Members, blocked: Blocked) -> BlockedView {
+  proved require viewer.is_entitled_to(blocked.job)
+
+  claim result.id == blocked.id
+    and result.ship == blocked.job.movement.ship
+    and result.starts_at == blocked.job.movement.starts_at
+  claim if viewer.has_role(:dispatcher) or viewer.has_role(:admin) {
+    result.pilot?.id == blocked.pilot and result.reason == blocked.reason
+  } else {
+    result.pilot is none and result.reason is none
+  }
+
+  Movement { ship, starts_at, .. } = blocked.job.movement
+  var view = BlockedView { id: blocked.id, ship, starts_at, pilot: none, reason: none }
+  if viewer.sees_forecast_pilots() {
+    view.pilot = Named.of(everyone, blocked.pilot)
+    view.reason = blocked.reason
+  }
+
+  view
+}
+
 data ForecastView is Json {
   as_of: Moment,
   until: Moment,
   jobs: List<EntryView>? = none,
+  blocked: List<BlockedView>? = none,
   next_call_at: Moment? = none,
 }
 
@@ -84,6 +110,7 @@ fn ForecastView.of(
   viewer: Viewer,
   everyone: Members,
   entries: [Entry],
+  all_blocked: [Blocked],
   as_of: Moment,
   until: Moment,
 ) -> ForecastView {
@@ -98,6 +125,14 @@ fn ForecastView.of(
 
   claim if result.jobs is some(shown) {
     shown.size == entries.count(entry => viewer.is_entitled_to(entry.job))
+  }
+
+  claim if result.blocked is some(shown) {
+    not viewer.has_role(:pilot) and every view in shown {
+      any found in all_blocked {
+        viewer.is_entitled_to(found.job) and view == BlockedView.of(viewer, everyone, found)
+      }
+    }
   }
 
   // A pilot is shown one of their own calls, and has none before it.
@@ -123,7 +158,12 @@ fn ForecastView.of(
     if viewer.may_see(entry.job) { jobs.push(EntryView.of(viewer, everyone, entry)) }
   }
 
-  ForecastView { as_of, until, jobs }
+  var blocked = List<BlockedView>()
+  for found in all_blocked {
+    if viewer.may_see(found.job) { blocked.push(BlockedView.of(viewer, everyone, found)) }
+  }
+
+  ForecastView { as_of, until, jobs, blocked: if blocked.is_empty() { none } else { blocked } }
 }
 
 type Hours = Int where 1 <= it <= 72
@@ -138,6 +178,7 @@ fn show(caller: SignedIn<Text>, request: Request, wanted: Wanted) -> Response {
   until = now + 1h * wanted.hours
   request.compute(() => {
     entries = forecast.entries(state, now, until)
-    http.json_of(200, ForecastView.of(viewer, everyone, entries, now, until))
+    blocked = forecast.blocked(state, now)
+    http.json_of(200, ForecastView.of(viewer, everyone, entries, blocked, now, until))
   })
 }
