@@ -1,0 +1,43 @@
+// What a job keeps of the pilots who were passed over for it because of their leave.
+import json
+import server/scenarios { kill, start }
+import ./scenes {
+  Example, id_of, licensed, logged_in, mark_leave, requested_deep, with_example_port,
+}
+
+with scenarios
+
+test "a job keeps the pilots whom leave alone cost it, and shows them only to the port" {
+  with_example_port(example => {
+    Example { ann, dee, pia, jo, job } = example
+    (max, eve) = (licensed("max", "first"), licensed("eve", "first"))
+    for pilot in [pia, jo, eve] { mark_leave(dee, pilot, true) }
+    only_pia = "[{json.object().put("id", id_of(pia)).put("name", "pia").finish()}]"
+    expect not dee.get("/forecast").contains("passed_on_leave")
+    assigned = dee.post("{job}/assign", "")
+    expect assigned.text_at("pilot.name") == "max"
+    expect assigned.json_at("passed_on_leave") == only_pia
+
+    for pilot in [pia, jo, eve] { mark_leave(dee, pilot, false) }
+    var replies: List<scenarios.Reply> = [ann.post("{job}/amend", `{"draft_m":7}`)]
+    has_boarded = each(false, true)
+    if has_boarded { replies.push(max.post("{job}/board", "")) }
+    replies.push(ann.post("{job}/cancel", ""))
+    if has_boarded { replies.push(max.post("{job}/finish", "")) }
+    kill()
+    start([])
+
+    for viewer in [dee, logged_in("admin")] {
+      expect viewer.get(job).json_at("passed_on_leave") == only_pia
+      expect viewer.get("/jobs").json_at("items.0.passed_on_leave") == only_pia
+    }
+
+    for viewer in [ann, max] { replies += [viewer.get(job), viewer.get("/jobs")] }
+    for reply in replies {
+      expect reply.contains("Tern") and not reply.contains("passed_on_leave")
+    }
+
+    next = dee.post("{requested_deep(ann)}/assign", "")
+    expect next.text_at("pilot.name") == "pia" and not next.contains("passed_on_leave")
+  })
+}
