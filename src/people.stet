@@ -74,9 +74,8 @@ fn give_role(edit state: State, edit tx: Tx, id: Str, role: Role) {
   claim before members.end_sessions(_, ended, _, _) { ended == id and role is :unassigned }
 
   if state.role_of(id) != role { tx.withhold_stored_responses(id) }
+  state.roles.put(id, role)
   if role is :unassigned {
     members.end_sessions(edit tx, id, members.allowed_by_app(), database)
   }
-
-  state.roles.put(id, role)
 }
