@@ -54,7 +54,11 @@ data Sailor {
   timesheet: List<Bool> = [],  // whether they worked, for each minute so far
 }
 
-data Chalkboard { entries: List<Entry>, sailors: List<Sailor> }
+data Chalkboard {
+  entries: List<Entry>,
+  sailors: List<Sailor>,
+  passed_on_leave: Map<Text, List<Who>> = Map(),  // by job
+}
 
 fn Chalkboard.line(self) -> List<Who> {
   @entries.filter(entry => not entry.is_struck).map(entry => entry.who)
@@ -105,6 +109,8 @@ fn Port.dispatch(edit self, is_big: Bool, minutes: Int) {
 
   who = line[at]
   expect reply.text_at("pilot.name") == who.name
+  @board.passed_on_leave[job] =
+    line[..at].filter(ahead => @board.reasons(ahead, is_big, minutes) == ["on_leave"])
   for edit entry in @board.entries {
     if entry.who == who { entry.is_struck = true }
   }
@@ -236,6 +242,9 @@ fn Port.run(edit self, step: Step) {
   }
 }
 
+data ShownPilot { name: Who }
+data ShownJob is json.Json { passed_on_leave: List<ShownPilot> = [] }
+
 test "the server agrees with a chalkboard" (steps: Steps) with scenarios {
   set_time_limit(5m)
   with_server(() => {
@@ -261,6 +270,12 @@ test "the server agrees with a chalkboard" (steps: Steps) with scenarios {
     for step in steps + ending {
       port.run(step)
       expect line_seen_by(port.dispatcher) == port.board.line().map(who => who.name).join(" ")
+    }
+
+    // Whatever has happened since, each job still says whom leave alone cost it.
+    for job, passed in port.board.passed_on_leave {
+      shown = json.decode<ShownJob>(port.dispatcher.get(job).body).passed_on_leave
+      expect shown.map(pilot => pilot.name) == passed
     }
   })
 }
