@@ -29,6 +29,7 @@ None.
 13. What was first requested, and who changed it when, can always be read from the job.
 14. A report of boarding that's accepted has had none of its fields or parameters ignored.
 15. A token that someone had when their role was set to `unassigned` never works again.
+16. Whenever leave alone costs a pilot a job, that job's record says so for good.
 
 ## Other rules
 - The port's rest rules are a least rest after each job, and any number of limits of the form "at most so
@@ -90,6 +91,8 @@ None.
   canceled.
 - A draft is taken on trust. Someone who raises it before the job is assigned, and lowers it afterwards, has
   junior pilots passed over. They keep their places, and the job's amendments show who did it.
+- A dispatcher can still use leave to choose who gets a job. The job shows who was passed over, but not who set
+  their leave. An assignment that's refused records nothing, even if leave alone was the reason.
 - When a deeper draft is refused, the job still shows the old one, and its pilot can board until it's canceled.
 - A forecast lists every pilot for each job that waits, and has to fit in a request's 256 MiB. With 50 pilots,
   10,000 waiting jobs fit, but 19,000 get 507, whoever asks. Someone with four or more long forecasts running

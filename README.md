@@ -89,6 +89,16 @@ Setting someone's role to `unassigned`, even if it already is, ends every token 
 good, even on a repeated request, and the person may sign in again. No other change of role or license ends a token.
 **This doesn't stop a thief who knows the password,** who can sign in again too.
 
+## Pilots who were on leave
+
+A job keeps the pilots who were ahead of its pilot when it was assigned, and would have qualified but for their
+leave. They're in the line's order then, and stay on the job whatever happens later:
+
+    "passed_on_leave": [{"id": "…", "name": "pia"}]
+
+Only dispatchers and admins are shown this, wherever they get the job itself, so not in a forecast. It's left out when
+it's empty, and on jobs that were assigned by a build that didn't keep it.
+
 ## Amending a job
 
 Send `starts_at`, `draft_m` or both to `/amend`, with the same limits as in a request. One that's left out or null
@@ -172,6 +182,7 @@ people's jobs.
 **Proved for every route,** and checked again on each change as it runs (src/safeguards.stet):
 - A job goes only to the first pilot in line who is free, licensed, rested and not on leave, and they go
   to the back. A boarding is recorded only if the pilot is licensed now, and was rested when they boarded.
+- A job that's assigned records just the pilots ahead of its own who would have qualified but for their leave.
 - An assigned ship's draft is made deeper only if its pilot's license then covers the ship.
 - A job's record is only added to, except that an amendment changes its start and draft. That happens only while
   it's open or assigned, and adds an entry with the caller, the time and both old values. So what was first
@@ -213,6 +224,7 @@ It's proved that a new store starts that way and every route keeps it so, but no
 - Every route that replies with a job does so only for its agent, its pilot, a dispatcher or an admin.
   Looking up someone else's job by its id gets the same refusal as if it didn't exist.
 - A job's reply has the ship, places, ids, times and amendments that were recorded, each in its own field.
+- It has `passed_on_leave` just when that isn't empty and the caller is a dispatcher or an admin.
 - When nobody qualifies, the reply lists each pilot in line with exactly the reasons that apply.
 - `rested_at` is the first moment that a pilot is rested for the refused job, and the line's `resting_until` is the
   same for a job of the least length. Both count only finished work, so a busy pilot may need longer.
@@ -244,6 +256,7 @@ It's proved that a new store starts that way and every route keeps it so, but no
   still opens.
 - That no field or parameter of an accepted report of boarding is ignored.
 - That an ended token gets 401 for good, and that other tokens go on working.
+- That `passed_on_leave` is in the line's order, and has nobody twice.
 - That a list has just the jobs that fit its filters, in order, and that people's names in replies are right.
 - That no reply to another agent or pilot depends on whether an agent's open job exists, apart from the times in
   a forecast, and that a retry after a change of role shows nothing.

@@ -71,6 +71,9 @@ pub fn Viewer.whose_jobs(self) -> Text {
 // Whether the forecast names pilots to this viewer. Those who are passed over are on other jobs.
 pub fn Viewer.sees_forecast_pilots(self) -> Bool { @sees_every_job() }
 
+// Whether a job shows this viewer who was passed over for it because of their leave.
+pub fn Viewer.sees_passed_on_leave(self) -> Bool { @sees_every_job() }
+
 // Whether the forecast gives this viewer just their next call, in place of a list of jobs.
 pub fn Viewer.sees_only_next_call(self) -> Bool { @role is :pilot }
 

@@ -4,7 +4,7 @@ import ./jobs { Amendment, Assignment, Cancellation, Job, max_amendments, Moveme
 import ./licenses { Meters, Ship }
 import ./pilots { Pilot }
 import ./rest { Spell }
-import ./rotation
+import ./rotation { Choice }
 import ./state { State }
 
 pub table Refusal     | status: u16 | message: Literal {
@@ -49,6 +49,7 @@ pub fn assign(edit state: State, id: Str, now: Moment) {
       and state.pilots.row(given.pilot) is some(pilot)
       and given.at == now
       and given.turn == was.turn
+      and rotation.were_passed_on_leave(before, given.passed_on_leave, was.turn, job.movement, now)
       and pilot == Pilot { ..was, job: id, turn: pilot.turn }
       and every other: Text {
         if other != given.pilot {
@@ -60,10 +61,11 @@ pub fn assign(edit state: State, id: Str, now: Moment) {
 
   var job = stored_job(state, id)
   if job.status() is not :open { fail Refusal.not_open }
-  chosen = rotation.next_pilot(state, job.movement, now) else fail Refusal.nobody_qualifies
+  Choice { pilot: chosen, passed_on_leave } =
+    rotation.choose(state, job.movement, now) else fail Refusal.nobody_qualifies
 
   var pilot = stored_pilot(state, chosen)
-  job.assignment = Assignment { pilot: chosen, at: now, turn: pilot.turn }
+  job.assignment = Assignment { pilot: chosen, at: now, turn: pilot.turn, passed_on_leave }
   pilot.job = id
   pilot.turn = rotation.last_turn(state)
   state.jobs.put(id, job)

@@ -308,7 +308,7 @@ fn Play.assign(edit self, index: Int) {
   // The job goes to the first pilot in line who qualifies, and is refused only if nobody does.
   spec before = old self
   spec was = before.jobs[index].entry
-  claim if rotation.next_pilot(before.state, was.job.movement, @now) is some(chosen) {
+  claim if rotation.choose(before.state, was.job.movement, @now)?.pilot is some(chosen) {
     @jobs[index].entry.call is some(call) and call.pilot == chosen and call.at == @now
   } else {
     @jobs[index].entry

@@ -44,6 +44,7 @@ data JobView is Json {
   requested_at: Moment,
   pilot: Named?,
   assigned_at: Moment?,
+  passed_on_leave: List<Named>?,
   boarded_at: Moment?,
   boarding_reported_at: Moment?,
   finished_at: Moment?,
@@ -82,7 +83,24 @@ fn JobView.of(viewer: Viewer, everyone: Members, id: Str, job: Job) -> JobView {
     }
   }
 
+  // Only the port's own people are told who was on leave.
+  claim (result.passed_on_leave is not none)
+    == ((viewer.has_role(:dispatcher) or viewer.has_role(:admin))
+      and job.assignment is some(given)
+      and not given.passed_on_leave.is_empty())
+  claim if result.passed_on_leave is some(shown) {
+    job.assignment is some(given)
+      and shown.size == given.passed_on_leave.size
+      and every i in 0..shown.size { shown[i].id == given.passed_on_leave[i] }
+  }
+
   Movement { ship, from, to, starts_at, expected_minutes } = job.movement
+  passed = if viewer.sees_passed_on_leave() and job.assignment is some(given) {
+    given.passed_on_leave.map(pilot => Named.of(everyone, pilot))
+  } else {
+    []
+  }
+
   amendments = job.amendments.map(amendment => AmendmentView.of(everyone, amendment))
   JobView {
     id,
@@ -96,6 +114,7 @@ fn JobView.of(viewer: Viewer, everyone: Members, id: Str, job: Job) -> JobView {
     requested_at: job.requested_at,
     pilot: job.assignment.map(given => Named.of(everyone, given.pilot)),
     assigned_at: job.assignment?.at,
+    passed_on_leave: if passed.is_empty() { none } else { passed },
     boarded_at: job.boarded_at,
     boarding_reported_at: job.boarding_reported_at,
     finished_at: job.finished_at,

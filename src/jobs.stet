@@ -14,8 +14,13 @@ pub fn Movement.with_start_and_draft(self, starts_at: Moment, draft_m: Meters) -
 // doesn't require this, since some stored jobs are outside those years.
 pub fn is_allowed_start(at: Moment) -> Bool { 2000 <= time.date(at).year <= 2099 }
 
-// `turn` is the one that the pilot spent on the job.
-pub data Assignment { pilot: Text, at: Moment, turn: Int }
+pub data Assignment {
+  pilot: Text,
+  at: Moment,
+  turn: Int,  // the one that the pilot spent on the job
+  // Those ahead in the line who would have qualified but for their leave, in its order then.
+  passed_on_leave: List<Text> = [],
+}
 
 pub data Cancellation { by: Text, at: Moment }
 

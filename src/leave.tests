@@ -2,7 +2,7 @@
 import json
 import server/scenarios { kill, start }
 import ./scenes {
-  Example, id_of, licensed, logged_in, mark_leave, requested_deep, with_example_port,
+  Example, id_of, licensed, logged_in, mark_leave, requested_deep, set_clock, with_example_port,
 }
 
 with scenarios
@@ -39,5 +39,31 @@ test "a job keeps the pilots whom leave alone cost it, and shows them only to th
 
     next = dee.post("{requested_deep(ann)}/assign", "")
     expect next.text_at("pilot.name") == "pia" and not next.contains("passed_on_leave")
+  })
+}
+
+test "a job keeps them in the line's order when it was assigned, whatever becomes of them" {
+  with_example_port(example => {
+    Example { ann, dee, pia, job, .. } = example
+    (max, eve) = (licensed("max", "first"), licensed("eve", "first"))
+
+    // This puts Pia behind Max and Eve, who joined after her.
+    expect dee.post("{job}/assign", "").text_at("pilot.name") == "pia"
+    for step in ["board", "finish"] { expect pia.post("{job}/{step}", "").status() == 200 }
+    _ = licensed("kit", "first")
+    set_clock("12:00")
+    for pilot in [pia, eve, max] { mark_leave(dee, pilot, true) }
+    next = requested_deep(ann, minutes: 60)
+    expect dee.post("{next}/assign", "").text_at("pilot.name") == "kit"
+
+    mark_leave(dee, max, false)
+    expect dee.post("{requested_deep(ann)}/assign", "").text_at("pilot.name") == "max"
+    expect logged_in("admin").put("/people/{id_of(eve)}/role", `{"role":"agent"}`).status() == 200
+    shown = dee.get(next)
+    names = List.filled_by(shown.int_at("passed_on_leave.size"), i => {
+      shown.text_at("passed_on_leave.{i}.name")
+    })
+
+    expect names == ["max", "eve", "pia"]
   })
 }

@@ -44,17 +44,69 @@ pub spec fn is_next(state: State, id: Str, movement: Movement, now: Moment) -> B
     }
 }
 
-// Returns the id of the first pilot in line who qualifies for this movement.
-pub fn next_pilot(state: State, movement: Movement, now: Moment) -> Text? {
-  claim if result is some(id) {
-    is_next(state, id, movement, now)
+// Whether this pilot is in the line and on leave, and would qualify if they weren't.
+spec fn is_kept_out_by_leave(state: State, id: Str, movement: Movement, now: Moment) -> Bool {
+  state.roles.row(id) is some(:pilot)
+    and state.pilots.row(id) is some(pilot)
+    and pilot.is_on_leave
+    and (Pilot { ..pilot, is_on_leave: false }).qualifies(state.port, movement, now)
+}
+
+// Whether `passed` has just the pilots whom leave alone cost a job that went to the one with
+// `turn`.
+pub spec fn were_passed_on_leave(
+  state: State,
+  passed: [Text],
+  turn: Int,
+  movement: Movement,
+  now: Moment,
+) -> Bool {
+  (every id in passed {
+    is_kept_out_by_leave(state, id, movement, now)
+      and state.pilots.row(id) is some(pilot)
+      and pilot.turn <= turn
+  })
+    and every id: Text {
+      if is_kept_out_by_leave(state, id, movement, now)
+          and state.pilots.row(id) is some(pilot)
+          and pilot.turn < turn {
+        passed.has(id)
+      }
+    }
+}
+
+pub data Choice { pilot: Text, passed_on_leave: List<Text> }
+
+// Returns the first pilot in line who qualifies for this movement, and those ahead of them who
+// would but for their leave.
+pub fn choose(state: State, movement: Movement, now: Moment) -> Choice? {
+  claim if result is some(choice) {
+    is_next(state, choice.pilot, movement, now)
+      and state.pilots.row(choice.pilot) is some(chosen)
+      and were_passed_on_leave(state, choice.passed_on_leave, chosen.turn, movement, now)
   } else {
     every id: Text { not is_candidate(state, id, movement, now) }
   }
 
-  for (id, pilot) in line(state) {
+  var passed_on_leave = List<Text>()
+  waiting = line(state)
+  for done, (id, pilot) in waiting {
+    invariant every passed in passed_on_leave {
+      is_kept_out_by_leave(state, passed, movement, now)
+        and any i in 0..done { waiting[i].0 == passed }
+    }
+
+    invariant every i in 0..done {
+      not is_candidate(state, waiting[i].0, movement, now)
+        and if is_kept_out_by_leave(state, waiting[i].0, movement, now) {
+          passed_on_leave.has(waiting[i].0)
+        }
+    }
+
     if pilot.job is not none { continue }  // This saves going through their log.
-    if pilot.obstacles(state.port, movement, now).is_empty() { return id }
+    obstacles = pilot.obstacles(state.port, movement, now)
+    if obstacles.is_empty() { return Choice { pilot: id, passed_on_leave } }
+    if obstacles.all(obstacle => obstacle is :on_leave) { passed_on_leave.push(id) }
   }
 
   none

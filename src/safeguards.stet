@@ -45,6 +45,12 @@ pub State is saved_state.Stored {
     )
     proved require kept_order
 
+    kept_passes = tx.keeps_rule(
+      "a job records whom leave alone cost it",
+      passes_are_recorded(before, after, tx.now),
+    )
+    proved require kept_passes
+
     kept_boarding = tx.keeps_rule(
       "only a job's own pilot boards, licensed and rested",
       is_fit_to_board(before, after, tx),
@@ -137,9 +143,18 @@ fn is_assigned_in_turn(before: State, after: State, now: Moment) -> Bool {
     given = later.assignment else return true
     if was?.assignment is not none { return true }
 
-    rotation.next_pilot(before, later.movement, now) == given.pilot
+    rotation.choose(before, later.movement, now)?.pilot == given.pilot
       and before.pilots.get(given.pilot)?.turn == given.turn
       and after.pilots.get(given.pilot)?.turn == rotation.last_turn(before)
+  })
+}
+
+fn passes_are_recorded(before: State, after: State, now: Moment) -> Bool {
+  after.jobs.all_changes(before.jobs, (_, was, job) => {
+    later = job else return true
+    given = later.assignment else return true
+    was?.assignment is not none
+      or rotation.choose(before, later.movement, now)?.passed_on_leave == given.passed_on_leave
   })
 }
 

@@ -145,6 +145,26 @@ test "a job goes to the first pilot who qualifies, who goes to the back" {
   expect broken_rule(before, "dee", state => state.force("1", "pia")) == rule
 }
 
+fn State.record_as_passed(edit self, id: Str, passed: List<Text>) {
+  @edit_job(id, job => {
+    if edit job.assignment is some(given) { given.passed_on_leave = passed }
+  })
+}
+
+test "a job records whom leave alone cost it, for good" {
+  var before = with_open_job()
+  before.edit_pilot("pia", pilot => { pilot.is_on_leave = true })
+  passed: List<Text> = each([], ["pia"], ["pat"], ["pia", "pia"])
+  expect broken_rule(before, "dee", state => {
+    state.force("1", "pat")
+    state.record_as_passed("1", passed)
+  }) == if passed == ["pia"] { "" } else { "a job records whom leave alone cost it" }
+
+  dispatch.assign(edit before, "1", Moment.epoch())
+  expect broken_rule(before, "dee", state => state.record_as_passed("1", passed))
+    == if passed == ["pia"] { "" } else { "a job's record is only added to" }
+}
+
 // Pia has been given job 1.
 fn with_assigned_job() -> State {
   var state = staffed()
