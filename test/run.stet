@@ -36,12 +36,13 @@ const pilot_count = 40
 const most_open_jobs = 1_000
 
 // Starts the server, and waits until it says that it's ready.
-fn start(folder: Setting = "data") -> exec.Child {
+fn start(folder: Setting = "data", memory: Setting = "4G") -> exec.Child {
   program = settings.program("PROGRAM") else panic("PROGRAM isn't set")
   options = exec.Start {
     output: :pipe,
     settings: [
       exec.EnvVar { name: "DATA", value: folder },
+      exec.EnvVar { name: "STET_MEMORY", value: memory },
       exec.EnvVar { name: "ADMIN_NAME", value: "admin" },
       exec.EnvVar { name: "ADMIN_PASSWORD", value: password },
     ],
@@ -68,8 +69,14 @@ fn appoint(admin: web.Client, name: Str, appointment: Text) -> web.Client {
   api
 }
 
-fn largest_movement(starts_at: Str = "2099-12-31T23:59:59.999999Z", minutes: Int = 720) -> Text {
-  name = "🚢".repeat(100)
+const last_start = "2099-12-31T23:59:59.999999Z"
+
+fn largest_movement(starts_at: Str = last_start, minutes: Int = 720) -> Text {
+  movement("🚢".repeat(100), starts_at, minutes)
+}
+
+// `name` is the ship's, and that of both places.
+fn movement(name: Str, starts_at: Str = last_start, minutes: Int = 720) -> Text {
   ship = json.object()
     .put("name", name)
     .put("length_m", 458.45)
@@ -164,11 +171,58 @@ fn check_large_forecast() {
   _ = exec.stop(server, :term, 10s)
 }
 
+fn post_with_key(api: web.Client, path: Url, key: Str) -> web.Response {
+  request = web.Request { method: "POST", headers: [("idempotency-key", key)] }
+  :response(response) = api.send(path, request) else panic("there was no response")
+  response
+}
+
+// Takes a step of the job with a key of its own, and then repeats it.
+fn step_with_key(caller: web.Client, id: Str, step: Str) {
+  first = post_with_key(caller, "/jobs/{id}/{step}", "{step}-{id}")
+  if first.status != 200 { panic("{step} got {first.status} with a key") }
+  repeated = post_with_key(caller, "/jobs/{id}/{step}", "{step}-{id}")
+  if repeated.status != 200 or repeated.body != first.body {
+    panic("repeating {step} should get the same reply")
+  }
+}
+
+// Has new agents request the largest jobs, until one gets 507.
+fn fill_with_requests(admin: web.Client) {
+  // Nobody can join once memory is short.
+  agents = List.filled_by(50, i => appoint(admin, "filler{i}", `{"role":"agent"}`))
+  for agent in agents {
+    for _ in 0..most_open_jobs by 20 {
+      statuses = tasks.map([0; 20], _ => status_of(agent, "/jobs", :json(largest_movement())))
+      if statuses.has(507) { return }
+    }
+  }
+
+  panic("the store should be full")
+}
+
+fn check_full_store() {
+  server = start("full-store", memory: "128M")
+  (_, admin) = sign_in("/login", "admin")
+  ann = appoint(admin, "ann", `{"role":"agent"}`)
+  dee = appoint(admin, "dee", `{"role":"dispatcher"}`)
+  pia = appoint(admin, "pia", `{"role":"pilot","license":"first"}`)
+  a = ann.post_json<Job>("/jobs", movement("Tern")).id
+  b = ann.post_json<Job>("/jobs", movement("Skua")).id
+  fill_with_requests(admin)
+
+  step_with_key(dee, a, "assign")
+  for step in ["board", "finish"] { step_with_key(pia, a, step) }
+  step_with_key(ann, b, "cancel")
+  _ = exec.stop(server, :term, 10s)
+}
+
 fn main() {
   io.save("port-rules.json", port_rules)
   check_old_data()
   check_forecast_of_old_data()
   check_large_forecast()
+  check_full_store()
   var server = start()
   (_, admin) = sign_in("/login", "admin")
   agent = appoint(admin, "ann", `{"role":"agent"}`)
