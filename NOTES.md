@@ -30,6 +30,8 @@ None.
 14. A report of boarding that's accepted has had none of its fields or parameters ignored.
 15. A token that someone had when their role was set to `unassigned` never works again.
 16. Whenever leave alone costs a pilot a job, that job's record says so for good.
+17. Assigning, boarding, finishing and canceling still work when requests first get 507, with or without an
+    `Idempotency-Key`.
 
 ## Other rules
 - The port's rest rules are a least rest after each job, and any number of limits of the form "at most so
@@ -85,8 +87,15 @@ None.
   it to `unassigned` again ends them.
 - There's no password reset, so someone who forgets theirs needs a new account. Nothing checks for second
   accounts. A pilot's has none of their past work, so the admin has to wait until they're rested to appoint it.
-- The history and the accounts are kept in memory for good, and once it's full, requesting a job and signing
-  in fail. A stranger may make 600 accounts an hour from one address.
+- The history and the accounts are kept in memory for good. A stranger may make 600 accounts an hour from one address.
+- A full store stops requesting and amending jobs, which get 507 from 8 MiB short of 70% of `STET_MEMORY`. With 128M,
+  that's about 36,000 jobs with the longest names. A large forecast or list may get 503. Everything else still works,
+  including signing in, and uses the room that's left, which holds some thousands of steps.
+- That room is gone at 75%, or at 70% for someone who has used 1,000 keys in a day. A step that adds much then gets 507
+  too: one with a key whose reply is 700 to 2,000 bytes, or an assignment that passes many pilots on leave. So does
+  setting leave with a key, and joining may get 503. Signing in works until 77%. Only more memory makes lasting room.
+- Once memory is half full, a reply of over 2,000 bytes, as for a job with ten amendments, isn't kept. Repeating its
+  request with the same key then gets 409 `already_done`, and isn't done again.
 - An agent may have 1,000 open jobs, and may request 2,000 in a day, from midnight UTC, even if they're
   canceled.
 - A draft is taken on trust. Someone who raises it before the job is assigned, and lowers it afterwards, has

@@ -15,6 +15,7 @@ NOTES.md has the rules, and the choices that SPEC.md left open.
 | `ADMIN_NAME`, `ADMIN_PASSWORD` | | An admin to add, the first time that this name is given |
 | `PORT_RULES` | `port-rules.json` | The port's rest rules and license classes, read at startup |
 | `DATA` | `data` | The folder for its data |
+| `STET_MEMORY` | the machine's | The most memory to use, such as `2G`. NOTES.md says what a full store stops |
 | `HOST`, `PORT` | `127.0.0.1`, `8080` | Where it listens |
 
 **The numbers in port-rules.json are only an example,** so put your port's in their place.
@@ -265,6 +266,7 @@ It's proved that a new store starts that way and every route keeps it so, but no
 - That `blocked` has the right jobs and reasons, in order. It's compared with pilots who really try to board.
 - That a forecast for 50 pilots and 1,000 jobs takes under two seconds. With a month's history, that was measured
   by hand: 0.3 s with 6,000 past jobs, and 1.4 to 1.9 s with 62,000.
+- That a job's four steps work when requests first get 507. That's tried on the built server, with jobs of many sizes.
 - Reading the port's file, requests that race, and recovery from crashes and disk faults.
 
 One test also compares the whole server with a plain model.

@@ -1,6 +1,7 @@
 // The routes for jobs, from an agent's request to the history.
 import error
 import json { Json }
+import server/config
 import server/http { Created, Reply, Request, Response, SignedIn }
 import server/members { Members }
 import server/verbs { Verbs }
@@ -149,6 +150,18 @@ fn show(caller: SignedIn<Text>, id: Str) -> JobView {
   JobView.of(viewer, database.members(), id, job)
 }
 
+// Once the store is full, `tx.allow_when_full()` lets a step through only if it adds little, and
+// its stored reply or its `passed_on_leave` may be too much. So requests and amendments stop
+// sooner, and leave this much for the steps. Less isn't enough if memory is as small as 32M.
+const bytes_for_steps = 8 << 20
+
+// Ask this before a write, and refuse inside it, so that a repeat still gets its first reply.
+fn has_room_to_spare() -> Bool { config.has_memory_for_growth(bytes_for_steps) }
+
+fn no_room() -> error.Error {
+  error.new_with_cause(507, "the memory that's left is kept for the steps of jobs", :no_memory)
+}
+
 type StartTime = Moment where is_allowed_start(it), "must be in the years 2000 to 2099, in UTC"
 
 data NewJob is Json {
@@ -160,8 +173,10 @@ data NewJob is Json {
 }
 
 fn request_movement(caller: SignedIn<Text>, request: Request, new: NewJob) -> Response {
+  has_room = has_room_to_spare()
   database.write(request, caller, (state, tx) => {
     viewer = access.permit(state, tx.user_id, :request_job)
+    if not has_room { fail no_room() }
     NewJob { ship, from, to, starts_at, expected_minutes } = new
     movement = Movement { ship, from, to, starts_at, expected_minutes }
     (id, job) = (tx.new_id(), Job { agent: tx.user_id, movement, requested_at: tx.now })
@@ -175,6 +190,7 @@ fn assign(caller: SignedIn<Text>, request: Request, id: Str) -> Response {
   database.write(request, caller, (state, tx) => {
     viewer = access.permit(state, tx.user_id, :assign_job)
     job = viewer.job(state, id)
+    tx.allow_when_full()
     dispatch.assign(edit state, id, tx.now) catch refusal {
       if refusal is not :nobody_qualifies { fail error_for(refusal) }
       return http.json(409, json.encode(NoPilot.of(state, tx.members, job.movement, tx.now)))
@@ -202,6 +218,7 @@ fn board(
   database.write(request, caller, (state, tx) => {
     viewer = access.permit(state, tx.user_id, :report_job)
     _ = viewer.job(state, id)
+    tx.allow_when_full()
     dispatch.board(edit state, id, tx.now, at) catch refusal { fail error_for(refusal) }
     job_response(viewer, state, tx.members, id)
   })
@@ -211,6 +228,7 @@ fn finish(caller: SignedIn<Text>, request: Request, id: Str) -> Response {
   database.write(request, caller, (state, tx) => {
     viewer = access.permit(state, tx.user_id, :report_job)
     _ = viewer.job(state, id)
+    tx.allow_when_full()
     dispatch.finish(edit state, id, tx.now) catch refusal { fail error_for(refusal) }
     job_response(viewer, state, tx.members, id)
   })
@@ -221,6 +239,7 @@ fn cancel(caller: SignedIn<Text>, request: Request, id: Str) -> Response {
     viewer = access.permit(state, tx.user_id, :cancel_job)
     _ = viewer.job(state, id)
     cancellation = Cancellation { by: tx.user_id, at: tx.now }
+    tx.allow_when_full()
     dispatch.cancel(edit state, id, cancellation) catch refusal { fail error_for(refusal) }
     job_response(viewer, state, tx.members, id)
   })
@@ -230,6 +249,7 @@ data Changes is Json { starts_at: StartTime?, draft_m: Meters? }
   where starts_at is not none or draft_m is not none, "must have starts_at, draft_m or both"
 
 fn amend(caller: SignedIn<Text>, request: Request, id: Str, changes: Changes) -> Response {
+  has_room = has_room_to_spare()
   database.write(request, caller, (state, tx) => {
     viewer = access.permit(state, tx.user_id, :amend_job)
     _ = viewer.job(state, id)
@@ -242,6 +262,7 @@ fn amend(caller: SignedIn<Text>, request: Request, id: Str, changes: Changes) ->
       )
     }
 
+    if not has_room { fail no_room() }
     job_response(viewer, state, tx.members, id)
   })
 }

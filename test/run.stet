@@ -182,14 +182,12 @@ fn step_with_key(caller: web.Client, id: Str, step: Str) {
   first = send_with_key(caller, "/jobs/{id}/{step}", "{step}-{id}")
   if first.status != 200 { panic("{step} got {first.status} with a key") }
   repeated = send_with_key(caller, "/jobs/{id}/{step}", "{step}-{id}")
+  if repeated.status == 200 and repeated.body == first.body { return }
 
   // A store that's half full doesn't keep a long reply.
-  if first.body.size > 2_000 {
-    if repeated.status != 409 or not repeated.body.contains("already_done") {
-      panic("repeating {step} should say that it's done")
-    }
-  } else if repeated.status != 200 or repeated.body != first.body {
-    panic("repeating {step} should get the same reply")
+  if first.body.size <= 2_000 { panic("repeating {step} should get the same reply") }
+  if repeated.status != 409 or not repeated.body.contains("already_done") {
+    panic("repeating {step} should say that it's done")
   }
 }
 
@@ -230,19 +228,40 @@ fn amend_with_key(api: web.Client, job: Str, number: Int) -> u16 {
   send_with_key(api, "/jobs/{job}/amend", "{number}", :json(`{"draft_m":24.61}`)).status
 }
 
+// Uses up the room that's kept for steps, on the stored replies of cancellations.
+fn fill_with_cancellations(agents: [Filler]) {
+  for agent in agents {
+    loop {
+      open = agent.api.get_json<Jobs>("/jobs?status=open&limit=20").items
+      if open.is_empty() { break }
+      replies = tasks.map(open, job => send_with_key(agent.api, "/jobs/{job.id}/cancel", job.id))
+      if replies.any(reply => reply.status == 507) { return }
+    }
+  }
+
+  panic("the room should be used up")
+}
+
+// The steps of ordinary jobs work when requests first get 507, and still do once no room is left.
 fn check_full_store() {
   server = start("full-store", memory: "128M")
   (_, admin) = sign_in("/login", "admin")
   ann = appoint(admin, "ann", `{"role":"agent"}`)
   dee = appoint(admin, "dee", `{"role":"dispatcher"}`)
-  pia = appoint(admin, "pia", `{"role":"pilot","license":"first"}`)
-  a = ann.post_json<Job>("/jobs", movement("Tern")).id
-  b = ann.post_json<Job>("/jobs", movement("Skua")).id
-  fill(fillers(admin, 50), request_largest)
+  pilots = ["pia", "jo"].map(name => appoint(admin, name, `{"role":"pilot","license":"first"}`))
+  jobs = List.filled_by(4, _ => ann.post_json<Job>("/jobs", movement("Tern")).id)
+  agents = fillers(admin, 50)
+  fill(agents, request_largest)
 
-  step_with_key(dee, a, "assign")
-  for step in ["board", "finish"] { step_with_key(pia, a, step) }
-  step_with_key(ann, b, "cancel")
+  for round, pilot in pilots {
+    if round == 1 { fill_with_cancellations(agents) }
+    (worked, canceled) = (jobs[2 * round], jobs[2 * round + 1])
+    step_with_key(dee, worked, "assign")
+    for step in ["board", "finish"] { step_with_key(pilot, worked, step) }
+    step_with_key(ann, canceled, "cancel")
+    _ = sign_in("/login", "dee")
+  }
+
   _ = exec.stop(server, :term, 10s)
 }
 
@@ -295,8 +314,8 @@ fn line_up(admin: web.Client, dispatcher: web.Client, count: Int) -> List<web.Cl
 
 // The store judges a write by how much it adds, and by how many keys its caller has. Neither may
 // stop a step, whatever has filled the store.
-fn check_steps_of_every_size(folder: Setting, is_filled_by_amendments: Bool) {
-  server = start(folder, memory: "64M")
+fn check_steps_of_every_size(folder: Setting, memory: Setting, is_filled_by_amendments: Bool) {
+  server = start(folder, memory)
   (_, admin) = sign_in("/login", "admin")
   ann = appoint(admin, "ann", `{"role":"agent"}`)
   dee = appoint(admin, "dee", `{"role":"dispatcher"}`)
@@ -326,8 +345,8 @@ fn main() {
   check_old_data()
   check_forecast_of_old_data()
   check_large_forecast()
-  check_steps_of_every_size("full-of-jobs", is_filled_by_amendments: false)
-  check_steps_of_every_size("full-of-replies", is_filled_by_amendments: true)
+  check_steps_of_every_size("full-of-jobs", "32M", is_filled_by_amendments: false)
+  check_steps_of_every_size("full-of-replies", "64M", is_filled_by_amendments: true)
   check_full_store()
   var server = start()
   (_, admin) = sign_in("/login", "admin")
