@@ -1,0 +1,2 @@
+
+2298198291 9344 19 2 4604
