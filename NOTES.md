@@ -92,8 +92,9 @@ None.
   that's about 36,000 jobs with the longest names. A large forecast or list may get 503. Everything else still works,
   including signing in, and uses the room that's left, which holds some thousands of steps.
 - That room is gone at 75%, or at 70% for someone who has used 1,000 keys in a day. A step that adds much then gets 507
-  too: one with a key whose reply is 700 to 2,000 bytes, or an assignment that passes many pilots on leave. So does
-  setting leave with a key, and joining may get 503. Signing in works until 77%. Only more memory makes lasting room.
+  too: one with a key whose reply is about 700 to 2,000 bytes, or an assignment that passes many pilots on leave. So
+  does setting leave with a key. Joining and signing in may then get 503, and get 507 from 77%. A store that an earlier
+  build filled has no such room, and only more memory makes any that lasts.
 - Once memory is half full, a reply of over 2,000 bytes, as for a job with ten amendments, isn't kept. Repeating its
   request with the same key then gets 409 `already_done`, and isn't done again.
 - An agent may have 1,000 open jobs, and may request 2,000 in a day, from midnight UTC, even if they're
