@@ -3,6 +3,7 @@
 An HTTP service that assigns harbor pilots to ship movements in turn. An agent requests a movement, a
 dispatcher has the service assign it, and the pilot reports boarding and finishing. The job goes to the
 first pilot in line who is free, licensed for the ship and rested, and nobody can override that.
+Anyone can make an account, but it can do nothing until an admin gives it a role.
 NOTES.md has the rules, and the choices that SPEC.md left open.
 
 ## Running it
