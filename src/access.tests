@@ -2,7 +2,8 @@
 import server/scenarios { TestClient, anonymous }
 import server/two_worlds
 import ./scenes {
-  appointed, id_of, joined, license, licensed, logged_in, movement, requested, with_server,
+  appointed, id_of, joined, licensed, logged_in, movement, requested, set_license, take_step,
+  with_server,
 }
 
 with scenarios
@@ -31,10 +32,10 @@ test "at each step, a job is shown to its agent, its pilot and the port, and to 
 
     steps = [(copy dee, "assign"), (copy jo, "board"), (copy jo, "finish")]
     taken = each(0..=steps.size)
-    for (person, step) in steps[..taken] { expect person.post("{job}/{step}", "").status() == 200 }
+    for (person, step) in steps[..taken] { take_step(person, job, step) }
     var status = ["open", "assigned", "underway", "finished"][taken]
     if status != "finished" and each(false, true) {
-      expect ann.post("{job}/cancel", "").status() == 200
+      take_step(ann, job, "cancel")
       status = "canceled"
     }
 
@@ -49,7 +50,7 @@ test "an agent who becomes a pilot no longer sees the jobs that they requested" 
   with_server(() => {
     ann = appointed("ann", "agent")
     job = requested(ann, 100, 60)
-    expect license(ann, "senior").status() == 200
+    set_license(ann, "senior")
     expect_shown(ann, job, "open", id_of(ann), false)
   })
 }

@@ -1,5 +1,5 @@
 import server/scenarios { anonymous, kill, start }
-import ./scenes { logged_in, joined, with_server }
+import ./scenes { joined, logged_in, with_server }
 
 with scenarios
 

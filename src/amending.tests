@@ -3,8 +3,8 @@ import json
 import tasks
 import server/scenarios { Reply, TestClient, anonymous, kill, start, stored_rows }
 import ./scenes {
-  appointed, id_of, joined, license, licensed, line_seen_by, logged_in, minute_of, moment, movement,
-  rules_with_notice, set_clock, time_of, with_rules,
+  appointed, id_of, joined, licensed, line_seen_by, logged_in, minute_of, moment, move_to, movement,
+  rules_with_notice, set_clock, set_license, take_step, time_of, with_rules,
 }
 
 with scenarios
@@ -27,10 +27,6 @@ fn with_desk(scene: fn(Desk)) {
     a = request(ann, "A", "11:00")
     scene(Desk { ann, dee, jo, pia, a })
   })
-}
-
-fn move_to(person: TestClient, job: Str, starts_at: Moment) -> Reply {
-  person.post("{job}/amend", json.object().put("starts_at", "{starts_at}").finish())
 }
 
 fn set_draft(person: TestClient, job: Str, draft_m: F64) -> Reply {
@@ -133,7 +129,7 @@ test "a job that's moved keeps its place in the order requested" {
 test "a bad body or the wrong caller is refused, and changes nothing" {
   with_desk(desk => {
     Desk { ann, dee, jo, a, .. } = desk
-    if each(false, true) { expect dee.post("{a}/assign", "").status() == 200 }
+    if each(false, true) { take_step(dee, a, "assign") }
     first = ann.get(a).body
     for body in [
       "",
@@ -167,14 +163,14 @@ test "it's too late once a job is underway, finished or canceled, even for the v
   with_desk(desk => {
     Desk { ann, dee, jo, a, .. } = desk
     starts_at = moment(each("11:00", "14:00"))
-    expect dee.post("{a}/assign", "").status() == 200
+    take_step(dee, a, "assign")
     for step in ["board", "finish"] {
-      expect jo.post("{a}/{step}", "").status() == 200
+      take_step(jo, a, step)
       expect_refused(409, "too_late", () => move_to(ann, a, starts_at))
     }
 
     b = request(ann, "B", "11:00")
-    expect ann.post("{b}/cancel", "").status() == 200
+    take_step(ann, b, "cancel")
     expect_refused(409, "too_late", () => move_to(ann, b, starts_at))
   })
 }
@@ -198,7 +194,7 @@ test "a job may have 50 amendments, and sending the values that it has doesn't c
     reply = ann.get(a)
     expect time_of(reply, "starts_at") == moment("11:50") and reply.int_at("amendments.size") == 50
     expect time_of(reply, "amendments.0.old_starts_at") == moment("11:00")
-    expect dee.post("{a}/assign", "").status() == 200
+    take_step(dee, a, "assign")
   })
 }
 
@@ -221,7 +217,7 @@ test "an assigned ship can't be made too deep for its pilot" {
     }
 
     expect set_draft(ann, a, 7.5).status() == 200
-    expect jo.post("{a}/board", "").status() == 200
+    take_step(jo, a, "board")
   })
 }
 
@@ -230,14 +226,14 @@ test "a ship that its pilot's license no longer covers can be moved or lightened
     Desk { ann, dee, pia, a, .. } = desk
     expect set_draft(ann, a, 9).status() == 200
     expect dee.post("{a}/assign", "").text_at("pilot.name") == "pia"
-    expect license(pia, "junior").status() == 200
+    set_license(pia, "junior")
 
     expect ann.post("{a}/amend", both("15:00", 9)).status() == 200
     expect set_draft(ann, a, 8).status() == 200
     expect_refused(409, "not_licensed", () => set_draft(ann, a, 8.5))
     expect_refused(409, "not_licensed", () => pia.post("{a}/board", ""))
     expect set_draft(ann, a, 7).status() == 200
-    expect pia.post("{a}/board", "").status() == 200
+    take_step(pia, a, "board")
   })
 }
 

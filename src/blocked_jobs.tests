@@ -1,9 +1,9 @@
 // The assigned jobs that a forecast warns of, since their pilots would be refused boarding.
-import json { Json }
 import server/scenarios { TestClient, checkpoint, move_clock, start, write_file }
 import ./scenes {
-  Example, appointed, example_rules, id_of, license, logged_in, moment, requested_deep, set_clock,
-  with_example_port, mark_leave, time_of, licensed, dispatched, with_rules, rules_with_notice,
+  Example, appointed, dispatched, example_rules, licensed, logged_in, mark_leave, moment, move_to,
+  requested_deep, rules_with_notice, set_clock, set_license, set_role, take_step, time_of,
+  with_example_port, with_rules,
 }
 
 with scenarios
@@ -26,11 +26,6 @@ fn warning(dispatcher: TestClient, job: Str, reason: Str? = none) -> Text {
   `{` + fields.join(",") + `}`
 }
 
-fn set_role(person: TestClient, role: Str) {
-  body = json.object().put("role", role).finish()
-  expect logged_in("admin").put("/people/{id_of(person)}/role", body).status() == 200
-}
-
 fn restart_with_eight_hours_rest(rules: Str) {
   longer = rules.replace(`"minutes_after_job": 120`, `"minutes_after_job": 480`)
   write_file("port-rules.json", longer)
@@ -40,10 +35,10 @@ fn restart_with_eight_hours_rest(rules: Str) {
 test "a job is blocked while its pilot lacks the license or the role" {
   with_example_port(example => {
     Example { ann, dee, pia, jo, job } = example
-    expect dee.post("{job}/assign", "").status() == 200
+    take_step(dee, job, "assign")
     expect blocked_for(dee) is none
 
-    expect license(pia, "third").status() == 200
+    set_license(pia, "third")
     bo = appointed("bo", "agent")
     for query in ["?hours=1", "?hours=24"] {
       expect dee.get("/forecast{query}").json_at("jobs") == "[]"
@@ -54,7 +49,7 @@ test "a job is blocked while its pilot lacks the license or the role" {
 
     set_role(pia, "unassigned")
     expect blocked_for(dee) == "[{warning(dee, job, "not_a_pilot")}]"
-    expect license(logged_in("pia"), "first").status() == 200
+    set_license(logged_in("pia"), "first")
     expect blocked_for(dee) is none
   })
 }
@@ -62,18 +57,17 @@ test "a job is blocked while its pilot lacks the license or the role" {
 test "a job is blocked if its pilot wouldn't be rested by the time of boarding" {
   with_example_port(example => {
     Example { ann, dee, pia, job, .. } = example
-    expect dee.post("{job}/assign", "").status() == 200
-    expect pia.post("{job}/board", "").status() == 200
+    take_step(dee, job, "assign")
+    take_step(pia, job, "board")
     set_clock("10:00")
-    expect pia.post("{job}/finish", "").status() == 200
+    take_step(pia, job, "finish")
     set_clock("12:01")
     next = requested_deep(ann, "14:00", 60)
     expect dee.post("{next}/assign", "").text_at("pilot.name") == "pia"
 
     restart_with_eight_hours_rest(example_rules)
     expect blocked_for(dee) == "[{warning(dee, next, "needs_rest")}]"
-    later = json.object().put("starts_at", "{moment("19:00")}").finish()
-    expect ann.post("{next}/amend", later).status() == 200
+    expect move_to(ann, next, moment("19:00")).status() == 200
     expect blocked_for(dee) is none
   })
 }
@@ -91,7 +85,7 @@ data Held { job: Text, agent: Text, pilot: Text }
 fn Held.undergo(self, dispatcher: TestClient, event: Event) {
   pilot = logged_in(@pilot)
   match event {
-    :lower_license => expect license(pilot, "junior").status() == 200
+    :lower_license => set_license(pilot, "junior")
     :end_role => set_role(pilot, "unassigned")
     :become_agent => set_role(pilot, "agent")
     :go_on_leave => mark_leave(dispatcher, pilot, true)
@@ -99,10 +93,7 @@ fn Held.undergo(self, dispatcher: TestClient, event: Event) {
     // A step that the rules refuse just doesn't happen.
     :board => _ = pilot.post("{@job}/board", "")
     :cancel => _ = dispatcher.post("{@job}/cancel", "")
-    :move(hour) => {
-      body = json.object().put("starts_at", "{moment("{hour}:15")}").finish()
-      _ = dispatcher.post("{@job}/amend", body)
-    }
+    :move(hour) => _ = move_to(dispatcher, @job, moment("{hour}:15"))
   }
 }
 
@@ -125,7 +116,7 @@ fn work_a_morning(agent: TestClient, dispatcher: TestClient) {
   set_clock("10:00")
   for name in ["pia", "jo", "max"] {
     (pilot, job) = (licensed(name, "senior"), dispatched(agent, dispatcher, 60))
-    for step in ["board", "finish"] { expect pilot.post("{job}/{step}", "").status() == 200 }
+    for step in ["board", "finish"] { take_step(pilot, job, step) }
   }
 }
 

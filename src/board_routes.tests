@@ -1,7 +1,7 @@
 import server/scenarios { kill, run_command, start, write_file }
 import ./scenes {
-  appointed, id_of, joined, license, licensed, line_seen_by, logged_in, mark_leave, requested,
-  rules_with_notice, with_server,
+  appointed, id_of, joined, licensed, line_seen_by, logged_in, mark_leave, requested,
+  rules_with_notice, set_license, set_role, with_server,
 }
 
 with scenarios
@@ -42,7 +42,7 @@ test "pilots join at the back, and keep their places through leave or a new lice
     dispatcher = appointed("dee", "dispatcher")
     (zed, amy) = (licensed("zed", "junior"), licensed("amy", "senior"))
     mark_leave(dispatcher, zed, true)
-    expect license(zed, "senior").status() == 200
+    set_license(zed, "senior")
     _ = licensed("max", "junior")
     expect line_seen_by(amy) == "zed amy max"
     expect amy.get("/pilots").json_at("pilots.0.on_leave") == "true"
@@ -63,10 +63,10 @@ test "the line shows who is busy, and the id in it doesn't open another pilot's 
 
 test "someone is in the line only while their role is pilot" {
   with_server(() => {
-    (admin, zed, amy) = (logged_in("admin"), licensed("zed", "junior"), licensed("amy", "senior"))
-    expect admin.put("/people/{id_of(zed)}/role", `{"role":"unassigned"}`).status() == 200
+    (zed, amy) = (licensed("zed", "junior"), licensed("amy", "senior"))
+    set_role(zed, "unassigned")
     expect line_seen_by(amy) == "amy"
-    expect license(logged_in("zed"), "junior").status() == 200
+    set_license(logged_in("zed"), "junior")
     expect line_seen_by(amy) == "zed amy"
   })
 }
@@ -74,8 +74,10 @@ test "someone is in the line only while their role is pilot" {
 test "a pilot needs a license of one of the port's classes" {
   with_server(() => {
     (admin, zed) = (logged_in("admin"), joined("zed"))
-    expect license(zed, "master").text_at("error") == "unknown_license"
-    expect admin.put("/people/{id_of(zed)}/role", `{"role":"pilot"}`).status() == 400
+    role = "/people/{id_of(zed)}/role"
+    expect admin.put(role, `{"role":"pilot","license":"master"}`).text_at("error")
+      == "unknown_license"
+    expect admin.put(role, `{"role":"pilot"}`).status() == 400
     expect line_seen_by(admin) == ""
   })
 }

@@ -3,8 +3,9 @@ import json
 import tasks
 import server/scenarios { Reply, TestClient, kill, start }
 import ./scenes {
-  appointed, board_at, dispatched, license, licensed, line_seen_by, minute_of, moment, requested,
-  set_clock, time_of, twelve_hour_rules, with_rules, Example, requested_deep, with_example_port,
+  Example, appointed, board_at, dispatched, licensed, line_seen_by, minute_of, moment, requested,
+  requested_deep, set_clock, set_license, take_step, time_of, twelve_hour_rules, with_example_port,
+  with_rules,
 }
 
 with scenarios
@@ -22,7 +23,7 @@ test "a pilot whose job was canceled before they reported can record their time,
     set_clock("09:00")
     job = dispatched(agent, dispatcher, 480)
     set_clock("17:00")
-    expect agent.post("{job}/cancel", "").status() == 200
+    take_step(agent, job, "cancel")
     expect line_seen_by(pia) == "pia jo"
 
     set_clock("17:05")
@@ -44,7 +45,7 @@ test "a pilot whose job was canceled before they reported can record their time,
     expect pia.get("/pilots").text_at("pilots.1.job") == reply.text_at("id")
 
     set_clock("17:30")
-    expect pia.post("{job}/finish", "").status() == 200
+    take_step(pia, job, "finish")
     expect minute_of(pia.get("/pilots"), "pilots.1.resting_until") == moment("19:30")
   })
 }
@@ -56,7 +57,7 @@ test "reporting both steps at the end of a job counts all of it" {
     set_clock("19:00")
     expect board_at(pia, job, moment("09:00")).text_at("status") == "underway"
     expect board_at(pia, job, moment("08:55")).text_at("error") == "not_assigned"
-    expect pia.post("{job}/finish", "").status() == 200
+    take_step(pia, job, "finish")
 
     set_clock("21:01")
     refused = dispatcher.post("{requested(agent, 100, 600)}/assign", "")
@@ -129,7 +130,7 @@ test "a report with a misplaced time is refused, so the pilot can still report t
     }
 
     expect board_at(pia, job, at).status() == 200
-    expect pia.post("{job}/finish", "").status() == 200
+    take_step(pia, job, "finish")
     set_clock("21:01")
     refused = dee.post("{requested_deep(ann)}/assign", "")
     expect refused.status() == 409 and refused.text_at("error") == "nobody_qualifies"
@@ -213,7 +214,7 @@ fn canceled_after_a_shift(agent: TestClient, dispatcher: TestClient) -> Text {
   set_clock("09:00")
   job = dispatched(agent, dispatcher, 480)
   set_clock("17:00")
-  expect agent.post("{job}/cancel", "").status() == 200
+  take_step(agent, job, "cancel")
   set_clock("17:01")
   job
 }
@@ -223,13 +224,13 @@ test "a canceled job can't be reported while its pilot holds another" {
     job = canceled_after_a_shift(agent, dispatcher)
     other = dispatched(agent, dispatcher, 60)
     for at in ["09:30", "08:00"] { expect refusal_of(pia, job, moment(at)) == "409 other_job" }
-    expect dispatcher.post("{other}/cancel", "").status() == 200
+    take_step(dispatcher, other, "cancel")
     expect board_at(pia, job, moment("09:30")).status() == 200
 
     // Nor can the other be reported now, or for the same time once she's off.
     assigned_at = time_of(pia.get(other), "assigned_at")
     expect refusal_of(pia, other, assigned_at) == "409 other_job"
-    expect pia.post("{job}/finish", "").status() == 200
+    take_step(pia, job, "finish")
     expect refusal_of(pia, other, assigned_at) == "409 needs_rest"
   })
 }
@@ -239,7 +240,7 @@ test "a canceled job can't be reported once its pilot has boarded another" {
     job = canceled_after_a_shift(agent, dispatcher)
     other = dispatched(agent, dispatcher, 60)
     for step in ["board", "finish"] {
-      expect pia.post("{other}/{step}", "").status() == 200
+      take_step(pia, other, step)
       expect refusal_of(pia, job, moment("09:30")) == "409 other_job"
     }
   })
@@ -249,18 +250,18 @@ test "a late report needs the pilot's present license, and rest as of when they 
   with_pia((agent, dispatcher, pia) => {
     set_clock("06:00")
     earlier = dispatched(agent, dispatcher, 60)
-    for step in ["board", "finish"] { expect pia.post("{earlier}/{step}", "").status() == 200 }
+    for step in ["board", "finish"] { take_step(pia, earlier, step) }
     set_clock("09:00")
     job = dispatched(agent, dispatcher, 60)
     set_clock("17:00")
-    if each(false, true) { expect agent.post("{job}/cancel", "").status() == 200 }
+    if each(false, true) { take_step(agent, job, "cancel") }
 
     // The new rules have no junior class, and keep her resting until 14:00.
-    expect license(pia, "junior").status() == 200
+    set_license(pia, "junior")
     start(["PORT_RULES=stricter.json"])
     expect refusal_of(pia, job, moment("08:59")) == "422 bad_time"
     expect refusal_of(pia, job, moment("13:59")) == "409 not_licensed"
-    expect license(pia, "senior").status() == 200
+    set_license(pia, "senior")
     expect refusal_of(pia, job, moment("13:59")) == "409 needs_rest"
     expect board_at(pia, job, moment("14:01")).status() == 200
   })

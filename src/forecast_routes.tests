@@ -3,8 +3,9 @@ import json { Json }
 import tasks
 import server/scenarios { TestClient, anonymous, stored_rows }
 import ./scenes {
-  appointed, id_of, joined, license, licensed, line_seen_by, logged_in, mark_leave, minute_of,
-  moment, movement, rules_with_notice, set_clock, time_of, twelve_hour_rules, with_rules,
+  appointed, id_of, joined, licensed, line_seen_by, logged_in, mark_leave, minute_of, moment,
+  movement, rules_with_notice, set_clock, set_license, set_role, take_step, time_of,
+  twelve_hour_rules, with_rules,
 }
 
 with scenarios
@@ -68,10 +69,6 @@ fn summary(viewer: TestClient, query: Str = "") -> List<Text> {
     if job.late_minutes is some(minutes) { line.add(" late {minutes}") }
     line
   })
-}
-
-fn take_step(person: TestClient, job: Str, step: Str) {
-  expect person.post("{job}/{step}", "").status() == 200
 }
 
 test "the forecast says who is called when, and taking those steps gives the same pilots" {
@@ -179,7 +176,7 @@ test "a pilot who would be refused boarding stays busy" {
     _ = request(ann, "B", "18:00", 60, is_big: true)
     expect summary(dee) == ["B due 17:00 pia 17:00 18:00 19:00 late 0"]
 
-    expect license(pia, "junior").status() == 200
+    set_license(pia, "junior")
     for ship in ["C", "D"] { _ = request(ann, ship, "18:00", 60) }
     expect summary(dee) == [
       "B due 17:00 (jo not_licensed, pia busy+not_licensed)",
@@ -271,8 +268,7 @@ test "with no notice, a job is due, called and boarded at its start" {
     _ = request(desk.ann, "A", "11:00", 60)
     expect summary(desk.dee) == ["A due 11:00 pia 11:00 11:00 12:00 late 0"]
 
-    nobody = `{"role":"unassigned"}`
-    expect logged_in("admin").put("/people/{id_of(desk.pia)}/role", nobody).status() == 200
+    set_role(desk.pia, "unassigned")
     expect summary(desk.dee) == ["A due 11:00 ()"]
   })
 }

@@ -1,8 +1,8 @@
 import tasks
 import server/scenarios { TestClient, kill, move_clock, start }
 import ./scenes {
-  appointed, id_of, license, licensed, logged_in, line_seen_by, mark_leave, movement, requested,
-  with_server,
+  appointed, id_of, licensed, line_seen_by, logged_in, mark_leave, movement, requested, set_license,
+  set_role, take_step, with_server,
 }
 
 with scenarios
@@ -73,9 +73,7 @@ test "an agent who keeps requesting and canceling is stopped for the day, and no
   set_time_limit(120s)
   with_server(() => {
     (ann, bob) = (appointed("ann", "agent"), appointed("bob", "agent"))
-    for _ in 0..2_000 {
-      expect ann.post("{requested(ann, 100, 60)}/cancel", "").status() == 200
-    }
+    for _ in 0..2_000 { take_step(ann, requested(ann, 100, 60), "cancel") }
 
     expect ann.post("/jobs", movement(100, 60)).status() == 409
     expect bob.post("/jobs", movement(100, 60)).status() == 201
@@ -121,7 +119,7 @@ test "if nobody qualifies, the job stays open and the reply says why" {
       .contains("is longer than")
 
     mark_leave(dispatcher, jo, true)
-    expect dispatcher.post("{requested(agent, 100, 60)}/assign", "").status() == 200
+    take_step(dispatcher, requested(agent, 100, 60), "assign")
     refused = dispatcher.post("{job}/assign", "")
     expect refused.status() == 409 and refused.text_at("error") == "nobody_qualifies"
     expect refused.json_at("pilots.0.reasons") == `["on_leave","not_licensed"]`
@@ -164,10 +162,10 @@ test "when two jobs race for the last pilot, one of them stays open" {
 // Has the pilot, who must be next, work a job of this length.
 fn work(agent: TestClient, dispatcher: TestClient, pilot: TestClient, minutes: Int) {
   job = requested(agent, 100, minutes)
-  expect dispatcher.post("{job}/assign", "").status() == 200
-  expect pilot.post("{job}/board", "").status() == 200
+  take_step(dispatcher, job, "assign")
+  take_step(pilot, job, "board")
   move_clock(1m * minutes)
-  expect pilot.post("{job}/finish", "").status() == 200
+  take_step(pilot, job, "finish")
 }
 
 test "only the job's pilot reports boarding and then finishing, once each" {
@@ -175,7 +173,7 @@ test "only the job's pilot reports boarding and then finishing, once each" {
     (agent, dispatcher) = agent_and_dispatcher()
     (jo, sam) = (licensed("jo", "junior"), licensed("sam", "senior"))
     job = requested(agent, 100, 60)
-    expect dispatcher.post("{job}/assign", "").status() == 200
+    take_step(dispatcher, job, "assign")
     expect jo.post("{job}/finish", "").text_at("error") == "not_aboard"
     for (step, status) in [("board", "underway"), ("finish", "finished")] {
       expect sam.post("{job}/{step}", "").status() == 404
@@ -212,9 +210,9 @@ test "a list has just the jobs with the status and the person that were asked fo
     work(agent, dispatcher, jo, 1)
     move_clock(2h)
     paths = [2, 3, 4, 5].map(minutes => requested(agent, 100, minutes))
-    for job in paths[..3] { expect dispatcher.post("{job}/assign", "").status() == 200 }
-    expect agent.post("{paths[1]}/cancel", "").status() == 200
-    expect jo.post("{paths[2]}/board", "").status() == 200
+    for job in paths[..3] { take_step(dispatcher, job, "assign") }
+    take_step(agent, paths[1], "cancel")
+    take_step(jo, paths[2], "board")
 
     lists: List<(TestClient, Text, List<Int>)> = [
       (copy dispatcher, "", [5, 4, 3, 2, 1]),
@@ -247,7 +245,7 @@ test "an agent can list the jobs that one pilot did for them, and a pilot those 
     work(ann, dispatcher, jo, 1)
     move_clock(2h)
     for job in [requested(ann, 100, 2), requested(bob, 100, 3)] {
-      expect dispatcher.post("{job}/assign", "").status() == 200
+      take_step(dispatcher, job, "assign")
     }
 
     for page in [ann.get("/jobs?person={id_of(jo)}"), jo.get("/jobs?person={id_of(ann)}")] {
@@ -265,9 +263,8 @@ test "a ship waits for a pilot's rest, whatever the dispatcher or the admin trie
 
     mark_leave(dispatcher, jo, true)
     mark_leave(dispatcher, jo, false)
-    expect logged_in("admin").put("/people/{id_of(jo)}/role", `{"role":"unassigned"}`).status()
-      == 200
-    expect license(logged_in("jo"), "senior").status() == 200
+    set_role(jo, "unassigned")
+    set_license(logged_in("jo"), "senior")
     job = requested(agent, 100, 60)
     refused = dispatcher.post("{job}/assign", `{"override":true}`)
     expect refused.json_at("pilots.0.reasons") == `["needs_rest"]`
@@ -276,7 +273,7 @@ test "a ship waits for a pilot's rest, whatever the dispatcher or the admin trie
       == refused.text_at("pilots.0.rested_at")
 
     move_clock(1m)
-    expect dispatcher.post("{job}/assign", "").status() == 200
+    take_step(dispatcher, job, "assign")
   })
 }
 
@@ -287,7 +284,7 @@ test "a day's work limit counts the job that's being assigned" {
     move_clock(2h)
     expect dispatcher.post("{requested(agent, 100, 121)}/assign", "").json_at("pilots.0.reasons")
       == `["needs_rest"]`
-    expect dispatcher.post("{requested(agent, 100, 119)}/assign", "").status() == 200
+    take_step(dispatcher, requested(agent, 100, 119), "assign")
   })
 }
 
@@ -314,7 +311,7 @@ test "a refusal says when the pilot will be rested for that very job" {
     expect not jo.get("/pilots").contains("resting_until")
     expect dispatcher.post("{long}/assign", "").status() == 409
     move_clock(1m)
-    expect dispatcher.post("{long}/assign", "").status() == 200
+    take_step(dispatcher, long, "assign")
   })
 }
 
@@ -334,11 +331,11 @@ test "a pilot can't board once their license or the rules have changed against i
     work(agent, dispatcher, sam, 60)
     move_clock(2h)
     job = requested(agent, 200, 60)
-    expect dispatcher.post("{job}/assign", "").status() == 200
+    take_step(dispatcher, job, "assign")
 
-    expect license(sam, "junior").status() == 200
+    set_license(sam, "junior")
     expect sam.post("{job}/board", "").text_at("error") == "not_licensed"
-    expect license(sam, "senior").status() == 200
+    set_license(sam, "senior")
 
     kill()
     start(["PORT_RULES=stricter.json"])
@@ -351,7 +348,7 @@ test "a pilot can finish after the clock is set back, and isn't rested any soone
     (agent, dispatcher) = agent_and_dispatcher()
     jo = licensed("jo", "junior")
     job = requested(agent, 100, 60)
-    expect dispatcher.post("{job}/assign", "").status() == 200
+    take_step(dispatcher, job, "assign")
     boarded_at = jo.post("{job}/board", "").text_at("boarded_at")
     move_clock(-3h)
     expect jo.post("{job}/finish", "").text_at("finished_at") == boarded_at
@@ -365,7 +362,7 @@ test "turns that are given back keep their old order, whichever is canceled firs
     (agent, dispatcher) = agent_and_dispatcher()
     pilots = ["jo", "kit", "lou", "max"].map(name => licensed(name, "junior"))
     paths = List.filled_by(3, _ => requested(agent, 100, 60))
-    for job in paths { expect dispatcher.post("{job}/assign", "").status() == 200 }
+    for job in paths { take_step(dispatcher, job, "assign") }
     expect line_seen_by(dispatcher) == "max jo kit lou"
 
     first = each(0, 2)
@@ -383,9 +380,9 @@ test "after boarding, a cancellation leaves the turn spent, and rest starts once
     (agent, dispatcher) = agent_and_dispatcher()
     (sam, _) = (licensed("sam", "senior"), licensed("jo", "junior"))
     (job, next) = (requested(agent, 200, 60), requested(agent, 200, 60))
-    expect dispatcher.post("{job}/assign", "").status() == 200
-    expect sam.post("{job}/board", "").status() == 200
-    expect dispatcher.post("{job}/cancel", "").status() == 200
+    take_step(dispatcher, job, "assign")
+    take_step(sam, job, "board")
+    take_step(dispatcher, job, "cancel")
     expect line_seen_by(dispatcher) == "jo sam"
 
     move_clock(3h)
@@ -407,7 +404,7 @@ test "the history shows what was asked for, and who took each step and when" {
       (jo, "finish"),
     ] {
       move_clock(5m)
-      expect person.post("{job}/{step}", "").status() == 200
+      take_step(person, job, step)
     }
 
     kill()
@@ -444,7 +441,7 @@ test "when boarding races with a cancellation, the turn is spent only if the pil
     (agent, dispatcher) = agent_and_dispatcher()
     (jo, _) = (licensed("jo", "junior"), licensed("sam", "senior"))
     job = requested(agent, 100, 60)
-    expect dispatcher.post("{job}/assign", "").status() == 200
+    take_step(dispatcher, job, "assign")
     (boarding, canceling) = simulate(
       only: [],
       () => tasks.all(() => jo.post("{job}/board", ""), () => agent.post("{job}/cancel", "")),

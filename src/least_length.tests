@@ -1,8 +1,8 @@
 // The port's least length for a job, which stops an agent from understating one.
 import server/scenarios { TestClient, kill, move_clock, run_command, start, write_file }
 import ./scenes {
-  appointed, board_at, dispatched, licensed, minute_of, moment, requested, set_clock, time_of,
-  twelve_hour_rules, with_rules,
+  appointed, board_at, dispatched, licensed, minute_of, moment, requested, set_clock, take_step,
+  time_of, twelve_hour_rules, with_rules,
 }
 
 with scenarios
@@ -67,9 +67,9 @@ test "finished work counts at its real length" {
     job = dispatched(agent, dispatcher, 5)
     set_clock("10:00")
     expect board_at(pia, job, moment("09:00")).status() == 200
-    expect pia.post("{job}/finish", "").status() == 200
+    take_step(pia, job, "finish")
     set_clock("12:01")
-    expect dispatcher.post("{requested(agent, 100, 5)}/assign", "").status() == 200
+    take_step(dispatcher, requested(agent, 100, 5), "assign")
   })
 }
 

@@ -4,7 +4,7 @@ import server/scenarios { TestClient, as_user, checkpoint, kill, move_clock, sta
 import ./main
 import ./scenes {
   Example, example_rules, id_of, licensed, logged_in, mark_leave, moment, requested_deep, set_clock,
-  with_example_port,
+  set_role, take_step, with_example_port,
 }
 
 with scenarios
@@ -51,7 +51,7 @@ test "a job keeps them in the line's order when it was assigned, whatever become
 
     // This puts Pia behind Max and Eve, who joined after her.
     expect dee.post("{job}/assign", "").text_at("pilot.name") == "pia"
-    for step in ["board", "finish"] { expect pia.post("{job}/{step}", "").status() == 200 }
+    for step in ["board", "finish"] { take_step(pia, job, step) }
     _ = licensed("kit", "first")
     set_clock("12:00")
     for pilot in [pia, eve, max] { mark_leave(dee, pilot, true) }
@@ -60,7 +60,7 @@ test "a job keeps them in the line's order when it was assigned, whatever become
 
     mark_leave(dee, max, false)
     expect dee.post("{requested_deep(ann)}/assign", "").text_at("pilot.name") == "max"
-    expect logged_in("admin").put("/people/{id_of(eve)}/role", `{"role":"agent"}`).status() == 200
+    set_role(eve, "agent")
     shown = dee.get(next)
     names = List.filled_by(shown.int_at("passed_on_leave.size"), i => {
       shown.text_at("passed_on_leave.{i}.name")
@@ -90,7 +90,7 @@ test "a job that an earlier build assigned shows nobody, and its people's tokens
     expect listed.text_at("items.0.status") == "assigned" and not listed.contains("passed_on_leave")
 
     job = "/jobs/{listed.text_at("items.0.id")}"
-    for step in ["board", "finish"] { expect max.post("{job}/{step}", "").status() == 200 }
+    for step in ["board", "finish"] { take_step(max, job, step) }
     finished = dee.get(job)
     expect finished.text_at("status") == "finished" and not finished.contains("passed_on_leave")
   })

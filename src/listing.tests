@@ -1,6 +1,8 @@
 // Compares every list of jobs that anyone can ask for with a plain ledger of what happened.
 import server/scenarios { TestClient, move_clock }
-import ./scenes { appointed, id_of, license, licensed, logged_in, requested, with_server }
+import ./scenes {
+  appointed, id_of, licensed, requested, set_license, set_role, take_step, with_server,
+}
 
 // Ann and Bob start as agents, and Jo and Kit as pilots.
 type Who = ann | bob | jo | kit
@@ -14,7 +16,6 @@ type Events = List<Event> where it.size <= 8
 data Entry { path: Text, agent: Who, pilot: Who? = none, status: Text = "open" }
 
 data Ledger {
-  admin: TestClient,
   dispatcher: TestClient,
   people: List<TestClient>,
   is_agent: List<Bool>,
@@ -23,13 +24,7 @@ data Ledger {
 
 fn Ledger.swap_role(edit self, who: Who) {
   person = @people[Int(who)]
-  reply = if @is_agent[Int(who)] {
-    license(person, "senior")
-  } else {
-    @admin.put("/people/{id_of(person)}/role", `{"role":"agent"}`)
-  }
-
-  expect reply.status() == 200
+  if @is_agent[Int(who)] { set_license(person, "senior") } else { set_role(person, "agent") }
   @is_agent[Int(who)] = not @is_agent[Int(who)]
 }
 
@@ -42,7 +37,7 @@ fn Ledger.add_job(edit self, agent: Who, progress: Progress, is_canceled: Bool) 
     if reply.status() != 409 {
       pilot = Who.from_name(reply.text_at("pilot.name")) else panic("there are no other pilots")
       for step in ["board", "finish"].first_items(Int(progress) - 1) {
-        expect @people[Int(pilot)].post("{entry.path}/{step}", "").status() == 200
+        take_step(@people[Int(pilot)], entry.path, step)
       }
 
       entry = Entry { ..entry, pilot, status: progress.name }
@@ -50,7 +45,7 @@ fn Ledger.add_job(edit self, agent: Who, progress: Progress, is_canceled: Bool) 
   }
 
   if is_canceled and entry.status != "finished" {
-    expect @dispatcher.post("{entry.path}/cancel", "").status() == 200
+    take_step(@dispatcher, entry.path, "cancel")
     entry.status = "canceled"
   }
 
@@ -89,7 +84,6 @@ test "every list has just the jobs that fit its filters and its viewer" (events:
   set_time_limit(5m)
   with_server(() => {
     var ledger = Ledger {
-      admin: logged_in("admin"),
       dispatcher: appointed("dee", "dispatcher"),
       people: [
         appointed("ann", "agent"),

@@ -2,7 +2,9 @@
 // code with it.
 import json
 import server/scenarios { TestClient, checkpoint, kill, move_clock, start }
-import ./scenes { appointed, board_at, licensed, line_seen_by, mark_leave, requested, with_server }
+import ./scenes {
+  appointed, board_at, licensed, line_seen_by, mark_leave, requested, take_step, with_server,
+}
 
 // Jo is a junior, and the others are seniors.
 type Who = jo | sam | sue
@@ -125,7 +127,7 @@ fn Port.report(edit self, who: Who) {
   edit sailor = @board.sailors[Int(who)]
   job = sailor.job else return
   step = if sailor.is_aboard { "finish" } else { "board" }
-  expect @pilots[Int(who)].post("{job}/{step}", "").status() == 200
+  take_step(@pilots[Int(who)], job, step)
   if sailor.is_aboard {
     // However brief the job was, it takes rest.
     if not sailor.timesheet.is_empty() { sailor.timesheet[sailor.timesheet.size - 1] = true }

@@ -1,20 +1,20 @@
 import tasks
 import server/scenarios { TestClient, kill, move_clock, start, wait }
 import ./scenes {
-  appointed, id_of, joined, license, licensed, logged_in, requested, with_server, Example,
-  with_example_port,
+  Example, appointed, id_of, joined, licensed, logged_in, requested, set_license, set_role,
+  take_step, with_example_port, with_server,
 }
 
 with scenarios
 
 test "an admin gives a role and takes it away" {
   with_server(() => {
-    (admin, deputy) = (logged_in("admin"), appointed("deputy", "admin"))
+    deputy = appointed("deputy", "admin")
     listed = deputy.get("/people?limit=1")
     expect listed.text_at("items.0.name") == "admin"
     expect deputy.get("/people?from={listed.text_at("next")}").text_at("items.0.role") == "admin"
 
-    expect admin.put("/people/{id_of(deputy)}/role", `{"role":"unassigned"}`).status() == 200
+    set_role(deputy, "unassigned")
     expect deputy.get("/people").status() == 401
     expect logged_in("deputy").get("/people").status() == 403
   })
@@ -43,14 +43,14 @@ test "repeating a request doesn't show what a former role could see" {
       expect repeating.post(path, "").text_at("ship.name") == "Tern"
     }
 
-    role = each(`{"role":"unassigned"}`, `{"role":"agent"}`, `{"role":"pilot","license":"junior"}`)
-    expect logged_in("admin").put("/people/{id_of(dee)}/role", role).status() == 200
+    role = each("unassigned", "agent", "pilot")
+    if role == "pilot" { set_license(dee, "junior") } else { set_role(dee, role) }
     if each(false, true) {
       kill()
       start([])
     }
 
-    returning = if role.contains("unassigned") { logged_in("dee") } else { dee }
+    returning = if role == "unassigned" { logged_in("dee") } else { dee }
     repeated = returning.with_header("idempotency-key", "1").post(path, "")
     expect repeated.text_at("error") == "already_done" and not repeated.contains("Tern")
   })
@@ -61,11 +61,11 @@ test "a pilot who only gets a new license can still repeat a report" {
     (agent, dee, jo) =
       (appointed("ann", "agent"), appointed("dee", "dispatcher"), licensed("jo", "junior"))
     job = requested(agent, 100, 60)
-    expect dee.post("{job}/assign", "").status() == 200
+    take_step(dee, job, "assign")
 
     repeating = jo.with_header("idempotency-key", "1")
     expect repeating.post("{job}/board", "").text_at("status") == "underway"
-    expect license(jo, "senior").status() == 200
+    set_license(jo, "senior")
     expect repeating.post("{job}/board", "").text_at("status") == "underway"
   })
 }
@@ -73,12 +73,11 @@ test "a pilot who only gets a new license can still repeat a report" {
 test "ending a role ends its tokens for good, and their owner can sign in again" {
   with_example_port(example => {
     Example { dee, pia, jo, job, .. } = example
-    (admin, stolen, role) = (logged_in("admin"), logged_in("pia"), "/people/{id_of(pia)}/role")
-    expect dee.post("{job}/assign", "").status() == 200
+    stolen = logged_in("pia")
+    take_step(dee, job, "assign")
     expect pia.with_header("idempotency-key", "1").post("{job}/board", "").status() == 200
-    for body in [`{"role":"unassigned"}`, `{"role":"pilot","license":"first"}`] {
-      expect admin.put(role, body).status() == 200
-    }
+    set_role(pia, "unassigned")
+    set_license(logged_in("pia"), "first")
 
     for _ in 0..2 {
       for ended in [pia, stolen] {
@@ -92,8 +91,9 @@ test "ending a role ends its tokens for good, and their owner can sign in again"
       start([])
     }
 
-    expect logged_in("pia").post("{job}/finish", "").status() == 200
-    expect license(jo, "second").status() == 200 and jo.get("/me").status() == 200
+    take_step(logged_in("pia"), job, "finish")
+    set_license(jo, "second")
+    expect jo.get("/me").status() == 200
   })
 }
 
@@ -154,8 +154,10 @@ test "a token works just until its owner's role is next set to unassigned" (even
 test "a request that's still being sent doesn't outlast its token" {
   with_example_port(example => {
     Example { dee, pia, job, .. } = example
+
+    // The admin signs in first, so that both changes are made while the body is being sent.
     (admin, role) = (logged_in("admin"), "/people/{id_of(pia)}/role")
-    expect dee.post("{job}/assign", "").status() == 200
+    take_step(dee, job, "assign")
     (reply, _) = tasks.all(
       () => pia.with_slow_body(3s).post("{job}/board", `{"at":null}`),
       () => {

@@ -66,23 +66,30 @@ pub fn logged_in(name: Str) -> TestClient {
 
 pub fn id_of(person: TestClient) -> Text { person.get("/me").text_at("id") }
 
+fn appoint(person: TestClient, appointment: Str) {
+  expect logged_in("admin").put("/people/{id_of(person)}/role", appointment).status() == 200
+}
+
+pub fn set_role(person: TestClient, role: Str) {
+  appoint(person, json.object().put("role", role).finish())
+}
+
+// Makes this person a pilot of this class.
+pub fn set_license(person: TestClient, class: Str) {
+  appoint(person, json.object().put("role", "pilot").put("license", class).finish())
+}
+
 // Someone who has joined, and has been given this role.
 pub fn appointed(name: Str, role: Str) -> TestClient {
   person = joined(name)
-  body = json.object().put("role", role).finish()
-  expect logged_in("admin").put("/people/{id_of(person)}/role", body).status() == 200
+  set_role(person, role)
   person
-}
-
-pub fn license(person: TestClient, class: Str) -> Reply {
-  body = json.object().put("role", "pilot").put("license", class).finish()
-  logged_in("admin").put("/people/{id_of(person)}/role", body)
 }
 
 // A new pilot, at the back of the line.
 pub fn licensed(name: Str, class: Str) -> TestClient {
   person = joined(name)
-  expect license(person, class).status() == 200
+  set_license(person, class)
   person
 }
 
@@ -119,15 +126,24 @@ pub fn requested(agent: TestClient, length_m: Int, minutes: Int) -> Text {
   "/jobs/{agent.post("/jobs", movement(length_m, minutes)).text_at("id")}"
 }
 
+// `step` is "assign", "board", "finish" or "cancel", and has to be accepted.
+pub fn take_step(person: TestClient, job: Str, step: Str) {
+  expect person.post("{job}/{step}", "").status() == 200
+}
+
 // Returns the path of a new job, which has gone to the next pilot.
 pub fn dispatched(agent: TestClient, dispatcher: TestClient, minutes: Int) -> Text {
   job = requested(agent, 100, minutes)
-  expect dispatcher.post("{job}/assign", "").status() == 200
+  take_step(dispatcher, job, "assign")
   job
 }
 
 pub fn board_at(pilot: TestClient, job: Str, at: Moment) -> Reply {
   pilot.post("{job}/board", json.object().put("at", "{at}").finish())
+}
+
+pub fn move_to(person: TestClient, job: Str, starts_at: Moment) -> Reply {
+  person.post("{job}/amend", json.object().put("starts_at", "{starts_at}").finish())
 }
 
 pub const example_rules: Str = embed "../port-rules.json"
