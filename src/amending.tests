@@ -2,9 +2,10 @@
 import json
 import tasks
 import server/scenarios { Reply, TestClient, anonymous, kill, start, stored_rows }
+import ./port_file { rules_with_an_hours_notice }
 import ./scenes {
   appointed, id_of, joined, licensed, line_seen_by, logged_in, minute_of, moment, move_to, movement,
-  rules_with_notice, set_clock, set_license, take_step, time_of, with_rules,
+  set_clock, set_license, take_step, time_of, with_rules,
 }
 
 with scenarios
@@ -20,7 +21,7 @@ fn request(agent: TestClient, ship: Str, starts: Str) -> Text {
 
 // A scene starts at 09:00, with an hour's notice, and with A requested for 11:00.
 fn with_desk(scene: fn(Desk)) {
-  with_rules(rules_with_notice("60"), () => {
+  with_rules(rules_with_an_hours_notice(), () => {
     (ann, dee) = (appointed("ann", "agent"), appointed("dee", "dispatcher"))
     (jo, pia) = (licensed("jo", "junior"), licensed("pia", "senior"))
     set_clock("09:00")

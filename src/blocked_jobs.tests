@@ -1,9 +1,9 @@
 // The assigned jobs that a forecast warns of, since their pilots would be refused boarding.
 import server/scenarios { TestClient, checkpoint, move_clock, start, write_file }
+import ./port_file { example_rules, rules_with_an_hours_notice }
 import ./scenes {
-  Example, appointed, dispatched, example_rules, licensed, logged_in, mark_leave, moment, move_to,
-  requested_deep, rules_with_notice, set_clock, set_license, set_role, take_step, time_of,
-  with_example_port, with_rules,
+  Example, appointed, dispatched, licensed, logged_in, mark_leave, moment, move_to, requested_deep,
+  restart_with, set_clock, set_license, set_role, take_step, time_of, with_example_port, with_rules,
 }
 
 with scenarios
@@ -24,12 +24,6 @@ fn warning(dispatcher: TestClient, job: Str, reason: Str? = none) -> Text {
   }
 
   `{` + fields.join(",") + `}`
-}
-
-fn restart_with_eight_hours_rest(rules: Str) {
-  longer = rules.replace(`"minutes_after_job": 120`, `"minutes_after_job": 480`)
-  write_file("port-rules.json", longer)
-  start([])
 }
 
 test "a job is blocked while its pilot lacks the license or the role" {
@@ -65,7 +59,7 @@ test "a job is blocked if its pilot wouldn't be rested by the time of boarding" 
     next = requested_deep(ann, "14:00", 60)
     expect dee.post("{next}/assign", "").text_at("pilot.name") == "pia"
 
-    restart_with_eight_hours_rest(example_rules)
+    restart_with(example_rules().with_rest_after_job(480))
     expect blocked_for(dee) == "[{warning(dee, next, "needs_rest")}]"
     expect move_to(ann, next, moment("19:00")).status() == 200
     expect blocked_for(dee) is none
@@ -127,7 +121,7 @@ test "the forecast warns of just the boardings that are then refused, and says w
   is_rest_longer: Bool,
 ) {
   set_time_limit(5m)
-  with_rules(rules_with_notice("60"), () => {
+  with_rules(rules_with_an_hours_notice(), () => {
     (ann, bo) = (appointed("ann", "agent"), appointed("bo", "agent"))
     dee = appointed("dee", "dispatcher")
     work_a_morning(ann, dee)
@@ -145,7 +139,10 @@ test "the forecast warns of just the boardings that are then refused, and says w
       all_held.insert(0, held)
     }
 
-    if is_rest_longer { restart_with_eight_hours_rest(rules_with_notice("60")) }
+    if is_rest_longer {
+      restart_with(rules_with_an_hours_notice().with_rest_after_job(480))
+    }
+
     set_clock("{asked_at}:45")
     viewers = ["dee", "admin", "ann", "bo", "pia", "jo", "max"].filter(
       name => logged_in(name).get("/me").text_at("role") != "unassigned"

@@ -1,7 +1,8 @@
 import server/scenarios { kill, run_command, start, write_file }
+import ./port_file { stricter_rules, twelve_hour_rules }
 import ./scenes {
-  appointed, id_of, joined, licensed, line_seen_by, logged_in, mark_leave, requested,
-  rules_with_notice, set_license, set_role, with_server,
+  appointed, id_of, joined, licensed, line_seen_by, logged_in, mark_leave, requested, restart_with,
+  set_license, set_role, with_server, write_rules,
 }
 
 with scenarios
@@ -13,6 +14,7 @@ test "the port's rules come from its file, each time the server starts" {
     expect joined("stranger").get("/rules").status() == 403
 
     kill()
+    write_file("stricter.json", stricter_rules().contents())
     start(["PORT_RULES=stricter.json"])
     expect agent.get("/rules").int_at("rest.minutes_after_job") == 480
   })
@@ -24,14 +26,13 @@ test "the service starts only with a notice of 0 to 1,440 whole minutes, and sho
     expect agent.get("/rules").int_at("notice_minutes") == 0
     kill()
     for notice in ["-1", "1441", "1.5", `"60"`, "null"] {
-      write_file("port-rules.json", rules_with_notice(notice))
+      write_rules(twelve_hour_rules().with_notice(notice))
       ended = run_command("")
       expect ended.exit_code == 2 and ended.stderr.contains("notice_minutes")
     }
 
     for notice in [1_440, 0] {
-      write_file("port-rules.json", rules_with_notice("{notice}"))
-      start([])
+      restart_with(twelve_hour_rules().with_notice("{notice}"))
       expect agent.get("/rules").int_at("notice_minutes") == notice
     }
   })

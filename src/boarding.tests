@@ -2,9 +2,10 @@
 import json
 import tasks
 import server/scenarios { Reply, TestClient, kill, start }
+import ./port_file { stricter_rules, twelve_hour_rules }
 import ./scenes {
   Example, appointed, board_at, dispatched, licensed, line_seen_by, minute_of, moment, requested,
-  requested_deep, set_clock, set_license, take_step, time_of, twelve_hour_rules, with_example_port,
+  requested_deep, restart_with, set_clock, set_license, take_step, time_of, with_example_port,
   with_rules,
 }
 
@@ -12,7 +13,7 @@ with scenarios
 
 // The scene is given an agent, a dispatcher and Pia, who is the only pilot so far.
 fn with_pia(scene: fn(TestClient, TestClient, TestClient)) {
-  with_rules(twelve_hour_rules, () => {
+  with_rules(twelve_hour_rules(), () => {
     scene(appointed("ann", "agent"), appointed("dee", "dispatcher"), licensed("pia", "senior"))
   })
 }
@@ -258,7 +259,7 @@ test "a late report needs the pilot's present license, and rest as of when they 
 
     // The new rules have no junior class, and keep her resting until 14:00.
     set_license(pia, "junior")
-    start(["PORT_RULES=stricter.json"])
+    restart_with(stricter_rules())
     expect refusal_of(pia, job, moment("08:59")) == "422 bad_time"
     expect refusal_of(pia, job, moment("13:59")) == "409 not_licensed"
     set_license(pia, "senior")

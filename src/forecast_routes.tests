@@ -2,10 +2,10 @@
 import json { Json }
 import tasks
 import server/scenarios { TestClient, anonymous, stored_rows }
+import ./port_file { PortFile, rules_with_an_hours_notice, twelve_hour_rules }
 import ./scenes {
   appointed, id_of, joined, licensed, line_seen_by, logged_in, mark_leave, minute_of, moment,
-  movement, rules_with_notice, set_clock, set_license, set_role, take_step, time_of,
-  twelve_hour_rules, with_rules,
+  movement, set_clock, set_license, set_role, take_step, time_of, with_rules,
 }
 
 with scenarios
@@ -13,7 +13,7 @@ with scenarios
 data Desk { ann: TestClient, dee: TestClient, pia: TestClient }
 
 // A scene starts at 09:00, with an agent, a dispatcher and Pia, who may take any ship.
-fn with_desk(rules: Str, scene: fn(Desk)) {
+fn with_desk(rules: PortFile, scene: fn(Desk)) {
   with_rules(rules, () => {
     desk = Desk {
       ann: appointed("ann", "agent"),
@@ -26,11 +26,9 @@ fn with_desk(rules: Str, scene: fn(Desk)) {
   })
 }
 
-const an_hours_notice: Text = rules_with_notice("60")
-
 // Jo is behind Pia, and may take only small ships.
 fn with_pia_and_jo(scene: fn(Desk, TestClient)) {
-  with_desk(an_hours_notice, desk => scene(desk, licensed("jo", "junior")))
+  with_desk(rules_with_an_hours_notice(), desk => scene(desk, licensed("jo", "junior")))
 }
 
 // Returns the new job's path.
@@ -134,7 +132,7 @@ test "a job that waits holds up no other, and a shorter look shows less" {
 }
 
 test "a short job can go ahead of a long one, and make it later" {
-  with_desk(an_hours_notice, desk => {
+  with_desk(rules_with_an_hours_notice(), desk => {
     Desk { ann, dee, pia } = desk
     first = request(ann, "first", "09:00", 600)
     take_step(dee, first, "assign")
@@ -152,7 +150,7 @@ test "a short job can go ahead of a long one, and make it later" {
 }
 
 test "a pilot aboard a canceled job finishes after the least length, or now if that's past" {
-  rules = an_hours_notice.replace(`"work_limits"`, `"least_job_minutes": 120, "work_limits"`)
+  rules = rules_with_an_hours_notice().with_least_length(120)
   with_desk(rules, desk => {
     Desk { ann, dee, pia } = desk
     first = request(ann, "first", "09:00", 30)
@@ -202,7 +200,7 @@ test "an overdue job is due now, and one that's too long is never called" {
 }
 
 test "jobs that start together are tried in the order requested, even if the clock was set back" {
-  with_desk(an_hours_notice, desk => {
+  with_desk(rules_with_an_hours_notice(), desk => {
     _ = request(desk.ann, "A", "12:00", 60)
     set_clock("08:00")
     _ = request(desk.ann, "B", "12:00", 60)
@@ -237,7 +235,7 @@ test "an agent is shown their own jobs without pilots, and a pilot only their ne
 }
 
 test "a pilot's next call is their earliest, which may not be for the first job listed" {
-  with_desk(an_hours_notice, desk => {
+  with_desk(rules_with_an_hours_notice(), desk => {
     Desk { ann, dee, pia } = desk
     first = request(ann, "first", "09:00", 600)
     take_step(dee, first, "assign")
@@ -250,7 +248,7 @@ test "a pilot's next call is their earliest, which may not be for the first job 
 }
 
 test "a forecast looks 1 to 72 whole hours ahead" {
-  with_desk(an_hours_notice, desk => {
+  with_desk(rules_with_an_hours_notice(), desk => {
     for hours in ["0", "73", "1.5", "-1", "", "day"] {
       expect desk.dee.get("/forecast?hours={hours}").status() == 400
     }
@@ -264,7 +262,7 @@ test "a forecast looks 1 to 72 whole hours ahead" {
 }
 
 test "with no notice, a job is due, called and boarded at its start" {
-  with_desk(twelve_hour_rules, desk => {
+  with_desk(twelve_hour_rules(), desk => {
     _ = request(desk.ann, "A", "11:00", 60)
     expect summary(desk.dee) == ["A due 11:00 pia 11:00 11:00 12:00 late 0"]
 

@@ -1,8 +1,9 @@
 import tasks
 import server/scenarios { TestClient, kill, move_clock, start }
+import ./port_file { stricter_rules }
 import ./scenes {
-  appointed, id_of, licensed, line_seen_by, logged_in, mark_leave, movement, requested, set_license,
-  set_role, take_step, with_server,
+  appointed, id_of, licensed, line_seen_by, logged_in, mark_leave, movement, requested,
+  restart_with, set_license, set_role, take_step, with_server,
 }
 
 with scenarios
@@ -338,7 +339,7 @@ test "a pilot can't board once their license or the rules have changed against i
     set_license(sam, "senior")
 
     kill()
-    start(["PORT_RULES=stricter.json"])
+    restart_with(stricter_rules())
     expect sam.post("{job}/board", "").text_at("error") == "needs_rest"
   })
 }

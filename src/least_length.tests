@@ -1,16 +1,12 @@
 // The port's least length for a job, which stops an agent from understating one.
 import server/scenarios { TestClient, kill, move_clock, run_command, start, write_file }
+import ./port_file { twelve_hour_rules }
 import ./scenes {
-  appointed, board_at, dispatched, licensed, minute_of, moment, requested, set_clock, take_step,
-  time_of, twelve_hour_rules, with_rules,
+  appointed, board_at, dispatched, licensed, minute_of, moment, requested, restart_with, set_clock,
+  take_step, time_of, with_rules, write_rules,
 }
 
 with scenarios
-
-fn rules_with(least: Int?) -> Text {
-  minutes = least else return twelve_hour_rules
-  twelve_hour_rules.replace(`"work_limits"`, "\"least_job_minutes\": {minutes}, \"work_limits\"")
-}
 
 // The pilot works from 09:00 to 19:00, without the extra milliseconds that requests take.
 fn work_ten_hours(agent: TestClient, dispatcher: TestClient, pilot: TestClient) {
@@ -24,7 +20,7 @@ fn work_ten_hours(agent: TestClient, dispatcher: TestClient, pilot: TestClient) 
 
 test "a short estimate counts as the port's least length" {
   least: Int? = each(none, some(120), some(180))
-  with_rules(rules_with(least), () => {
+  with_rules(twelve_hour_rules().with_least_length(least), () => {
     (agent, dispatcher) = (appointed("ann", "agent"), appointed("dee", "dispatcher"))
     work_ten_hours(agent, dispatcher, licensed("pia", "senior"))
     set_clock("21:01")
@@ -44,15 +40,14 @@ test "a short estimate counts as the port's least length" {
 }
 
 test "the least length counts at boarding too" {
-  with_rules(rules_with(none), () => {
+  with_rules(twelve_hour_rules(), () => {
     (agent, dispatcher) = (appointed("ann", "agent"), appointed("dee", "dispatcher"))
     pia = licensed("pia", "senior")
     work_ten_hours(agent, dispatcher, pia)
     set_clock("21:01")
     job = dispatched(agent, dispatcher, 5)
 
-    write_file("port-rules.json", rules_with(180))
-    start([])
+    restart_with(twelve_hour_rules().with_least_length(180))
     set_clock("22:00")
     for reply in [pia.post("{job}/board", ""), board_at(pia, job, moment("21:30"))] {
       expect reply.text_at("error") == "needs_rest"
@@ -61,7 +56,7 @@ test "the least length counts at boarding too" {
 }
 
 test "finished work counts at its real length" {
-  with_rules(rules_with(600), () => {
+  with_rules(twelve_hour_rules().with_least_length(600), () => {
     (agent, dispatcher) = (appointed("ann", "agent"), appointed("dee", "dispatcher"))
     pia = licensed("pia", "senior")
     job = dispatched(agent, dispatcher, 5)
@@ -74,18 +69,17 @@ test "finished work counts at its real length" {
 }
 
 test "the service starts only with a least length that a pilot could work, and shows it" {
-  with_rules(rules_with(none), () => {
+  with_rules(twelve_hour_rules(), () => {
     agent = appointed("ann", "agent")
     expect agent.get("/rules").int_at("rest.least_job_minutes") == 1
     kill()
     for least in [0, 721] {
-      write_file("port-rules.json", rules_with(least))
+      write_rules(twelve_hour_rules().with_least_length(least))
       ended = run_command("")
       expect ended.exit_code == 2 and ended.stderr.contains("least_job_minutes")
     }
 
-    write_file("port-rules.json", rules_with(720))
-    start([])
+    restart_with(twelve_hour_rules().with_least_length(720))
     expect agent.get("/rules").int_at("rest.least_job_minutes") == 720
   })
 }

@@ -2,9 +2,10 @@
 import json
 import server/scenarios { TestClient, as_user, checkpoint, kill, move_clock, start, write_file }
 import ./main
+import ./port_file { example_rules }
 import ./scenes {
-  Example, example_rules, id_of, licensed, logged_in, mark_leave, moment, requested_deep, set_clock,
-  set_role, take_step, with_example_port,
+  Example, id_of, licensed, logged_in, mark_leave, moment, requested_deep, set_clock, set_role,
+  take_step, with_example_port,
 }
 
 with scenarios
@@ -79,19 +80,25 @@ fn with_old_token(name: Str, token: Str) -> TestClient {
 }
 
 test "a job that an earlier build assigned shows nobody, and its people's tokens still work" {
-  scenarios.run(main.main, autostart: false, files: [("port-rules.json", example_rules)], () => {
-    for (name, contents) in old_data { write_file("data/{name}", contents) }
-    move_clock(moment("09:00", days_later: -54) - Moment.from_ms(checkpoint().at))
-    start([])
+  scenarios.run(
+    main.main,
+    autostart: false,
+    files: [("port-rules.json", example_rules().contents())],
+    () => {
+      for (name, contents) in old_data { write_file("data/{name}", contents) }
+      move_clock(moment("09:00", days_later: -54) - Moment.from_ms(checkpoint().at))
+      start([])
 
-    dee = with_old_token("dee", "s_3cfabbb32e5abf1ed6cb555f27350654")
-    max = with_old_token("max", "s_efe68d3fb78d0cdd51b8dede3107dfc5")
-    listed = dee.get("/jobs")
-    expect listed.text_at("items.0.status") == "assigned" and not listed.contains("passed_on_leave")
+      dee = with_old_token("dee", "s_3cfabbb32e5abf1ed6cb555f27350654")
+      max = with_old_token("max", "s_efe68d3fb78d0cdd51b8dede3107dfc5")
+      listed = dee.get("/jobs")
+      expect listed.text_at("items.0.status") == "assigned"
+        and not listed.contains("passed_on_leave")
 
-    job = "/jobs/{listed.text_at("items.0.id")}"
-    for step in ["board", "finish"] { take_step(max, job, step) }
-    finished = dee.get(job)
-    expect finished.text_at("status") == "finished" and not finished.contains("passed_on_leave")
-  })
+      job = "/jobs/{listed.text_at("items.0.id")}"
+      for step in ["board", "finish"] { take_step(max, job, step) }
+      finished = dee.get(job)
+      expect finished.text_at("status") == "finished" and not finished.contains("passed_on_leave")
+    },
+  )
 }

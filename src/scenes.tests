@@ -1,42 +1,28 @@
 // Helpers for the tests that run the real server on a simulated network, disk and clock.
 import json
 import time
-import server/scenarios { Reply, TestClient, anonymous, as_user, checkpoint, move_clock }
-import ./main
-
-// Two hours' rest after a job, and at most ten hours' work in a day.
-const usual_rules = `
-  {
-    "rest": {
-      "minutes_after_job": 120,
-      "work_limits": [{"max_work_minutes": 600, "period_minutes": 1440}]
-    },
-    "license_classes": [
-      {"name": "junior", "max_length_m": 150, "max_draft_m": 7.5},
-      {"name": "senior"}
-    ]
-  }
-  `
-
-pub fn with_server(scene: fn()) { with_rules(usual_rules, scene) }
-
-// Two hours' rest after a job, and at most twelve hours' work in a day.
-pub const twelve_hour_rules: Text = usual_rules.replace("600", "720")
-
-// The same, with this JSON as the port's `notice_minutes`.
-pub fn rules_with_notice(minutes: Str) -> Text {
-  twelve_hour_rules.replace(`"rest"`, "\"notice_minutes\": {minutes}, \"rest\"")
+import server/scenarios {
+  Reply, TestClient, anonymous, as_user, checkpoint, move_clock, start, write_file,
 }
+import ./main
+import ./port_file { PortFile, example_rules, ten_hour_rules }
 
-pub fn with_rules(rules: Str, scene: fn()) {
-  // Eight hours' rest, and no junior class.
-  stricter = usual_rules.replace("120", "480").replace("junior", "cadet")
+pub fn with_server(scene: fn()) { with_rules(ten_hour_rules(), scene) }
+
+pub fn with_rules(rules: PortFile, scene: fn()) {
   scenarios.run(
     main.main,
     settings: ["ADMIN_NAME=admin", "ADMIN_PASSWORD=admin password"],
-    files: [("port-rules.json", rules), ("stricter.json", stricter)],
+    files: [("port-rules.json", rules.contents())],
     scene,
   )
+}
+
+pub fn write_rules(rules: PortFile) { write_file("port-rules.json", rules.contents()) }
+
+pub fn restart_with(rules: PortFile) {
+  write_rules(rules)
+  start([])
 }
 
 // A time such as "09:30", on a scene's second day or a later one. The first starts after 09:00.
@@ -146,11 +132,9 @@ pub fn move_to(person: TestClient, job: Str, starts_at: Moment) -> Reply {
   person.post("{job}/amend", json.object().put("starts_at", "{starts_at}").finish())
 }
 
-pub const example_rules: Str = embed "../port-rules.json"
-
 // Returns the path of a new job with a draft of 9, which is too deep for the example's third class.
-pub fn requested_deep(agent: TestClient, start: Str = "11:00", minutes: Int = 600) -> Text {
-  body = movement(100, minutes, "{moment(start)}").replace("7.25", "9")
+pub fn requested_deep(agent: TestClient, starts: Str = "11:00", minutes: Int = 600) -> Text {
+  body = movement(100, minutes, "{moment(starts)}").replace("7.25", "9")
   "/jobs/{agent.post("/jobs", body).text_at("id")}"
 }
 
@@ -159,7 +143,7 @@ pub data Example { ann: TestClient, dee: TestClient, pia: TestClient, jo: TestCl
 // It's 09:00 at the example port. The line is Pia, of the first class, and then Jo, of the third.
 // Ann has requested a deep ship's job, for ten hours from 11:00.
 pub fn with_example_port(scene: fn(Example)) {
-  with_rules(example_rules, () => {
+  with_rules(example_rules(), () => {
     (ann, dee) = (appointed("ann", "agent"), appointed("dee", "dispatcher"))
     (pia, jo) = (licensed("pia", "first"), licensed("jo", "third"))
     set_clock("09:00")
