@@ -2,8 +2,8 @@
 import server/scenarios { TestClient, anonymous }
 import server/two_worlds
 import ./scenes {
-  appointed, id_of, joined, licensed, logged_in, movement, requested, set_license, take_step,
-  with_server,
+  JobForm, appointed, id_of, joined, licensed, logged_in, long_ship, moment, requested,
+  send_request, set_license, take_step, with_server,
 }
 
 with scenarios
@@ -28,7 +28,7 @@ test "at each step, a job is shown to its agent, its pilot and the port, and to 
     (ann, bob) = (appointed("ann", "agent"), appointed("bob", "agent"))
     (jo, sam) = (licensed("jo", "junior"), licensed("sam", "senior"))
     (admin, dee) = (logged_in("admin"), appointed("dee", "dispatcher"))
-    job = requested(ann, 100, 60)
+    job = requested(ann)
 
     steps = [(copy dee, "assign"), (copy jo, "board"), (copy jo, "finish")]
     taken = each(0..=steps.size)
@@ -49,7 +49,7 @@ test "at each step, a job is shown to its agent, its pilot and the port, and to 
 test "an agent who becomes a pilot no longer sees the jobs that they requested" {
   with_server(() => {
     ann = appointed("ann", "agent")
-    job = requested(ann, 100, 60)
+    job = requested(ann)
     set_license(ann, "senior")
     expect_shown(ann, job, "open", id_of(ann), false)
   })
@@ -58,15 +58,15 @@ test "an agent who becomes a pilot no longer sees the jobs that they requested" 
 // A job that Jo could be called for may move their forecasts, so this one is too big, or far off.
 test "no reply to another agent or pilot depends on an agent's job" {
   set_time_limit(5m)
-  secret = each(movement(200, 60), movement(100, 60, "2027-04-01T10:00:00Z"))
+  secret = each(long_ship, JobForm { starts_at: moment("10:00", days_later: 30) })
   two_worlds.run(with_server, worlds => {
     (ann, bob, jo) =
       (appointed("ann", "agent"), appointed("bob", "agent"), licensed("jo", "junior"))
-    _ = requested(bob, 100, 60)
+    _ = requested(bob)
     _ = worlds.secretly(
       owner: ann,
       outsiders: [bob, jo, joined("stranger"), anonymous()],
-      () => ann.post("/jobs", secret),
+      () => send_request(ann, secret),
     )
     worlds.also_get(["/jobs?limit=1", "/jobs?status=open", "/jobs?person={id_of(ann)}"])
   })
@@ -77,16 +77,13 @@ test "a job that moves other people's forecasts doesn't show them whose it is, o
   two_worlds.run(with_server, worlds => {
     (ann, cy) = (appointed("ann", "agent"), appointed("cy", "agent"))
     (bob, jo) = (appointed("bob", "agent"), licensed("jo", "junior"))
-    _ = requested(bob, 100, 60)
-    start = "2027-03-01T09:30:00Z"
+    _ = requested(bob)
+    starts_at = moment("09:30", days_later: -1)  // today
     secret = worlds.secretly_either(
       owner: ann,
       outsiders: [bob, jo, joined("stranger"), anonymous()],
-      () => ann.post("/jobs", movement(100, 60, start)),
-      () => cy.post(
-        "/jobs",
-        movement(120, 60, start).replace("Tern", "Skua").replace("sea", "dock"),
-      ),
+      () => send_request(ann, JobForm { starts_at }),
+      () => send_request(cy, JobForm { ship: "Skua", length_m: 120, from: "dock", starts_at }),
     )
 
     (bobs, jos) = (bob.get("/forecast"), jo.get("/forecast"))

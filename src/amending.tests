@@ -4,8 +4,8 @@ import tasks
 import server/scenarios { Reply, TestClient, anonymous, kill, start, stored_rows }
 import ./port_file { rules_with_an_hours_notice }
 import ./scenes {
-  appointed, id_of, joined, licensed, line_seen_by, logged_in, minute_of, moment, move_to, movement,
-  set_clock, set_license, take_step, time_of, with_rules,
+  JobForm, appointed, id_of, joined, licensed, line_seen_by, logged_in, minute_of, moment, move_to,
+  requested, send_assign, set_clock, set_license, take_step, time_of, with_rules,
 }
 
 with scenarios
@@ -13,11 +13,7 @@ with scenarios
 // Jo may take a draft of 7.5, and Pia, who is behind her, any ship. `a` is the path of Ann's job.
 data Desk { ann: TestClient, dee: TestClient, jo: TestClient, pia: TestClient, a: Text }
 
-// Returns the path of a new job, with a draft of 6.
-fn request(agent: TestClient, ship: Str, starts: Str) -> Text {
-  body = movement(100, 60, "{moment(starts)}").replace("Tern", ship).replace("7.25", "6")
-  "/jobs/{agent.post("/jobs", body).text_at("id")}"
-}
+const ship_a = JobForm { ship: "A", draft_m: 6, starts_at: moment("11:00") }
 
 // A scene starts at 09:00, with an hour's notice, and with A requested for 11:00.
 fn with_desk(scene: fn(Desk)) {
@@ -25,7 +21,7 @@ fn with_desk(scene: fn(Desk)) {
     (ann, dee) = (appointed("ann", "agent"), appointed("dee", "dispatcher"))
     (jo, pia) = (licensed("jo", "junior"), licensed("pia", "senior"))
     set_clock("09:00")
-    a = request(ann, "A", "11:00")
+    a = requested(ann, ship_a)
     scene(Desk { ann, dee, jo, pia, a })
   })
 }
@@ -85,7 +81,7 @@ test "an open job is assigned by its new draft" {
     expect reply.json_at("ship.draft_m") == "9.00"
       and time_of(reply, "starts_at") == moment("11:00")
     expect calls(dee) == ["A pia 10:00"]
-    expect dee.post("{a}/assign", "").text_at("pilot.name") == "pia"
+    expect send_assign(dee, a).text_at("pilot.name") == "pia"
     expect line_seen_by(dee) == "jo pia"
   })
 }
@@ -93,7 +89,7 @@ test "an open job is assigned by its new draft" {
 test "an assigned job keeps its pilot, who sees the change and can still get their turn back" {
   with_desk(desk => {
     Desk { ann, dee, jo, a, .. } = desk
-    assigned_at = dee.post("{a}/assign", "").text_at("assigned_at")
+    assigned_at = send_assign(dee, a).text_at("assigned_at")
     set_clock("09:10")
     expect dee.post("{a}/amend", both("15:00", 5.5)).status() == 200
     expect line_seen_by(dee) == "pia jo"
@@ -116,7 +112,7 @@ test "an assigned job keeps its pilot, who sees the change and can still get the
 test "a job that's moved keeps its place in the order requested" {
   with_desk(desk => {
     Desk { ann, dee, a, .. } = desk
-    _ = request(ann, "B", "12:00")
+    _ = requested(ann, JobForm { ..ship_a, ship: "B", starts_at: moment("12:00") })
     expect move_to(ann, a, moment("12:00")).status() == 200
     expect calls(dee) == ["A jo 11:00", "B pia 11:00"]
 
@@ -170,7 +166,7 @@ test "it's too late once a job is underway, finished or canceled, even for the v
       expect_refused(409, "too_late", () => move_to(ann, a, starts_at))
     }
 
-    b = request(ann, "B", "11:00")
+    b = requested(ann, JobForm { ..ship_a, ship: "B" })
     take_step(ann, b, "cancel")
     expect_refused(409, "too_late", () => move_to(ann, b, starts_at))
   })
@@ -212,7 +208,7 @@ test "sending back the start that a job shows adds no entry, however exact it wa
 test "an assigned ship can't be made too deep for its pilot" {
   with_desk(desk => {
     Desk { ann, dee, jo, a, .. } = desk
-    expect dee.post("{a}/assign", "").text_at("pilot.name") == "jo"
+    expect send_assign(dee, a).text_at("pilot.name") == "jo"
     for person in [copy ann, dee] {
       expect_refused(409, "not_licensed", () => person.post("{a}/amend", both("15:00", 7.51)))
     }
@@ -226,7 +222,7 @@ test "a ship that its pilot's license no longer covers can be moved or lightened
   with_desk(desk => {
     Desk { ann, dee, pia, a, .. } = desk
     expect set_draft(ann, a, 9).status() == 200
-    expect dee.post("{a}/assign", "").text_at("pilot.name") == "pia"
+    expect send_assign(dee, a).text_at("pilot.name") == "pia"
     set_license(pia, "junior")
 
     expect ann.post("{a}/amend", both("15:00", 9)).status() == 200
@@ -241,10 +237,8 @@ test "a ship that its pilot's license no longer covers can be moved or lightened
 test "when a deeper draft races with an assignment, the ship fits whoever gets it" {
   with_desk(desk => {
     Desk { ann, dee, a, .. } = desk
-    (amended, assigned) = simulate(
-      only: [],
-      () => tasks.all(() => set_draft(ann, a, 9), () => dee.post("{a}/assign", "")),
-    )
+    (amended, assigned) =
+      simulate(only: [], () => tasks.all(() => set_draft(ann, a, 9), () => send_assign(dee, a)))
     (pilot, draft) = (assigned.text_at("pilot.name"), ann.get(a).json_at("ship.draft_m"))
     expect (amended.status(), pilot[..], draft[..]) is (200, "pia", "9.00") | (409, "jo", "6.00")
   })

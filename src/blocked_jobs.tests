@@ -2,8 +2,9 @@
 import server/scenarios { TestClient, checkpoint, move_clock, start, write_file }
 import ./port_file { example_rules, rules_with_an_hours_notice }
 import ./scenes {
-  Example, appointed, dispatched, licensed, logged_in, mark_leave, moment, move_to, requested_deep,
-  restart_with, set_clock, set_license, set_role, take_step, time_of, with_example_port, with_rules,
+  Example, JobForm, appointed, deep_ship, dispatched, licensed, logged_in, mark_leave, moment,
+  move_to, requested, restart_with, send_assign, set_clock, set_license, set_role, take_step,
+  time_of, with_example_port, with_rules,
 }
 
 with scenarios
@@ -56,8 +57,8 @@ test "a job is blocked if its pilot wouldn't be rested by the time of boarding" 
     set_clock("10:00")
     take_step(pia, job, "finish")
     set_clock("12:01")
-    next = requested_deep(ann, "14:00", 60)
-    expect dee.post("{next}/assign", "").text_at("pilot.name") == "pia"
+    next = requested(ann, JobForm { ..deep_ship, starts_at: moment("14:00"), minutes: 60 })
+    expect send_assign(dee, next).text_at("pilot.name") == "pia"
 
     restart_with(example_rules().with_rest_after_job(480))
     expect blocked_for(dee) == "[{warning(dee, next, "needs_rest")}]"
@@ -126,14 +127,15 @@ test "the forecast warns of just the boardings that are then refused, and says w
     dee = appointed("dee", "dispatcher")
     work_a_morning(ann, dee)
     set_clock("{assigned_at}:30")
-    jobs = orders.map(
-      order => requested_deep(if order.is_anns { ann } else { bo }, "{order.start}:15", 60)
-    )
+    jobs = orders.map(order => {
+      form = JobForm { ..deep_ship, starts_at: moment("{order.start}:15"), minutes: 60 }
+      requested(if order.is_anns { ann } else { bo }, form)
+    })
 
     // They're assigned backward, so that the line isn't in the order requested.
     var all_held = List<Held>()
     for i, job in reverse jobs {
-      reply = dee.post("{job}/assign", "")
+      reply = send_assign(dee, job)
       held = Held { job, agent: reply.text_at("agent.name"), pilot: reply.text_at("pilot.name") }
       for event in orders[i].events { held.undergo(dee, event) }
       all_held.insert(0, held)

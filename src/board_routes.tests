@@ -2,7 +2,7 @@ import server/scenarios { kill, run_command, start, write_file }
 import ./port_file { stricter_rules, twelve_hour_rules }
 import ./scenes {
   appointed, id_of, joined, licensed, line_seen_by, logged_in, mark_leave, requested, restart_with,
-  set_license, set_role, with_server, write_rules,
+  send_assign, set_license, set_role, with_server, write_rules,
 }
 
 with scenarios
@@ -55,7 +55,7 @@ test "the line shows who is busy, and the id in it doesn't open another pilot's 
   with_server(() => {
     (agent, dispatcher) = (appointed("ann", "agent"), appointed("dee", "dispatcher"))
     (_, amy) = (licensed("zed", "junior"), licensed("amy", "senior"))
-    id = dispatcher.post("{requested(agent, 100, 60)}/assign", "").text_at("id")
+    id = send_assign(dispatcher, requested(agent)).text_at("id")
     line = amy.get("/pilots")
     expect not line.json_at("pilots.0").contains(`"job"`) and line.text_at("pilots.1.job") == id
     expect not line.contains("Tern") and amy.get("/jobs/{id}").status() == 404

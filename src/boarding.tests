@@ -4,9 +4,9 @@ import tasks
 import server/scenarios { Reply, TestClient, kill, start }
 import ./port_file { stricter_rules, twelve_hour_rules }
 import ./scenes {
-  Example, appointed, board_at, dispatched, licensed, line_seen_by, minute_of, moment, requested,
-  requested_deep, restart_with, set_clock, set_license, take_step, time_of, with_example_port,
-  with_rules,
+  Example, JobForm, appointed, board_at, deep_ship, dispatched, licensed, line_seen_by, minute_of,
+  moment, requested, restart_with, send_assign, set_clock, set_license, take_step, time_of,
+  with_example_port, with_rules,
 }
 
 with scenarios
@@ -61,7 +61,7 @@ test "reporting both steps at the end of a job counts all of it" {
     take_step(pia, job, "finish")
 
     set_clock("21:01")
-    refused = dispatcher.post("{requested(agent, 100, 600)}/assign", "")
+    refused = send_assign(dispatcher, requested(agent, JobForm { minutes: 600 }))
     expect refused.status() == 409 and refused.json_at("pilots.0.reasons") == `["needs_rest"]`
     expect minute_of(refused, "pilots.0.rested_at") == moment("07:00", days_later: 1)
   })
@@ -118,7 +118,7 @@ test "a report that gives no time is of boarding now" {
 test "a report with a misplaced time is refused, so the pilot can still report their hours" {
   with_example_port(example => {
     Example { ann, dee, pia, job, .. } = example
-    assigned = dee.post("{job}/assign", "")
+    assigned = send_assign(dee, job)
     set_clock("19:00")
     at = moment("09:05")
     for (query, body) in [
@@ -133,7 +133,7 @@ test "a report with a misplaced time is refused, so the pilot can still report t
     expect board_at(pia, job, at).status() == 200
     take_step(pia, job, "finish")
     set_clock("21:01")
-    refused = dee.post("{requested_deep(ann)}/assign", "")
+    refused = send_assign(dee, requested(ann, deep_ship))
     expect refused.status() == 409 and refused.text_at("error") == "nobody_qualifies"
     expect refused.text_at("pilots.1.name") == "pia"
     expect refused.json_at("pilots.1.reasons") == `["needs_rest"]`
@@ -188,7 +188,7 @@ test "a report is recorded with all that it says, or else gets 400 and records n
 ) {
   with_example_port(example => {
     Example { dee, pia, job, .. } = example
-    assigned = dee.post("{job}/assign", "")
+    assigned = send_assign(dee, job)
     set_clock("19:00")
     proper = Report { fields: [Field { name: :at, minutes_after_ten: 0 }] }
     for report in reports + [proper] {
@@ -280,12 +280,12 @@ test "a late report doesn't let a clock that's set back start the pilot's rest s
 
 test "when a late report races with a new job, the pilot gets just one of them" {
   with_pia((agent, dispatcher, pia) => {
-    (job, next) = (canceled_after_a_shift(agent, dispatcher), requested(agent, 100, 60))
+    (job, next) = (canceled_after_a_shift(agent, dispatcher), requested(agent))
     (report, assignment) = simulate(
       only: [],
       () => tasks.all(
         () => board_at(pia, job, moment("09:30")),
-        () => dispatcher.post("{next}/assign", ""),
+        () => send_assign(dispatcher, next),
       ),
     )
     expect (report.status(), assignment.status()) is (200, 409) | (409, 200)

@@ -4,8 +4,8 @@ import tasks
 import server/scenarios { TestClient, anonymous, stored_rows }
 import ./port_file { PortFile, rules_with_an_hours_notice, twelve_hour_rules }
 import ./scenes {
-  appointed, id_of, joined, licensed, line_seen_by, logged_in, mark_leave, minute_of, moment,
-  movement, set_clock, set_license, set_role, take_step, time_of, with_rules,
+  JobForm, appointed, id_of, joined, licensed, line_seen_by, logged_in, mark_leave, minute_of,
+  moment, requested, send_assign, set_clock, set_license, set_role, take_step, time_of, with_rules,
 }
 
 with scenarios
@@ -29,12 +29,6 @@ fn with_desk(rules: PortFile, scene: fn(Desk)) {
 // Jo is behind Pia, and may take only small ships.
 fn with_pia_and_jo(scene: fn(Desk, TestClient)) {
   with_desk(rules_with_an_hours_notice(), desk => scene(desk, licensed("jo", "junior")))
-}
-
-// Returns the new job's path.
-fn request(agent: TestClient, ship: Str, start: Str, minutes: Int, is_big: Bool = false) -> Text {
-  body = movement(if is_big { 200 } else { 100 }, minutes, "{moment(start)}").replace("Tern", ship)
-  "/jobs/{agent.post("/jobs", body).text_at("id")}"
 }
 
 // A time such as "09:30", or "09:30+1" for the next day.
@@ -72,9 +66,9 @@ fn summary(viewer: TestClient, query: Str = "") -> List<Text> {
 test "the forecast says who is called when, and taking those steps gives the same pilots" {
   with_pia_and_jo((desk, jo) => {
     Desk { ann, dee, pia } = desk
-    b = request(ann, "B", "14:00", 120)
-    a = request(ann, "A", "11:00", 120)
-    c = request(ann, "C", "15:00", 60)
+    b = requested(ann, JobForm { ship: "B", starts_at: moment("14:00"), minutes: 120 })
+    a = requested(ann, JobForm { ship: "A", starts_at: moment("11:00"), minutes: 120 })
+    c = requested(ann, JobForm { ship: "C", starts_at: moment("15:00") })
     stored = (stored_rows("jobs"), stored_rows("pilots"))
     expect summary(dee) == [
       "A due 10:00 pia 10:00 11:00 13:00 late 0",
@@ -95,29 +89,40 @@ test "the forecast says who is called when, and taking those steps gives the sam
     expect (stored_rows("jobs"), stored_rows("pilots")) == stored
 
     set_clock("10:00")
-    expect dee.post("{a}/assign", "").text_at("pilot.name") == "pia"
+    expect send_assign(dee, a).text_at("pilot.name") == "pia"
     set_clock("11:00")
     take_step(pia, a, "board")
     set_clock("13:00")
     take_step(pia, a, "finish")
-    expect dee.post("{b}/assign", "").text_at("pilot.name") == "jo"
+    expect send_assign(dee, b).text_at("pilot.name") == "jo"
     set_clock("14:00")
     take_step(jo, b, "board")
-    expect dee.get("/forecast").json_at("jobs.0.pilots")
-      == dee.post("{c}/assign", "").json_at("pilots")
+    expect dee.get("/forecast").json_at("jobs.0.pilots") == send_assign(dee, c).json_at("pilots")
     set_clock("14:59")
-    expect dee.post("{c}/assign", "").status() == 409
+    expect send_assign(dee, c).status() == 409
     set_clock("15:00")
-    expect dee.post("{c}/assign", "").text_at("pilot.name") == "pia"
+    expect send_assign(dee, c).text_at("pilot.name") == "pia"
   })
 }
 
 test "a job that waits holds up no other, and a shorter look shows less" {
   with_pia_and_jo((desk, _) => {
     Desk { ann, dee, pia } = desk
-    _ = request(ann, "A", "11:00", 240, is_big: true)
-    _ = request(ann, "B", "12:00", 120, is_big: true)
-    _ = request(ann, "C", "13:00", 60)
+    _ = requested(ann, JobForm {
+      ship: "A",
+      length_m: 200,
+      starts_at: moment("11:00"),
+      minutes: 240,
+    })
+
+    _ = requested(ann, JobForm {
+      ship: "B",
+      length_m: 200,
+      starts_at: moment("12:00"),
+      minutes: 120,
+    })
+
+    _ = requested(ann, JobForm { ship: "C", starts_at: moment("13:00") })
     a = "A due 10:00 pia 10:00 11:00 15:00 late 0"
     b = "B due 11:00 (jo not_licensed, pia busy)"
     c = "C due 12:00 jo 12:00 13:00 14:00 late 0"
@@ -134,14 +139,14 @@ test "a job that waits holds up no other, and a shorter look shows less" {
 test "a short job can go ahead of a long one, and make it later" {
   with_desk(rules_with_an_hours_notice(), desk => {
     Desk { ann, dee, pia } = desk
-    first = request(ann, "first", "09:00", 600)
+    first = requested(ann, JobForm { ship: "first", starts_at: moment("09:00"), minutes: 600 })
     take_step(dee, first, "assign")
     take_step(pia, first, "board")
     set_clock("12:00")
-    _ = request(ann, "A", "22:00", 480)
+    _ = requested(ann, JobForm { ship: "A", starts_at: moment("22:00"), minutes: 480 })
     expect summary(dee, "?hours=72")[0].ends_with("pia 07:00+1 08:00+1 16:00+1 late 600")
 
-    _ = request(ann, "B", "23:00", 60)
+    _ = requested(ann, JobForm { ship: "B", starts_at: moment("23:00") })
     expect summary(dee) == [
       "A due 21:00 (pia needs_rest 07:00+1) pia 08:00+1 09:00+1 17:00+1 late 660",
       "B due 22:00 pia 22:00 23:00 00:00+1 late 0",
@@ -153,12 +158,12 @@ test "a pilot aboard a canceled job finishes after the least length, or now if t
   rules = rules_with_an_hours_notice().with_least_length(120)
   with_desk(rules, desk => {
     Desk { ann, dee, pia } = desk
-    first = request(ann, "first", "09:00", 30)
+    first = requested(ann, JobForm { ship: "first", starts_at: moment("09:00"), minutes: 30 })
     take_step(dee, first, "assign")
     take_step(pia, first, "board")
     set_clock("09:30")
     take_step(ann, first, "cancel")
-    _ = request(ann, "A", "12:00", 30)
+    _ = requested(ann, JobForm { ship: "A", starts_at: moment("12:00"), minutes: 30 })
     expect summary(dee) == ["A due 11:00 (pia busy) pia 13:00 14:00 16:00 late 120"]
 
     set_clock("11:30")
@@ -169,13 +174,22 @@ test "a pilot aboard a canceled job finishes after the least length, or now if t
 test "a pilot who would be refused boarding stays busy" {
   with_pia_and_jo((desk, _) => {
     Desk { ann, dee, pia } = desk
-    a = request(ann, "A", "12:00", 120, is_big: true)
+    a = requested(ann, JobForm {
+      ship: "A",
+      length_m: 200,
+      starts_at: moment("12:00"),
+      minutes: 120,
+    })
+
     take_step(dee, a, "assign")
-    _ = request(ann, "B", "18:00", 60, is_big: true)
+    _ = requested(ann, JobForm { ship: "B", length_m: 200, starts_at: moment("18:00") })
     expect summary(dee) == ["B due 17:00 pia 17:00 18:00 19:00 late 0"]
 
     set_license(pia, "junior")
-    for ship in ["C", "D"] { _ = request(ann, ship, "18:00", 60) }
+    for ship in ["C", "D"] {
+      _ = requested(ann, JobForm { ship, starts_at: moment("18:00") })
+    }
+
     expect summary(dee) == [
       "B due 17:00 (jo not_licensed, pia busy+not_licensed)",
       "C due 17:00 jo 17:00 18:00 19:00 late 0",
@@ -190,8 +204,8 @@ test "a pilot who would be refused boarding stays busy" {
 
 test "an overdue job is due now, and one that's too long is never called" {
   with_pia_and_jo((desk, _) => {
-    _ = request(desk.ann, "A", "08:00", 60)
-    _ = request(desk.ann, "B", "07:00", 721)
+    _ = requested(desk.ann, JobForm { ship: "A", starts_at: moment("08:00") })
+    _ = requested(desk.ann, JobForm { ship: "B", starts_at: moment("07:00"), minutes: 721 })
     expect summary(desk.dee) == [
       "B due 09:00 (pia needs_rest, jo needs_rest)",
       "A due 09:00 pia 09:00 10:00 11:00 late 120",
@@ -201,9 +215,9 @@ test "an overdue job is due now, and one that's too long is never called" {
 
 test "jobs that start together are tried in the order requested, even if the clock was set back" {
   with_desk(rules_with_an_hours_notice(), desk => {
-    _ = request(desk.ann, "A", "12:00", 60)
+    _ = requested(desk.ann, JobForm { ship: "A", starts_at: moment("12:00") })
     set_clock("08:00")
-    _ = request(desk.ann, "B", "12:00", 60)
+    _ = requested(desk.ann, JobForm { ship: "B", starts_at: moment("12:00") })
     expect summary(desk.dee).map(line => line[..1]) == ["A", "B"]
   })
 }
@@ -216,9 +230,9 @@ test "an agent is shown their own jobs without pilots, and a pilot only their ne
   with_pia_and_jo((desk, jo) => {
     Desk { ann, dee, pia } = desk
     bo = appointed("bo", "agent")
-    _ = request(ann, "B", "14:00", 120)
-    _ = request(ann, "A", "11:00", 120)
-    _ = request(bo, "C", "15:00", 60)
+    _ = requested(ann, JobForm { ship: "B", starts_at: moment("14:00"), minutes: 120 })
+    _ = requested(ann, JobForm { ship: "A", starts_at: moment("11:00"), minutes: 120 })
+    _ = requested(bo, JobForm { ship: "C", starts_at: moment("15:00") })
     expect summary(bo) == ["C due 14:00 15:00 16:00 17:00 late 60"]
     expect summary(logged_in("admin")) == summary(dee)
     for viewer in [bo, dee] { expect fields_of(viewer) == "as_of until jobs" }
@@ -237,12 +251,12 @@ test "an agent is shown their own jobs without pilots, and a pilot only their ne
 test "a pilot's next call is their earliest, which may not be for the first job listed" {
   with_desk(rules_with_an_hours_notice(), desk => {
     Desk { ann, dee, pia } = desk
-    first = request(ann, "first", "09:00", 600)
+    first = requested(ann, JobForm { ship: "first", starts_at: moment("09:00"), minutes: 600 })
     take_step(dee, first, "assign")
     take_step(pia, first, "board")
     expect fields_of(pia) == "as_of until"
-    _ = request(ann, "A", "22:00", 480)
-    _ = request(ann, "B", "23:00", 60)
+    _ = requested(ann, JobForm { ship: "A", starts_at: moment("22:00"), minutes: 480 })
+    _ = requested(ann, JobForm { ship: "B", starts_at: moment("23:00") })
     expect time_of(pia.get("/forecast"), "next_call_at") == moment("22:00")
   })
 }
@@ -263,7 +277,7 @@ test "a forecast looks 1 to 72 whole hours ahead" {
 
 test "with no notice, a job is due, called and boarded at its start" {
   with_desk(twelve_hour_rules(), desk => {
-    _ = request(desk.ann, "A", "11:00", 60)
+    _ = requested(desk.ann, JobForm { ship: "A", starts_at: moment("11:00") })
     expect summary(desk.dee) == ["A due 11:00 pia 11:00 11:00 12:00 late 0"]
 
     set_role(desk.pia, "unassigned")
@@ -274,10 +288,10 @@ test "with no notice, a job is due, called and boarded at its start" {
 test "a forecast reserves nobody, and sees an assignment at the same time whole or not at all" {
   with_pia_and_jo((desk, _) => {
     Desk { ann, dee, pia: _ } = desk
-    _ = request(ann, "A", "11:00", 60)
-    b = request(ann, "B", "12:00", 60)
+    _ = requested(ann, JobForm { ship: "A", starts_at: moment("11:00") })
+    b = requested(ann, JobForm { ship: "B", starts_at: moment("12:00") })
     (seen, assigned) =
-      simulate(only: [], () => tasks.all(() => summary(dee), () => dee.post("{b}/assign", "")))
+      simulate(only: [], () => tasks.all(() => summary(dee), () => send_assign(dee, b)))
     expect assigned.text_at("pilot.name") == "pia"
     expect seen == ["A due 10:00 jo 10:00 11:00 12:00 late 0"]
       or seen

@@ -2,8 +2,8 @@ import tasks
 import server/scenarios { TestClient, kill, move_clock, start }
 import ./port_file { stricter_rules }
 import ./scenes {
-  appointed, id_of, licensed, line_seen_by, logged_in, mark_leave, movement, requested,
-  restart_with, set_license, set_role, take_step, with_server,
+  JobForm, appointed, id_of, licensed, line_seen_by, logged_in, long_ship, mark_leave, requested,
+  restart_with, send_assign, send_request, set_license, set_role, take_step, with_server,
 }
 
 with scenarios
@@ -12,7 +12,7 @@ test "an agent's request is an open job, which other agents can't see" {
   with_server(() => {
     (ann, bob, dispatcher) =
       (appointed("ann", "agent"), appointed("bob", "agent"), appointed("dee", "dispatcher"))
-    job = requested(ann, 100, 60)
+    job = requested(ann)
     for viewer in [ann, dispatcher] {
       expect viewer.get(job).text_at("status") == "open"
       expect viewer.get(job).text_at("agent.name") == "ann"
@@ -22,7 +22,7 @@ test "an agent's request is an open job, which other agents can't see" {
     expect bob.get(job).status() == 404
     expect bob.get("/jobs").int_at("items.size") == 0
     expect bob.get("/jobs?person={id_of(ann)}").int_at("items.size") == 0
-    expect dispatcher.post("/jobs", movement(100, 60)).status() == 403
+    expect send_request(dispatcher).status() == 403
   })
 }
 
@@ -30,7 +30,7 @@ test "jobs are listed newest first, a page at a time" {
   with_server(() => {
     (ann, bob, dispatcher) =
       (appointed("ann", "agent"), appointed("bob", "agent"), appointed("dee", "dispatcher"))
-    for i, agent in [ann, bob, ann] { _ = requested(agent, 100, i + 1) }
+    for i, agent in [ann, bob, ann] { _ = requested(agent, JobForm { minutes: i + 1 }) }
 
     first = dispatcher.get("/jobs?status=open&limit=2")
     expect first.int_at("items.0.expected_minutes") == 3 and first.int_at("items.size") == 2
@@ -43,8 +43,8 @@ test "jobs are listed newest first, a page at a time" {
 test "a movement needs a real ship and a real length of time" {
   with_server(() => {
     ann = appointed("ann", "agent")
-    for body in [movement(0, 60), movement(100, 0), movement(100, 60).replace("Tern", " ")] {
-      expect ann.post("/jobs", body).status() == 400
+    for form in [JobForm { length_m: 0 }, JobForm { minutes: 0 }, JobForm { ship: " " }] {
+      expect send_request(ann, form).status() == 400
     }
   })
 }
@@ -56,7 +56,7 @@ test "a movement starts in the years 2000 to 2099, in UTC" {
       "9999-12-31T23:59:59-05:00", "2099-12-31T23:59:59-05:00", "2100-01-01T00:00:00Z",
       "2000-01-01T00:30:00+01:00", "1999-12-31T23:59:59.999999Z", "0000-01-01T00:00:00+05:00",
     ] {
-      refused = ann.post("/jobs", movement(100, 60, starts_at))
+      refused = ann.post("/jobs", (JobForm {}).body_starting_at(starts_at))
       expect refused.status() == 400 and refused.text_at("field") == "starts_at"
     }
 
@@ -65,7 +65,7 @@ test "a movement starts in the years 2000 to 2099, in UTC" {
       "2000-01-01T00:00:00Z", "1999-12-31T23:30:00-01:00", "2099-12-31T23:59:59Z",
       "2099-12-31T23:59:59.999999Z",
     ] {
-      expect ann.post("/jobs", movement(100, 60, starts_at)).status() == 201
+      expect ann.post("/jobs", (JobForm {}).body_starting_at(starts_at)).status() == 201
     }
   })
 }
@@ -74,18 +74,18 @@ test "an agent who keeps requesting and canceling is stopped for the day, and no
   set_time_limit(120s)
   with_server(() => {
     (ann, bob) = (appointed("ann", "agent"), appointed("bob", "agent"))
-    for _ in 0..2_000 { take_step(ann, requested(ann, 100, 60), "cancel") }
+    for _ in 0..2_000 { take_step(ann, requested(ann), "cancel") }
 
-    expect ann.post("/jobs", movement(100, 60)).status() == 409
-    expect bob.post("/jobs", movement(100, 60)).status() == 201
+    expect send_request(ann).status() == 409
+    expect send_request(bob).status() == 201
 
     // It's just after 09:00 UTC.
     kill()
     start([])
     move_clock(14h)
-    expect ann.post("/jobs", movement(100, 60)).status() == 409
+    expect send_request(ann).status() == 409
     move_clock(1h)
-    expect ann.post("/jobs", movement(100, 60)).status() == 201
+    expect send_request(ann).status() == 201
   })
 }
 
@@ -97,10 +97,10 @@ test "a pilot who is passed over stays at the front, and the one who is taken go
   with_server(() => {
     (agent, dispatcher) = agent_and_dispatcher()
     (jo, sam, _) = (licensed("jo", "junior"), licensed("sam", "senior"), licensed("sue", "senior"))
-    job = requested(agent, 200, 60)
-    expect dispatcher.post("{job}/assign", "").text_at("pilot.name") == "sam"
+    job = requested(agent, long_ship)
+    expect send_assign(dispatcher, job).text_at("pilot.name") == "sam"
     expect line_seen_by(dispatcher) == "jo sue sam"
-    expect dispatcher.post("{job}/assign", "").text_at("error") == "not_open"
+    expect send_assign(dispatcher, job).text_at("error") == "not_open"
 
     expect sam.get("/jobs?status=assigned").int_at("items.size") == 1
     expect jo.get(job).status() == 404
@@ -110,18 +110,17 @@ test "a pilot who is passed over stays at the front, and the one who is taken go
 test "if nobody qualifies, the job stays open and the reply says why" {
   with_server(() => {
     (agent, dispatcher) = agent_and_dispatcher()
-    job = requested(agent, 200, 60)
-    expect dispatcher.post("{job}/assign", "").text_at("message")
-      == "there are no pilots in the line"
+    job = requested(agent, long_ship)
+    expect send_assign(dispatcher, job).text_at("message") == "there are no pilots in the line"
 
     (jo, _) = (licensed("jo", "junior"), licensed("sam", "senior"))
-    expect dispatcher.post("{requested(agent, 100, 601)}/assign", "")
+    expect send_assign(dispatcher, requested(agent, JobForm { minutes: 601 }))
       .text_at("message")
       .contains("is longer than")
 
     mark_leave(dispatcher, jo, true)
-    take_step(dispatcher, requested(agent, 100, 60), "assign")
-    refused = dispatcher.post("{job}/assign", "")
+    take_step(dispatcher, requested(agent), "assign")
+    refused = send_assign(dispatcher, job)
     expect refused.status() == 409 and refused.text_at("error") == "nobody_qualifies"
     expect refused.json_at("pilots.0.reasons") == `["on_leave","not_licensed"]`
     expect refused.json_at("pilots.1.reasons") == `["busy"]`
@@ -133,11 +132,9 @@ test "dispatchers who assign at the same time don't share a pilot or a job" {
   with_server(() => {
     (agent, dispatcher) = agent_and_dispatcher()
     _ = (licensed("jo", "junior"), licensed("sam", "senior"))
-    paths = List.filled_by(3, _ => requested(agent, 100, 60))
-    replies = simulate(
-      only: [],
-      () => tasks.map_index(6, i => dispatcher.post("{paths[i / 2]}/assign", "")),
-    )
+    paths = List.filled_by(3, _ => requested(agent))
+    replies =
+      simulate(only: [], () => tasks.map_index(6, i => send_assign(dispatcher, paths[i / 2])))
     assigned = replies.filter(reply => reply.status() == 200)
     expect assigned.map(reply => reply.text_at("pilot.name")).sorted() == ["jo", "sam"]
     expect assigned[0].text_at("id") != assigned[1].text_at("id")
@@ -150,11 +147,9 @@ test "when two jobs race for the last pilot, one of them stays open" {
   with_server(() => {
     (agent, dispatcher) = agent_and_dispatcher()
     _ = licensed("jo", "junior")
-    paths = List.filled_by(2, _ => requested(agent, 100, 60))
-    statuses = simulate(
-      only: [],
-      () => tasks.map(paths, job => dispatcher.post("{job}/assign", "").status()),
-    )
+    paths = List.filled_by(2, _ => requested(agent))
+    statuses =
+      simulate(only: [], () => tasks.map(paths, job => send_assign(dispatcher, job).status()))
     expect statuses.sorted() == [200, 409]
     expect agent.get("/jobs?status=open").int_at("items.size") == 1
   })
@@ -162,7 +157,7 @@ test "when two jobs race for the last pilot, one of them stays open" {
 
 // Has the pilot, who must be next, work a job of this length.
 fn work(agent: TestClient, dispatcher: TestClient, pilot: TestClient, minutes: Int) {
-  job = requested(agent, 100, minutes)
+  job = requested(agent, JobForm { minutes })
   take_step(dispatcher, job, "assign")
   take_step(pilot, job, "board")
   move_clock(1m * minutes)
@@ -173,7 +168,7 @@ test "only the job's pilot reports boarding and then finishing, once each" {
   with_server(() => {
     (agent, dispatcher) = agent_and_dispatcher()
     (jo, sam) = (licensed("jo", "junior"), licensed("sam", "senior"))
-    job = requested(agent, 100, 60)
+    job = requested(agent)
     take_step(dispatcher, job, "assign")
     expect jo.post("{job}/finish", "").text_at("error") == "not_aboard"
     for (step, status) in [("board", "underway"), ("finish", "finished")] {
@@ -210,7 +205,7 @@ test "a list has just the jobs with the status and the person that were asked fo
     // Each job is told apart by its minutes. Jo has 1 and 4, Kit has 2, and Lou has 3.
     work(agent, dispatcher, jo, 1)
     move_clock(2h)
-    paths = [2, 3, 4, 5].map(minutes => requested(agent, 100, minutes))
+    paths = [2, 3, 4, 5].map(minutes => requested(agent, JobForm { minutes }))
     for job in paths[..3] { take_step(dispatcher, job, "assign") }
     take_step(agent, paths[1], "cancel")
     take_step(jo, paths[2], "board")
@@ -245,7 +240,7 @@ test "an agent can list the jobs that one pilot did for them, and a pilot those 
     // Jo does Ann's job of 1 minute and then Bob's of 3. Kit has Ann's of 2.
     work(ann, dispatcher, jo, 1)
     move_clock(2h)
-    for job in [requested(ann, 100, 2), requested(bob, 100, 3)] {
+    for job in [requested(ann, JobForm { minutes: 2 }), requested(bob, JobForm { minutes: 3 })] {
       take_step(dispatcher, job, "assign")
     }
 
@@ -266,7 +261,7 @@ test "a ship waits for a pilot's rest, whatever the dispatcher or the admin trie
     mark_leave(dispatcher, jo, false)
     set_role(jo, "unassigned")
     set_license(logged_in("jo"), "senior")
-    job = requested(agent, 100, 60)
+    job = requested(agent)
     refused = dispatcher.post("{job}/assign", `{"override":true}`)
     expect refused.json_at("pilots.0.reasons") == `["needs_rest"]`
     expect refused.text_at("pilots.0.rested_at").starts_with("2027-03-01T12:00")
@@ -283,9 +278,10 @@ test "a day's work limit counts the job that's being assigned" {
     (agent, dispatcher) = agent_and_dispatcher()
     work(agent, dispatcher, licensed("jo", "junior"), 480)
     move_clock(2h)
-    expect dispatcher.post("{requested(agent, 100, 121)}/assign", "").json_at("pilots.0.reasons")
+    expect send_assign(dispatcher, requested(agent, JobForm { minutes: 121 }))
+        .json_at("pilots.0.reasons")
       == `["needs_rest"]`
-    take_step(dispatcher, requested(agent, 100, 119), "assign")
+    take_step(dispatcher, requested(agent, JobForm { minutes: 119 }), "assign")
   })
 }
 
@@ -297,20 +293,18 @@ test "a refusal says when the pilot will be rested for that very job" {
     expect jo.get("/pilots").text_at("pilots.0.resting_until").starts_with("2027-03-01T19:00")
 
     // Jo worked from 9:00 to 17:00, and may work ten hours in any day.
-    (short, long) = (requested(agent, 100, 60), requested(agent, 100, 240))
+    (short, long) = (requested(agent), requested(agent, JobForm { minutes: 240 }))
     for (job, rested_at) in [(copy short, "2027-03-01T19:00"), (copy long, "2027-03-02T07:00")] {
-      expect dispatcher.post("{job}/assign", "")
-        .text_at("pilots.0.rested_at")
-        .starts_with(rested_at)
+      expect send_assign(dispatcher, job).text_at("pilots.0.rested_at").starts_with(rested_at)
     }
 
-    endless = dispatcher.post("{requested(agent, 100, 601)}/assign", "")
+    endless = send_assign(dispatcher, requested(agent, JobForm { minutes: 601 }))
     expect endless.json_at("pilots.0.reasons") == `["needs_rest"]`
     expect not endless.contains("rested_at")
 
     move_clock(14h - 1m)
     expect not jo.get("/pilots").contains("resting_until")
-    expect dispatcher.post("{long}/assign", "").status() == 409
+    expect send_assign(dispatcher, long).status() == 409
     move_clock(1m)
     take_step(dispatcher, long, "assign")
   })
@@ -331,7 +325,7 @@ test "a pilot can't board once their license or the rules have changed against i
     sam = licensed("sam", "senior")
     work(agent, dispatcher, sam, 60)
     move_clock(2h)
-    job = requested(agent, 200, 60)
+    job = requested(agent, long_ship)
     take_step(dispatcher, job, "assign")
 
     set_license(sam, "junior")
@@ -348,13 +342,13 @@ test "a pilot can finish after the clock is set back, and isn't rested any soone
   with_server(() => {
     (agent, dispatcher) = agent_and_dispatcher()
     jo = licensed("jo", "junior")
-    job = requested(agent, 100, 60)
+    job = requested(agent)
     take_step(dispatcher, job, "assign")
     boarded_at = jo.post("{job}/board", "").text_at("boarded_at")
     move_clock(-3h)
     expect jo.post("{job}/finish", "").text_at("finished_at") == boarded_at
     move_clock(4h)
-    expect dispatcher.post("{requested(agent, 100, 60)}/assign", "").status() == 409
+    expect send_assign(dispatcher, requested(agent)).status() == 409
   })
 }
 
@@ -362,7 +356,7 @@ test "turns that are given back keep their old order, whichever is canceled firs
   with_server(() => {
     (agent, dispatcher) = agent_and_dispatcher()
     pilots = ["jo", "kit", "lou", "max"].map(name => licensed(name, "junior"))
-    paths = List.filled_by(3, _ => requested(agent, 100, 60))
+    paths = List.filled_by(3, _ => requested(agent))
     for job in paths { take_step(dispatcher, job, "assign") }
     expect line_seen_by(dispatcher) == "max jo kit lou"
 
@@ -371,7 +365,7 @@ test "turns that are given back keep their old order, whichever is canceled firs
     expect dispatcher.post("{paths[2 - first]}/cancel", "").text_at("status") == "canceled"
     expect line_seen_by(dispatcher) == "jo lou max kit"
     expect pilots[0].post("{paths[0]}/board", "").status() == 409
-    expect dispatcher.post("{requested(agent, 100, 60)}/assign", "").text_at("pilot.name") == "jo"
+    expect send_assign(dispatcher, requested(agent)).text_at("pilot.name") == "jo"
     expect agent.post("{paths[0]}/cancel", "").text_at("error") == "already_over"
   })
 }
@@ -380,16 +374,16 @@ test "after boarding, a cancellation leaves the turn spent, and rest starts once
   with_server(() => {
     (agent, dispatcher) = agent_and_dispatcher()
     (sam, _) = (licensed("sam", "senior"), licensed("jo", "junior"))
-    (job, next) = (requested(agent, 200, 60), requested(agent, 200, 60))
+    (job, next) = (requested(agent, long_ship), requested(agent, long_ship))
     take_step(dispatcher, job, "assign")
     take_step(sam, job, "board")
     take_step(dispatcher, job, "cancel")
     expect line_seen_by(dispatcher) == "jo sam"
 
     move_clock(3h)
-    expect dispatcher.post("{next}/assign", "").json_at("pilots.1.reasons") == `["busy"]`
+    expect send_assign(dispatcher, next).json_at("pilots.1.reasons") == `["busy"]`
     expect sam.post("{job}/finish", "").text_at("status") == "canceled"
-    expect dispatcher.post("{next}/assign", "").json_at("pilots.1.reasons") == `["needs_rest"]`
+    expect send_assign(dispatcher, next).json_at("pilots.1.reasons") == `["needs_rest"]`
   })
 }
 
@@ -397,7 +391,7 @@ test "the history shows what was asked for, and who took each step and when" {
   with_server(() => {
     (agent, dispatcher) = agent_and_dispatcher()
     jo = licensed("jo", "junior")
-    job = requested(agent, 100, 60)
+    job = requested(agent)
     for (person, step) in [
       (copy dispatcher, "assign"),
       (copy jo, "board"),
@@ -441,7 +435,7 @@ test "when boarding races with a cancellation, the turn is spent only if the pil
   with_server(() => {
     (agent, dispatcher) = agent_and_dispatcher()
     (jo, _) = (licensed("jo", "junior"), licensed("sam", "senior"))
-    job = requested(agent, 100, 60)
+    job = requested(agent)
     take_step(dispatcher, job, "assign")
     (boarding, canceling) = simulate(
       only: [],

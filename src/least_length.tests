@@ -2,8 +2,8 @@
 import server/scenarios { TestClient, kill, move_clock, run_command, start, write_file }
 import ./port_file { twelve_hour_rules }
 import ./scenes {
-  appointed, board_at, dispatched, licensed, minute_of, moment, requested, restart_with, set_clock,
-  take_step, time_of, with_rules, write_rules,
+  JobForm, appointed, board_at, dispatched, licensed, minute_of, moment, requested, restart_with,
+  send_assign, set_clock, take_step, time_of, with_rules, write_rules,
 }
 
 with scenarios
@@ -12,7 +12,7 @@ with scenarios
 fn work_ten_hours(agent: TestClient, dispatcher: TestClient, pilot: TestClient) {
   job = dispatched(agent, dispatcher, 600)
   set_clock("19:00")
-  ends = time_of(agent.get(requested(agent, 100, 1)), "requested_at")
+  ends = time_of(agent.get(requested(agent, JobForm { minutes: 1 })), "requested_at")
   move_clock(-30s)  // The store's time stands still until the clock has caught up.
   expect board_at(pilot, job, ends - 10h).status() == 200
   expect time_of(pilot.post("{job}/finish", ""), "finished_at") == ends
@@ -24,8 +24,8 @@ test "a short estimate counts as the port's least length" {
     (agent, dispatcher) = (appointed("ann", "agent"), appointed("dee", "dispatcher"))
     work_ten_hours(agent, dispatcher, licensed("pia", "senior"))
     set_clock("21:01")
-    job = requested(agent, 100, 5)
-    reply = dispatcher.post("{job}/assign", "")
+    job = requested(agent, JobForm { minutes: 5 })
+    reply = send_assign(dispatcher, job)
     expect agent.get(job).int_at("expected_minutes") == 5
     if least != 180 {
       expect reply.text_at("pilot.name") == "pia"
@@ -64,7 +64,7 @@ test "finished work counts at its real length" {
     expect board_at(pia, job, moment("09:00")).status() == 200
     take_step(pia, job, "finish")
     set_clock("12:01")
-    take_step(dispatcher, requested(agent, 100, 5), "assign")
+    take_step(dispatcher, requested(agent, JobForm { minutes: 5 }), "assign")
   })
 }
 

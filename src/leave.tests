@@ -4,8 +4,8 @@ import server/scenarios { TestClient, as_user, checkpoint, kill, move_clock, sta
 import ./main
 import ./port_file { example_rules }
 import ./scenes {
-  Example, id_of, licensed, logged_in, mark_leave, moment, requested_deep, set_clock, set_role,
-  take_step, with_example_port,
+  Example, JobForm, deep_ship, id_of, licensed, logged_in, mark_leave, moment, requested,
+  send_assign, set_clock, set_role, take_step, with_example_port,
 }
 
 with scenarios
@@ -17,7 +17,7 @@ test "a job keeps the pilots whom leave alone cost it, and shows them only to th
     for pilot in [pia, jo, eve] { mark_leave(dee, pilot, true) }
     only_pia = "[{json.object().put("id", id_of(pia)).put("name", "pia").finish()}]"
     expect not dee.get("/forecast").contains("passed_on_leave")
-    assigned = dee.post("{job}/assign", "")
+    assigned = send_assign(dee, job)
     expect assigned.text_at("pilot.name") == "max"
     expect assigned.json_at("passed_on_leave") == only_pia
 
@@ -40,7 +40,7 @@ test "a job keeps the pilots whom leave alone cost it, and shows them only to th
       expect reply.contains("Tern") and not reply.contains("passed_on_leave")
     }
 
-    next = dee.post("{requested_deep(ann)}/assign", "")
+    next = send_assign(dee, requested(ann, deep_ship))
     expect next.text_at("pilot.name") == "pia" and not next.contains("passed_on_leave")
   })
 }
@@ -51,16 +51,16 @@ test "a job keeps them in the line's order when it was assigned, whatever become
     (max, eve) = (licensed("max", "first"), licensed("eve", "first"))
 
     // This puts Pia behind Max and Eve, who joined after her.
-    expect dee.post("{job}/assign", "").text_at("pilot.name") == "pia"
+    expect send_assign(dee, job).text_at("pilot.name") == "pia"
     for step in ["board", "finish"] { take_step(pia, job, step) }
     _ = licensed("kit", "first")
     set_clock("12:00")
     for pilot in [pia, eve, max] { mark_leave(dee, pilot, true) }
-    next = requested_deep(ann, minutes: 60)
-    expect dee.post("{next}/assign", "").text_at("pilot.name") == "kit"
+    next = requested(ann, JobForm { ..deep_ship, minutes: 60 })
+    expect send_assign(dee, next).text_at("pilot.name") == "kit"
 
     mark_leave(dee, max, false)
-    expect dee.post("{requested_deep(ann)}/assign", "").text_at("pilot.name") == "max"
+    expect send_assign(dee, requested(ann, deep_ship)).text_at("pilot.name") == "max"
     set_role(eve, "agent")
     shown = dee.get(next)
     names = List.filled_by(shown.int_at("passed_on_leave.size"), i => {

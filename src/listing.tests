@@ -1,7 +1,7 @@
 // Compares every list of jobs that anyone can ask for with a plain ledger of what happened.
 import server/scenarios { TestClient, move_clock }
 import ./scenes {
-  appointed, id_of, licensed, requested, set_license, set_role, take_step, with_server,
+  appointed, id_of, licensed, requested, send_assign, set_license, set_role, take_step, with_server,
 }
 
 // Ann and Bob start as agents, and Jo and Kit as pilots.
@@ -31,9 +31,9 @@ fn Ledger.swap_role(edit self, who: Who) {
 fn Ledger.add_job(edit self, agent: Who, progress: Progress, is_canceled: Bool) {
   if not @is_agent[Int(agent)] { @swap_role(agent) }
   move_clock(3h)  // so that the pilots who are free are also rested
-  var entry = Entry { path: requested(@people[Int(agent)], 100, 60), agent }
+  var entry = Entry { path: requested(@people[Int(agent)]), agent }
   if progress is not :open {
-    reply = @dispatcher.post("{entry.path}/assign", "")
+    reply = send_assign(@dispatcher, entry.path)
     if reply.status() != 409 {
       pilot = Who.from_name(reply.text_at("pilot.name")) else panic("there are no other pilots")
       for step in ["board", "finish"].first_items(Int(progress) - 1) {

@@ -4,7 +4,8 @@ import server/access_test { Customer }
 import server/request_search
 import server/scenarios { Reply, TestClient, anonymous }
 import ./scenes {
-  appointed, id_of, joined, licensed, line_seen_by, logged_in, movement, requested, with_server,
+  JobForm, appointed, id_of, joined, licensed, line_seen_by, logged_in, requested, send_assign,
+  with_server,
 }
 
 with scenarios
@@ -19,14 +20,14 @@ test "each route refuses the roles that README.md doesn't list for it" {
       copy pilot,
       joined("stranger"),
     ]
-    (job, id) = (requested(agent, 100, 60), id_of(pilot))
+    (job, id) = (requested(agent), id_of(pilot))
     routes: List<(Text, Text, Text, Text)> = [
       ("GET", "/people", "", "admin"),
       ("PUT", "/people/{id}/role", `{"role":"pilot","license":"junior"}`, "admin"),
       ("GET", "/rules", "", "admin dispatcher agent pilot"),
       ("GET", "/pilots", "", "admin dispatcher pilot"),
       ("PUT", "/pilots/{id}/leave", `{"on_leave":false}`, "dispatcher"),
-      ("POST", "/jobs", movement(100, 60), "agent"),
+      ("POST", "/jobs", (JobForm {}).body(), "agent"),
       ("POST", "{job}/assign", "", "dispatcher"),
       ("GET", "/jobs", "", "admin dispatcher agent pilot"),
       ("GET", "/forecast", "", "admin dispatcher agent pilot"),
@@ -54,13 +55,13 @@ fn set_up_customer(name: Str) -> Customer {
 
   (agent, spare) = (logged_in(name), logged_in(name))
   (dispatcher, pilot) = (appointed("desk-{name}", "dispatcher"), licensed("pilot-{name}", "senior"))
-  job = "/jobs/{agent.post("/jobs", movement(100, 60).replace("Tern", name)).text_at("id")}"
-  _ = dispatcher.post("{job}/assign", "")
+  job = requested(agent, JobForm { ship: name })
+  _ = send_assign(dispatcher, job)
   _ = agent.post("{job}/amend", `{"starts_at":"2027-03-01T11:00:00Z","draft_m":7}`)
   _ = pilot.post("{job}/board", "")
   _ = pilot.post("{job}/finish", "")
-  _ = agent.post("{requested(agent, 100, 60)}/cancel", "")
-  _ = requested(agent, 100, 60)
+  _ = agent.post("{requested(agent)}/cancel", "")
+  _ = requested(agent)
   Customer {
     people: [agent],
     staff: [logged_in("admin"), dispatcher, pilot],
@@ -95,7 +96,7 @@ test "whatever fails, what was acknowledged is kept, and a retry doesn't spend a
   with_server(() => {
     (agent, dispatcher) = (appointed("ann", "agent"), appointed("dee", "dispatcher"))
     for name in ["jo", "kit", "lou"] { _ = licensed(name, "junior") }
-    (first, second) = (requested(agent, 100, 60), requested(agent, 100, 60))
+    (first, second) = (requested(agent), requested(agent))
     expect post_once(dispatcher, "{first}/assign").status() == 200
 
     (assigned, canceled) =

@@ -3,7 +3,8 @@
 import json
 import server/scenarios { TestClient, checkpoint, kill, move_clock, start }
 import ./scenes {
-  appointed, board_at, licensed, line_seen_by, mark_leave, requested, take_step, with_server,
+  JobForm, appointed, board_at, licensed, line_seen_by, mark_leave, requested, send_assign,
+  take_step, with_server,
 }
 
 // Jo is a junior, and the others are seniors.
@@ -91,8 +92,8 @@ fn Chalkboard.mark_aboard(edit self, who: Who, job: Str) {
 data Port { board: Chalkboard, agent: TestClient, dispatcher: TestClient, pilots: List<TestClient> }
 
 fn Port.dispatch(edit self, is_big: Bool, minutes: Int) {
-  job = requested(@agent, if is_big { 151 } else { 150 }, minutes)
-  reply = @dispatcher.post("{job}/assign", "")
+  job = requested(@agent, JobForm { length_m: if is_big { 151 } else { 150 }, minutes })
+  reply = send_assign(@dispatcher, job)
   line = @board.line()
   at = line.find_where(each => @board.reasons(each, is_big, minutes).is_empty()) else {
     for i, each in line {

@@ -37,8 +37,7 @@ test "repeating a request doesn't show what a former role could see" {
   with_server(() => {
     (agent, dee) = (appointed("ann", "agent"), appointed("dee", "dispatcher"))
     _ = licensed("jo", "junior")
-    (path, repeating) =
-      ("{requested(agent, 100, 60)}/assign", dee.with_header("idempotency-key", "1"))
+    (path, repeating) = ("{requested(agent)}/assign", dee.with_header("idempotency-key", "1"))
     for _ in 0..2 {
       expect repeating.post(path, "").text_at("ship.name") == "Tern"
     }
@@ -60,7 +59,7 @@ test "a pilot who only gets a new license can still repeat a report" {
   with_server(() => {
     (agent, dee, jo) =
       (appointed("ann", "agent"), appointed("dee", "dispatcher"), licensed("jo", "junior"))
-    job = requested(agent, 100, 60)
+    job = requested(agent)
     take_step(dee, job, "assign")
 
     repeating = jo.with_header("idempotency-key", "1")

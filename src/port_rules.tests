@@ -34,19 +34,23 @@ test "rules that are incomplete or make no sense are refused" {
   ) fails _
 }
 
+fn rest_with(work_limits: Str, least_job_minutes: Str) -> Text {
+  json.object()
+    .put("minutes_after_job", 1)
+    .raw("work_limits", work_limits)
+    .raw("least_job_minutes", least_job_minutes)
+    .finish()
+}
+
 test "the least length of a job is from 1 to 44,640 minutes, and within every work limit" {
   two_limits =
     `[{"max_work_minutes":90,"period_minutes":99},{"max_work_minutes":9,"period_minutes":9}]`
   (limits, most) = each((two_limits, 9), ("[]", 44_640))
-  rest = `{"minutes_after_job":1,"work_limits":LIMITS,"least_job_minutes":LEAST}`.replace(
-    "LIMITS",
-    limits,
-  )
   for least in [1, most] {
-    expect decode(rest.replace("LEAST", "{least}"), classes).rest.least_job_minutes == least
+    expect decode(rest_with(limits, "{least}"), classes).rest.least_job_minutes == least
   }
 
   for least in ["0", "-1", "1.5", "{most + 1}"] {
-    expect decode(rest.replace("LEAST", least), classes) fails _
+    expect decode(rest_with(limits, least), classes) fails _
   }
 }

@@ -91,25 +91,54 @@ pub fn line_seen_by(viewer: TestClient) -> Text {
   names.join(" ")
 }
 
-pub fn movement(length_m: Int, minutes: Int, starts_at: Str = "2027-03-01T10:00:00Z") -> Text {
+// What an agent sends to request a job. Unless a test says otherwise, any class may take the ship.
+pub data JobForm {
+  ship: Text = "Tern",
+  length_m: Int = 100,
+  draft_m: F64 = 7.25,
+  from: Text = "sea",
+  to: Text = "berth 4",
+  starts_at: Moment = moment("10:00", days_later: -1),  // on a scene's first day
+  minutes: Int = 60,
+}
+
+// Ten hours' work, on a ship that's too deep for a junior or for the example's third class.
+pub const deep_ship = JobForm { draft_m: 9, starts_at: moment("11:00"), minutes: 600 }
+
+// An hour's work, on a ship that's too long for a junior.
+pub const long_ship = JobForm { length_m: 200 }
+
+pub fn JobForm.body(self) -> Text { @body_starting_at("{@starts_at}") }
+
+// This is for a start that has to be spelled a certain way.
+pub fn JobForm.body_starting_at(self, starts_at: Str) -> Text {
   ship = json.object()
-    .put("name", "Tern")
-    .put("length_m", length_m)
-    .put("draft_m", 7.25)
+    .put("name", @ship)
+    .put("length_m", @length_m)
+    .put("draft_m", @draft_m)
     .put("gross_tonnage", 9000)
   json
     .object()
     .object("ship", ship)
-    .put("from", "sea")
-    .put("to", "berth 4")
+    .put("from", @from)
+    .put("to", @to)
     .put("starts_at", starts_at)
-    .put("expected_minutes", minutes)
+    .put("expected_minutes", @minutes)
     .finish()
 }
 
+pub fn send_request(agent: TestClient, form: JobForm = JobForm {}) -> Reply {
+  agent.post("/jobs", form.body())
+}
+
 // Returns the new job's path.
-pub fn requested(agent: TestClient, length_m: Int, minutes: Int) -> Text {
-  "/jobs/{agent.post("/jobs", movement(length_m, minutes)).text_at("id")}"
+pub fn requested(agent: TestClient, form: JobForm = JobForm {}) -> Text {
+  "/jobs/{send_request(agent, form).text_at("id")}"
+}
+
+// Asks for the job to be assigned, which may be refused.
+pub fn send_assign(dispatcher: TestClient, job: Str) -> Reply {
+  dispatcher.post("{job}/assign", "")
 }
 
 // `step` is "assign", "board", "finish" or "cancel", and has to be accepted.
@@ -119,7 +148,7 @@ pub fn take_step(person: TestClient, job: Str, step: Str) {
 
 // Returns the path of a new job, which has gone to the next pilot.
 pub fn dispatched(agent: TestClient, dispatcher: TestClient, minutes: Int) -> Text {
-  job = requested(agent, 100, minutes)
+  job = requested(agent, JobForm { minutes })
   take_step(dispatcher, job, "assign")
   job
 }
@@ -132,12 +161,6 @@ pub fn move_to(person: TestClient, job: Str, starts_at: Moment) -> Reply {
   person.post("{job}/amend", json.object().put("starts_at", "{starts_at}").finish())
 }
 
-// Returns the path of a new job with a draft of 9, which is too deep for the example's third class.
-pub fn requested_deep(agent: TestClient, starts: Str = "11:00", minutes: Int = 600) -> Text {
-  body = movement(100, minutes, "{moment(starts)}").replace("7.25", "9")
-  "/jobs/{agent.post("/jobs", body).text_at("id")}"
-}
-
 pub data Example { ann: TestClient, dee: TestClient, pia: TestClient, jo: TestClient, job: Text }
 
 // It's 09:00 at the example port. The line is Pia, of the first class, and then Jo, of the third.
@@ -147,7 +170,7 @@ pub fn with_example_port(scene: fn(Example)) {
     (ann, dee) = (appointed("ann", "agent"), appointed("dee", "dispatcher"))
     (pia, jo) = (licensed("pia", "first"), licensed("jo", "third"))
     set_clock("09:00")
-    job = requested_deep(ann)
+    job = requested(ann, deep_ship)
     scene(Example { ann, dee, pia, jo, job })
   })
 }
