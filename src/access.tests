@@ -1,9 +1,10 @@
 // Agents and pilots see only their own jobs.
 import server/scenarios { TestClient, anonymous }
 import server/two_worlds
+import ./port_file { ten_hour_rules }
 import ./scenes {
   JobForm, appointed, id_of, joined, licensed, logged_in, long_ship, moment, requested,
-  send_request, set_license, take_step, with_server,
+  send_request, set_license, take_step, with_port, with_server,
 }
 
 with scenarios
@@ -24,10 +25,9 @@ fn expect_shown(person: TestClient, job: Str, status: Str, agent_id: Str, is_sho
 }
 
 test "at each step, a job is shown to its agent, its pilot and the port, and to nobody else" {
-  with_server(() => {
-    (ann, bob) = (appointed("ann", "agent"), appointed("bob", "agent"))
+  with_port(ten_hour_rules(), (ann, dee) => {
+    (admin, bob) = (logged_in("admin"), appointed("bob", "agent"))
     (jo, sam) = (licensed("jo", "junior"), licensed("sam", "senior"))
-    (admin, dee) = (logged_in("admin"), appointed("dee", "dispatcher"))
     job = requested(ann)
 
     steps = [(copy dee, "assign"), (copy jo, "board"), (copy jo, "finish")]

@@ -5,26 +5,13 @@ import server/scenarios { Reply, TestClient, anonymous, kill, start, stored_rows
 import ./port_file { rules_with_an_hours_notice }
 import ./scenes {
   JobForm, appointed, id_of, joined, licensed, line_seen_by, logged_in, minute_of, moment, move_to,
-  requested, send_assign, set_clock, set_license, take_step, time_of, with_rules,
+  requested, send_assign, set_clock, set_license, take_step, time_of, with_port,
 }
 
 with scenarios
 
-// Jo may take a draft of 7.5, and Pia, who is behind her, any ship. `a` is the path of Ann's job.
-data Desk { ann: TestClient, dee: TestClient, jo: TestClient, pia: TestClient, a: Text }
-
+// A junior may take a draft of 7.5, and a senior any ship.
 const ship_a = JobForm { ship: "A", draft_m: 6, starts_at: moment("11:00") }
-
-// A scene starts at 09:00, with an hour's notice, and with A requested for 11:00.
-fn with_desk(scene: fn(Desk)) {
-  with_rules(rules_with_an_hours_notice(), () => {
-    (ann, dee) = (appointed("ann", "agent"), appointed("dee", "dispatcher"))
-    (jo, pia) = (licensed("jo", "junior"), licensed("pia", "senior"))
-    set_clock("09:00")
-    a = requested(ann, ship_a)
-    scene(Desk { ann, dee, jo, pia, a })
-  })
-}
 
 fn set_draft(person: TestClient, job: Str, draft_m: F64) -> Reply {
   person.post("{job}/amend", json.object().put("draft_m", draft_m).finish())
@@ -51,8 +38,9 @@ fn expect_refused(status: u16, code: Str, send: fn() -> Reply) {
 }
 
 test "a new start is recorded on the same job, and the forecast goes by it" {
-  with_desk(desk => {
-    Desk { ann, dee, a, .. } = desk
+  with_port(rules_with_an_hours_notice(), (ann, dee) => {
+    _ = (licensed("jo", "junior"), licensed("pia", "senior"))
+    a = requested(ann, ship_a)
     first = ann.get(a)
     expect not first.contains("amendments") and calls(dee) == ["A jo 10:00"]
 
@@ -75,8 +63,9 @@ test "a new start is recorded on the same job, and the forecast goes by it" {
 }
 
 test "an open job is assigned by its new draft" {
-  with_desk(desk => {
-    Desk { ann, dee, a, .. } = desk
+  with_port(rules_with_an_hours_notice(), (ann, dee) => {
+    _ = (licensed("jo", "junior"), licensed("pia", "senior"))
+    a = requested(ann, ship_a)
     reply = ann.post("{a}/amend", each(`{"draft_m":9}`, `{"starts_at":null,"draft_m":9}`))
     expect reply.json_at("ship.draft_m") == "9.00"
       and time_of(reply, "starts_at") == moment("11:00")
@@ -87,8 +76,9 @@ test "an open job is assigned by its new draft" {
 }
 
 test "an assigned job keeps its pilot, who sees the change and can still get their turn back" {
-  with_desk(desk => {
-    Desk { ann, dee, jo, a, .. } = desk
+  with_port(rules_with_an_hours_notice(), (ann, dee) => {
+    (jo, _) = (licensed("jo", "junior"), licensed("pia", "senior"))
+    a = requested(ann, ship_a)
     assigned_at = send_assign(dee, a).text_at("assigned_at")
     set_clock("09:10")
     expect dee.post("{a}/amend", both("15:00", 5.5)).status() == 200
@@ -110,8 +100,9 @@ test "an assigned job keeps its pilot, who sees the change and can still get the
 }
 
 test "a job that's moved keeps its place in the order requested" {
-  with_desk(desk => {
-    Desk { ann, dee, a, .. } = desk
+  with_port(rules_with_an_hours_notice(), (ann, dee) => {
+    _ = (licensed("jo", "junior"), licensed("pia", "senior"))
+    a = requested(ann, ship_a)
     _ = requested(ann, JobForm { ..ship_a, ship: "B", starts_at: moment("12:00") })
     expect move_to(ann, a, moment("12:00")).status() == 200
     expect calls(dee) == ["A jo 11:00", "B pia 11:00"]
@@ -124,8 +115,9 @@ test "a job that's moved keeps its place in the order requested" {
 }
 
 test "a bad body or the wrong caller is refused, and changes nothing" {
-  with_desk(desk => {
-    Desk { ann, dee, jo, a, .. } = desk
+  with_port(rules_with_an_hours_notice(), (ann, dee) => {
+    (jo, _) = (licensed("jo", "junior"), licensed("pia", "senior"))
+    a = requested(ann, ship_a)
     if each(false, true) { take_step(dee, a, "assign") }
     first = ann.get(a).body
     for body in [
@@ -157,8 +149,9 @@ test "a bad body or the wrong caller is refused, and changes nothing" {
 }
 
 test "it's too late once a job is underway, finished or canceled, even for the values that it has" {
-  with_desk(desk => {
-    Desk { ann, dee, jo, a, .. } = desk
+  with_port(rules_with_an_hours_notice(), (ann, dee) => {
+    (jo, _) = (licensed("jo", "junior"), licensed("pia", "senior"))
+    a = requested(ann, ship_a)
     starts_at = moment(each("11:00", "14:00"))
     take_step(dee, a, "assign")
     for step in ["board", "finish"] {
@@ -173,8 +166,9 @@ test "it's too late once a job is underway, finished or canceled, even for the v
 }
 
 test "a job may have 50 amendments, and sending the values that it has doesn't count" {
-  with_desk(desk => {
-    Desk { ann, dee, a, .. } = desk
+  with_port(rules_with_an_hours_notice(), (ann, dee) => {
+    _ = (licensed("jo", "junior"), licensed("pia", "senior"))
+    a = requested(ann, ship_a)
     same = ann.post("{a}/amend", both("11:00", 6))
     expect same.status() == 200 and not same.contains("amendments")
     expect ann.post("{a}/amend", `{"starts_at":"2027-03-02T12:00:00+01:00"}`).body == same.body
@@ -196,8 +190,9 @@ test "a job may have 50 amendments, and sending the values that it has doesn't c
 }
 
 test "sending back the start that a job shows adds no entry, however exact it was" {
-  with_desk(desk => {
-    Desk { ann, a, .. } = desk
+  with_port(rules_with_an_hours_notice(), (ann, _) => {
+    _ = (licensed("jo", "junior"), licensed("pia", "senior"))
+    a = requested(ann, ship_a)
     shown =
       ann.post("{a}/amend", `{"starts_at":"2027-03-02T12:00:00.123456Z"}`).text_at("starts_at")
     again = ann.post("{a}/amend", json.object().put("starts_at", shown).finish())
@@ -206,8 +201,9 @@ test "sending back the start that a job shows adds no entry, however exact it wa
 }
 
 test "an assigned ship can't be made too deep for its pilot" {
-  with_desk(desk => {
-    Desk { ann, dee, jo, a, .. } = desk
+  with_port(rules_with_an_hours_notice(), (ann, dee) => {
+    (jo, _) = (licensed("jo", "junior"), licensed("pia", "senior"))
+    a = requested(ann, ship_a)
     expect send_assign(dee, a).text_at("pilot.name") == "jo"
     for person in [copy ann, dee] {
       expect_refused(409, "not_licensed", () => person.post("{a}/amend", both("15:00", 7.51)))
@@ -219,8 +215,9 @@ test "an assigned ship can't be made too deep for its pilot" {
 }
 
 test "a ship that its pilot's license no longer covers can be moved or lightened, but not deepened" {
-  with_desk(desk => {
-    Desk { ann, dee, pia, a, .. } = desk
+  with_port(rules_with_an_hours_notice(), (ann, dee) => {
+    (_, pia) = (licensed("jo", "junior"), licensed("pia", "senior"))
+    a = requested(ann, ship_a)
     expect set_draft(ann, a, 9).status() == 200
     expect send_assign(dee, a).text_at("pilot.name") == "pia"
     set_license(pia, "junior")
@@ -235,8 +232,9 @@ test "a ship that its pilot's license no longer covers can be moved or lightened
 }
 
 test "when a deeper draft races with an assignment, the ship fits whoever gets it" {
-  with_desk(desk => {
-    Desk { ann, dee, a, .. } = desk
+  with_port(rules_with_an_hours_notice(), (ann, dee) => {
+    _ = (licensed("jo", "junior"), licensed("pia", "senior"))
+    a = requested(ann, ship_a)
     (amended, assigned) =
       simulate(only: [], () => tasks.all(() => set_draft(ann, a, 9), () => send_assign(dee, a)))
     (pilot, draft) = (assigned.text_at("pilot.name"), ann.get(a).json_at("ship.draft_m"))
@@ -245,8 +243,9 @@ test "when a deeper draft races with an assignment, the ship fits whoever gets i
 }
 
 test "when two people amend at once, both changes are kept, and so is what was requested" {
-  with_desk(desk => {
-    Desk { ann, dee, a, .. } = desk
+  with_port(rules_with_an_hours_notice(), (ann, dee) => {
+    _ = (licensed("jo", "junior"), licensed("pia", "senior"))
+    a = requested(ann, ship_a)
     _ = simulate(
       only: [],
       () => tasks.all(() => set_draft(ann, a, 7), () => move_to(dee, a, moment("12:00"))),
@@ -259,8 +258,9 @@ test "when two people amend at once, both changes are kept, and so is what was r
 }
 
 test "whatever fails, an amendment is saved with its entry, and a retry doesn't undo a later one" {
-  with_desk(desk => {
-    Desk { ann, dee, a, .. } = desk
+  with_port(rules_with_an_hours_notice(), (ann, dee) => {
+    _ = (licensed("jo", "junior"), licensed("pia", "senior"))
+    a = requested(ann, ship_a)
     once = ann.with_header("idempotency-key", "deeper")
     reply = simulate(() => set_draft(once, a, 7))
     job = ann.get(a)

@@ -2,9 +2,9 @@
 import server/scenarios { TestClient, checkpoint, move_clock, start, write_file }
 import ./port_file { example_rules, rules_with_an_hours_notice }
 import ./scenes {
-  Example, JobForm, appointed, deep_ship, dispatched, licensed, logged_in, mark_leave, moment,
-  move_to, requested, restart_with, send_assign, set_clock, set_license, set_role, take_step,
-  time_of, with_example_port, with_rules,
+  JobForm, appointed, deep_ship, dispatched, licensed, logged_in, mark_leave, moment, move_to,
+  requested, restart_with, send_assign, set_clock, set_license, set_role, take_step, time_of,
+  with_port,
 }
 
 with scenarios
@@ -28,8 +28,9 @@ fn warning(dispatcher: TestClient, job: Str, reason: Str? = none) -> Text {
 }
 
 test "a job is blocked while its pilot lacks the license or the role" {
-  with_example_port(example => {
-    Example { ann, dee, pia, jo, job } = example
+  with_port(example_rules(), (ann, dee) => {
+    (pia, jo) = (licensed("pia", "first"), licensed("jo", "third"))
+    job = requested(ann, deep_ship)
     take_step(dee, job, "assign")
     expect blocked_for(dee) is none
 
@@ -50,8 +51,9 @@ test "a job is blocked while its pilot lacks the license or the role" {
 }
 
 test "a job is blocked if its pilot wouldn't be rested by the time of boarding" {
-  with_example_port(example => {
-    Example { ann, dee, pia, job, .. } = example
+  with_port(example_rules(), (ann, dee) => {
+    (pia, _) = (licensed("pia", "first"), licensed("jo", "third"))
+    job = requested(ann, deep_ship)
     take_step(dee, job, "assign")
     take_step(pia, job, "board")
     set_clock("10:00")
@@ -122,9 +124,8 @@ test "the forecast warns of just the boardings that are then refused, and says w
   is_rest_longer: Bool,
 ) {
   set_time_limit(5m)
-  with_rules(rules_with_an_hours_notice(), () => {
-    (ann, bo) = (appointed("ann", "agent"), appointed("bo", "agent"))
-    dee = appointed("dee", "dispatcher")
+  with_port(rules_with_an_hours_notice(), (ann, dee) => {
+    bo = appointed("bo", "agent")
     work_a_morning(ann, dee)
     set_clock("{assigned_at}:30")
     jobs = orders.map(order => {

@@ -1,8 +1,8 @@
 import server/scenarios { kill, run_command, start, write_file }
-import ./port_file { stricter_rules, twelve_hour_rules }
+import ./port_file { stricter_rules, ten_hour_rules, twelve_hour_rules }
 import ./scenes {
   appointed, id_of, joined, licensed, line_seen_by, logged_in, mark_leave, requested, restart_with,
-  send_assign, set_license, set_role, with_server, write_rules,
+  send_assign, set_license, set_role, with_port, with_server, write_rules,
 }
 
 with scenarios
@@ -52,8 +52,7 @@ test "pilots join at the back, and keep their places through leave or a new lice
 }
 
 test "the line shows who is busy, and the id in it doesn't open another pilot's job" {
-  with_server(() => {
-    (agent, dispatcher) = (appointed("ann", "agent"), appointed("dee", "dispatcher"))
+  with_port(ten_hour_rules(), (agent, dispatcher) => {
     (_, amy) = (licensed("zed", "junior"), licensed("amy", "senior"))
     id = send_assign(dispatcher, requested(agent)).text_at("id")
     line = amy.get("/pilots")

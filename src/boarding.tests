@@ -2,26 +2,18 @@
 import json
 import tasks
 import server/scenarios { Reply, TestClient, kill, start }
-import ./port_file { stricter_rules, twelve_hour_rules }
+import ./port_file { example_rules, stricter_rules, twelve_hour_rules }
 import ./scenes {
-  Example, JobForm, appointed, board_at, deep_ship, dispatched, licensed, line_seen_by, minute_of,
-  moment, requested, restart_with, send_assign, set_clock, set_license, take_step, time_of,
-  with_example_port, with_rules,
+  JobForm, board_at, deep_ship, dispatched, licensed, line_seen_by, minute_of, moment, requested,
+  restart_with, send_assign, set_clock, set_license, take_step, time_of, with_port,
 }
 
 with scenarios
 
-// The scene is given an agent, a dispatcher and Pia, who is the only pilot so far.
-fn with_pia(scene: fn(TestClient, TestClient, TestClient)) {
-  with_rules(twelve_hour_rules(), () => {
-    scene(appointed("ann", "agent"), appointed("dee", "dispatcher"), licensed("pia", "senior"))
-  })
-}
-
 test "a pilot whose job was canceled before they reported can record their time, and has to rest" {
-  with_pia((agent, dispatcher, pia) => {
+  with_port(twelve_hour_rules(), (agent, dispatcher) => {
+    pia = licensed("pia", "senior")
     _ = licensed("jo", "senior")
-    set_clock("09:00")
     job = dispatched(agent, dispatcher, 480)
     set_clock("17:00")
     take_step(agent, job, "cancel")
@@ -52,8 +44,8 @@ test "a pilot whose job was canceled before they reported can record their time,
 }
 
 test "reporting both steps at the end of a job counts all of it" {
-  with_pia((agent, dispatcher, pia) => {
-    set_clock("08:50")
+  with_port(twelve_hour_rules(), begins: "08:50", (agent, dispatcher) => {
+    pia = licensed("pia", "senior")
     job = dispatched(agent, dispatcher, 600)
     set_clock("19:00")
     expect board_at(pia, job, moment("09:00")).text_at("status") == "underway"
@@ -76,9 +68,9 @@ fn refusal_of(pilot: TestClient, job: Str, at: Moment) -> Text {
 }
 
 test "only the job's pilot reports late, and only a time at which they had the job" {
-  with_pia((agent, dispatcher, pia) => {
+  with_port(twelve_hour_rules(), (agent, dispatcher) => {
+    pia = licensed("pia", "senior")
     jo = licensed("jo", "senior")
-    set_clock("09:00")
     job = dispatched(agent, dispatcher, 480)
     set_clock("12:00")
     for at in ["08:59", "12:01"] { expect refusal_of(pia, job, moment(at)) == "422 bad_time" }
@@ -105,7 +97,8 @@ test "only the job's pilot reports late, and only a time at which they had the j
 }
 
 test "a report that gives no time is of boarding now" {
-  with_pia((agent, dispatcher, pia) => {
+  with_port(twelve_hour_rules(), (agent, dispatcher) => {
+    pia = licensed("pia", "senior")
     job = dispatched(agent, dispatcher, 60)
     set_clock("12:00")
     reply = pia.post("{job}/board", each("", `{}`, `{"at":null}`))
@@ -116,8 +109,9 @@ test "a report that gives no time is of boarding now" {
 }
 
 test "a report with a misplaced time is refused, so the pilot can still report their hours" {
-  with_example_port(example => {
-    Example { ann, dee, pia, job, .. } = example
+  with_port(example_rules(), (ann, dee) => {
+    (pia, _) = (licensed("pia", "first"), licensed("jo", "third"))
+    job = requested(ann, deep_ship)
     assigned = send_assign(dee, job)
     set_clock("19:00")
     at = moment("09:05")
@@ -186,8 +180,9 @@ type Reports = List<Report> where it.size <= 20
 test "a report is recorded with all that it says, or else gets 400 and records nothing" (
   reports: Reports,
 ) {
-  with_example_port(example => {
-    Example { dee, pia, job, .. } = example
+  with_port(example_rules(), (ann, dee) => {
+    (pia, _) = (licensed("pia", "first"), licensed("jo", "third"))
+    job = requested(ann, deep_ship)
     assigned = send_assign(dee, job)
     set_clock("19:00")
     proper = Report { fields: [Field { name: :at, minutes_after_ten: 0 }] }
@@ -212,7 +207,6 @@ test "a report is recorded with all that it says, or else gets 400 and records n
 
 // Returns the path of a job that was assigned at 09:00 and canceled at 17:00. It's then 17:01.
 fn canceled_after_a_shift(agent: TestClient, dispatcher: TestClient) -> Text {
-  set_clock("09:00")
   job = dispatched(agent, dispatcher, 480)
   set_clock("17:00")
   take_step(agent, job, "cancel")
@@ -221,7 +215,8 @@ fn canceled_after_a_shift(agent: TestClient, dispatcher: TestClient) -> Text {
 }
 
 test "a canceled job can't be reported while its pilot holds another" {
-  with_pia((agent, dispatcher, pia) => {
+  with_port(twelve_hour_rules(), (agent, dispatcher) => {
+    pia = licensed("pia", "senior")
     job = canceled_after_a_shift(agent, dispatcher)
     other = dispatched(agent, dispatcher, 60)
     for at in ["09:30", "08:00"] { expect refusal_of(pia, job, moment(at)) == "409 other_job" }
@@ -237,7 +232,8 @@ test "a canceled job can't be reported while its pilot holds another" {
 }
 
 test "a canceled job can't be reported once its pilot has boarded another" {
-  with_pia((agent, dispatcher, pia) => {
+  with_port(twelve_hour_rules(), (agent, dispatcher) => {
+    pia = licensed("pia", "senior")
     job = canceled_after_a_shift(agent, dispatcher)
     other = dispatched(agent, dispatcher, 60)
     for step in ["board", "finish"] {
@@ -248,8 +244,8 @@ test "a canceled job can't be reported once its pilot has boarded another" {
 }
 
 test "a late report needs the pilot's present license, and rest as of when they boarded" {
-  with_pia((agent, dispatcher, pia) => {
-    set_clock("06:00")
+  with_port(twelve_hour_rules(), begins: "06:00", (agent, dispatcher) => {
+    pia = licensed("pia", "senior")
     earlier = dispatched(agent, dispatcher, 60)
     for step in ["board", "finish"] { take_step(pia, earlier, step) }
     set_clock("09:00")
@@ -269,7 +265,8 @@ test "a late report needs the pilot's present license, and rest as of when they 
 }
 
 test "a late report doesn't let a clock that's set back start the pilot's rest sooner" {
-  with_pia((agent, dispatcher, pia) => {
+  with_port(twelve_hour_rules(), begins: "08:00", (agent, dispatcher) => {
+    pia = licensed("pia", "senior")
     job = dispatched(agent, dispatcher, 60)
     set_clock("12:00")
     expect board_at(pia, job, moment("09:00")).status() == 200
@@ -279,7 +276,8 @@ test "a late report doesn't let a clock that's set back start the pilot's rest s
 }
 
 test "when a late report races with a new job, the pilot gets just one of them" {
-  with_pia((agent, dispatcher, pia) => {
+  with_port(twelve_hour_rules(), (agent, dispatcher) => {
+    pia = licensed("pia", "senior")
     (job, next) = (canceled_after_a_shift(agent, dispatcher), requested(agent))
     (report, assignment) = simulate(
       only: [],

@@ -2,34 +2,13 @@
 import json { Json }
 import tasks
 import server/scenarios { TestClient, anonymous, stored_rows }
-import ./port_file { PortFile, rules_with_an_hours_notice, twelve_hour_rules }
+import ./port_file { rules_with_an_hours_notice, twelve_hour_rules }
 import ./scenes {
   JobForm, appointed, id_of, joined, licensed, line_seen_by, logged_in, mark_leave, minute_of,
-  moment, requested, send_assign, set_clock, set_license, set_role, take_step, time_of, with_rules,
+  moment, requested, send_assign, set_clock, set_license, set_role, take_step, time_of, with_port,
 }
 
 with scenarios
-
-data Desk { ann: TestClient, dee: TestClient, pia: TestClient }
-
-// A scene starts at 09:00, with an agent, a dispatcher and Pia, who may take any ship.
-fn with_desk(rules: PortFile, scene: fn(Desk)) {
-  with_rules(rules, () => {
-    desk = Desk {
-      ann: appointed("ann", "agent"),
-      dee: appointed("dee", "dispatcher"),
-      pia: licensed("pia", "senior"),
-    }
-
-    set_clock("09:00")
-    scene(desk)
-  })
-}
-
-// Jo is behind Pia, and may take only small ships.
-fn with_pia_and_jo(scene: fn(Desk, TestClient)) {
-  with_desk(rules_with_an_hours_notice(), desk => scene(desk, licensed("jo", "junior")))
-}
 
 // A time such as "09:30", or "09:30+1" for the next day.
 fn clock(at: Moment) -> Text {
@@ -64,8 +43,8 @@ fn summary(viewer: TestClient, query: Str = "") -> List<Text> {
 }
 
 test "the forecast says who is called when, and taking those steps gives the same pilots" {
-  with_pia_and_jo((desk, jo) => {
-    Desk { ann, dee, pia } = desk
+  with_port(rules_with_an_hours_notice(), (ann, dee) => {
+    (pia, jo) = (licensed("pia", "senior"), licensed("jo", "junior"))
     b = requested(ann, JobForm { ship: "B", starts_at: moment("14:00"), minutes: 120 })
     a = requested(ann, JobForm { ship: "A", starts_at: moment("11:00"), minutes: 120 })
     c = requested(ann, JobForm { ship: "C", starts_at: moment("15:00") })
@@ -106,8 +85,8 @@ test "the forecast says who is called when, and taking those steps gives the sam
 }
 
 test "a job that waits holds up no other, and a shorter look shows less" {
-  with_pia_and_jo((desk, _) => {
-    Desk { ann, dee, pia } = desk
+  with_port(rules_with_an_hours_notice(), (ann, dee) => {
+    (pia, _) = (licensed("pia", "senior"), licensed("jo", "junior"))
     _ = requested(ann, JobForm {
       ship: "A",
       length_m: 200,
@@ -137,8 +116,8 @@ test "a job that waits holds up no other, and a shorter look shows less" {
 }
 
 test "a short job can go ahead of a long one, and make it later" {
-  with_desk(rules_with_an_hours_notice(), desk => {
-    Desk { ann, dee, pia } = desk
+  with_port(rules_with_an_hours_notice(), (ann, dee) => {
+    pia = licensed("pia", "senior")
     first = requested(ann, JobForm { ship: "first", starts_at: moment("09:00"), minutes: 600 })
     take_step(dee, first, "assign")
     take_step(pia, first, "board")
@@ -156,8 +135,8 @@ test "a short job can go ahead of a long one, and make it later" {
 
 test "a pilot aboard a canceled job finishes after the least length, or now if that's past" {
   rules = rules_with_an_hours_notice().with_least_length(120)
-  with_desk(rules, desk => {
-    Desk { ann, dee, pia } = desk
+  with_port(rules, (ann, dee) => {
+    pia = licensed("pia", "senior")
     first = requested(ann, JobForm { ship: "first", starts_at: moment("09:00"), minutes: 30 })
     take_step(dee, first, "assign")
     take_step(pia, first, "board")
@@ -172,8 +151,8 @@ test "a pilot aboard a canceled job finishes after the least length, or now if t
 }
 
 test "a pilot who would be refused boarding stays busy" {
-  with_pia_and_jo((desk, _) => {
-    Desk { ann, dee, pia } = desk
+  with_port(rules_with_an_hours_notice(), (ann, dee) => {
+    (pia, _) = (licensed("pia", "senior"), licensed("jo", "junior"))
     a = requested(ann, JobForm {
       ship: "A",
       length_m: 200,
@@ -203,10 +182,11 @@ test "a pilot who would be refused boarding stays busy" {
 }
 
 test "an overdue job is due now, and one that's too long is never called" {
-  with_pia_and_jo((desk, _) => {
-    _ = requested(desk.ann, JobForm { ship: "A", starts_at: moment("08:00") })
-    _ = requested(desk.ann, JobForm { ship: "B", starts_at: moment("07:00"), minutes: 721 })
-    expect summary(desk.dee) == [
+  with_port(rules_with_an_hours_notice(), (ann, dee) => {
+    _ = (licensed("pia", "senior"), licensed("jo", "junior"))
+    _ = requested(ann, JobForm { ship: "A", starts_at: moment("08:00") })
+    _ = requested(ann, JobForm { ship: "B", starts_at: moment("07:00"), minutes: 721 })
+    expect summary(dee) == [
       "B due 09:00 (pia needs_rest, jo needs_rest)",
       "A due 09:00 pia 09:00 10:00 11:00 late 120",
     ]
@@ -214,11 +194,12 @@ test "an overdue job is due now, and one that's too long is never called" {
 }
 
 test "jobs that start together are tried in the order requested, even if the clock was set back" {
-  with_desk(rules_with_an_hours_notice(), desk => {
-    _ = requested(desk.ann, JobForm { ship: "A", starts_at: moment("12:00") })
+  with_port(rules_with_an_hours_notice(), (ann, dee) => {
+    _ = licensed("pia", "senior")
+    _ = requested(ann, JobForm { ship: "A", starts_at: moment("12:00") })
     set_clock("08:00")
-    _ = requested(desk.ann, JobForm { ship: "B", starts_at: moment("12:00") })
-    expect summary(desk.dee).map(line => line[..1]) == ["A", "B"]
+    _ = requested(ann, JobForm { ship: "B", starts_at: moment("12:00") })
+    expect summary(dee).map(line => line[..1]) == ["A", "B"]
   })
 }
 
@@ -227,8 +208,8 @@ fn fields_of(viewer: TestClient, query: Str = "") -> Text {
 }
 
 test "an agent is shown their own jobs without pilots, and a pilot only their next call" {
-  with_pia_and_jo((desk, jo) => {
-    Desk { ann, dee, pia } = desk
+  with_port(rules_with_an_hours_notice(), (ann, dee) => {
+    (pia, jo) = (licensed("pia", "senior"), licensed("jo", "junior"))
     bo = appointed("bo", "agent")
     _ = requested(ann, JobForm { ship: "B", starts_at: moment("14:00"), minutes: 120 })
     _ = requested(ann, JobForm { ship: "A", starts_at: moment("11:00"), minutes: 120 })
@@ -249,8 +230,8 @@ test "an agent is shown their own jobs without pilots, and a pilot only their ne
 }
 
 test "a pilot's next call is their earliest, which may not be for the first job listed" {
-  with_desk(rules_with_an_hours_notice(), desk => {
-    Desk { ann, dee, pia } = desk
+  with_port(rules_with_an_hours_notice(), (ann, dee) => {
+    pia = licensed("pia", "senior")
     first = requested(ann, JobForm { ship: "first", starts_at: moment("09:00"), minutes: 600 })
     take_step(dee, first, "assign")
     take_step(pia, first, "board")
@@ -262,13 +243,14 @@ test "a pilot's next call is their earliest, which may not be for the first job 
 }
 
 test "a forecast looks 1 to 72 whole hours ahead" {
-  with_desk(rules_with_an_hours_notice(), desk => {
+  with_port(rules_with_an_hours_notice(), (_, dee) => {
+    _ = licensed("pia", "senior")
     for hours in ["0", "73", "1.5", "-1", "", "day"] {
-      expect desk.dee.get("/forecast?hours={hours}").status() == 400
+      expect dee.get("/forecast?hours={hours}").status() == 400
     }
 
     for hours in [1, 72] {
-      reply = desk.dee.get("/forecast?hours={hours}")
+      reply = dee.get("/forecast?hours={hours}")
       expect time_of(reply, "until") - time_of(reply, "as_of") == 1h * hours
       expect reply.json_at("jobs") == "[]"
     }
@@ -276,18 +258,19 @@ test "a forecast looks 1 to 72 whole hours ahead" {
 }
 
 test "with no notice, a job is due, called and boarded at its start" {
-  with_desk(twelve_hour_rules(), desk => {
-    _ = requested(desk.ann, JobForm { ship: "A", starts_at: moment("11:00") })
-    expect summary(desk.dee) == ["A due 11:00 pia 11:00 11:00 12:00 late 0"]
+  with_port(twelve_hour_rules(), (ann, dee) => {
+    pia = licensed("pia", "senior")
+    _ = requested(ann, JobForm { ship: "A", starts_at: moment("11:00") })
+    expect summary(dee) == ["A due 11:00 pia 11:00 11:00 12:00 late 0"]
 
-    set_role(desk.pia, "unassigned")
-    expect summary(desk.dee) == ["A due 11:00 ()"]
+    set_role(pia, "unassigned")
+    expect summary(dee) == ["A due 11:00 ()"]
   })
 }
 
 test "a forecast reserves nobody, and sees an assignment at the same time whole or not at all" {
-  with_pia_and_jo((desk, _) => {
-    Desk { ann, dee, pia: _ } = desk
+  with_port(rules_with_an_hours_notice(), (ann, dee) => {
+    _ = (licensed("pia", "senior"), licensed("jo", "junior"))
     _ = requested(ann, JobForm { ship: "A", starts_at: moment("11:00") })
     b = requested(ann, JobForm { ship: "B", starts_at: moment("12:00") })
     (seen, assigned) =

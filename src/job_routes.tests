@@ -1,17 +1,17 @@
 import tasks
 import server/scenarios { TestClient, kill, move_clock, start }
-import ./port_file { stricter_rules }
+import ./port_file { stricter_rules, ten_hour_rules }
 import ./scenes {
-  JobForm, appointed, id_of, licensed, line_seen_by, logged_in, long_ship, mark_leave, requested,
-  restart_with, send_assign, send_request, set_license, set_role, take_step, with_server,
+  JobForm, appointed, id_of, licensed, line_seen_by, logged_in, long_ship, mark_leave, minute_of,
+  moment, requested, restart_with, send_assign, send_request, set_license, set_role, take_step,
+  with_port, with_server,
 }
 
 with scenarios
 
 test "an agent's request is an open job, which other agents can't see" {
-  with_server(() => {
-    (ann, bob, dispatcher) =
-      (appointed("ann", "agent"), appointed("bob", "agent"), appointed("dee", "dispatcher"))
+  with_port(ten_hour_rules(), (ann, dispatcher) => {
+    bob = appointed("bob", "agent")
     job = requested(ann)
     for viewer in [ann, dispatcher] {
       expect viewer.get(job).text_at("status") == "open"
@@ -27,9 +27,8 @@ test "an agent's request is an open job, which other agents can't see" {
 }
 
 test "jobs are listed newest first, a page at a time" {
-  with_server(() => {
-    (ann, bob, dispatcher) =
-      (appointed("ann", "agent"), appointed("bob", "agent"), appointed("dee", "dispatcher"))
+  with_port(ten_hour_rules(), (ann, dispatcher) => {
+    bob = appointed("bob", "agent")
     for i, agent in [ann, bob, ann] { _ = requested(agent, JobForm { minutes: i + 1 }) }
 
     first = dispatcher.get("/jobs?status=open&limit=2")
@@ -89,13 +88,8 @@ test "an agent who keeps requesting and canceling is stopped for the day, and no
   })
 }
 
-fn agent_and_dispatcher() -> (TestClient, TestClient) {
-  (appointed("ann", "agent"), appointed("dee", "dispatcher"))
-}
-
 test "a pilot who is passed over stays at the front, and the one who is taken goes to the back" {
-  with_server(() => {
-    (agent, dispatcher) = agent_and_dispatcher()
+  with_port(ten_hour_rules(), (agent, dispatcher) => {
     (jo, sam, _) = (licensed("jo", "junior"), licensed("sam", "senior"), licensed("sue", "senior"))
     job = requested(agent, long_ship)
     expect send_assign(dispatcher, job).text_at("pilot.name") == "sam"
@@ -108,8 +102,7 @@ test "a pilot who is passed over stays at the front, and the one who is taken go
 }
 
 test "if nobody qualifies, the job stays open and the reply says why" {
-  with_server(() => {
-    (agent, dispatcher) = agent_and_dispatcher()
+  with_port(ten_hour_rules(), (agent, dispatcher) => {
     job = requested(agent, long_ship)
     expect send_assign(dispatcher, job).text_at("message") == "there are no pilots in the line"
 
@@ -129,8 +122,7 @@ test "if nobody qualifies, the job stays open and the reply says why" {
 }
 
 test "dispatchers who assign at the same time don't share a pilot or a job" {
-  with_server(() => {
-    (agent, dispatcher) = agent_and_dispatcher()
+  with_port(ten_hour_rules(), (agent, dispatcher) => {
     _ = (licensed("jo", "junior"), licensed("sam", "senior"))
     paths = List.filled_by(3, _ => requested(agent))
     replies =
@@ -144,8 +136,7 @@ test "dispatchers who assign at the same time don't share a pilot or a job" {
 
 // This is short, so that the simulation can try more orders than in the test above.
 test "when two jobs race for the last pilot, one of them stays open" {
-  with_server(() => {
-    (agent, dispatcher) = agent_and_dispatcher()
+  with_port(ten_hour_rules(), (agent, dispatcher) => {
     _ = licensed("jo", "junior")
     paths = List.filled_by(2, _ => requested(agent))
     statuses =
@@ -165,8 +156,7 @@ fn work(agent: TestClient, dispatcher: TestClient, pilot: TestClient, minutes: I
 }
 
 test "only the job's pilot reports boarding and then finishing, once each" {
-  with_server(() => {
-    (agent, dispatcher) = agent_and_dispatcher()
+  with_port(ten_hour_rules(), (agent, dispatcher) => {
     (jo, sam) = (licensed("jo", "junior"), licensed("sam", "senior"))
     job = requested(agent)
     take_step(dispatcher, job, "assign")
@@ -181,8 +171,8 @@ test "only the job's pilot reports boarding and then finishing, once each" {
 }
 
 test "a pilot who works every few hours for over a month can go on reporting" {
-  with_server(() => {
-    _ = (agent_and_dispatcher(), licensed("jo", "junior"))
+  with_port(ten_hour_rules(), (_, _) => {
+    _ = licensed("jo", "junior")
     for _ in 0..5 {
       // They sign in each week, since a token doesn't last for so long.
       (agent, dispatcher, jo) = (logged_in("ann"), logged_in("dee"), logged_in("jo"))
@@ -197,8 +187,7 @@ test "a pilot who works every few hours for over a month can go on reporting" {
 }
 
 test "a list has just the jobs with the status and the person that were asked for" {
-  with_server(() => {
-    (agent, dispatcher) = agent_and_dispatcher()
+  with_port(ten_hour_rules(), (agent, dispatcher) => {
     jo = licensed("jo", "junior")
     _ = (licensed("kit", "junior"), licensed("lou", "junior"))
 
@@ -233,8 +222,7 @@ test "a list has just the jobs with the status and the person that were asked fo
 }
 
 test "an agent can list the jobs that one pilot did for them, and a pilot those for one agent" {
-  with_server(() => {
-    (ann, dispatcher) = agent_and_dispatcher()
+  with_port(ten_hour_rules(), (ann, dispatcher) => {
     (bob, jo, _) = (appointed("bob", "agent"), licensed("jo", "junior"), licensed("kit", "junior"))
 
     // Jo does Ann's job of 1 minute and then Bob's of 3. Kit has Ann's of 2.
@@ -251,8 +239,7 @@ test "an agent can list the jobs that one pilot did for them, and a pilot those 
 }
 
 test "a ship waits for a pilot's rest, whatever the dispatcher or the admin tries" {
-  with_server(() => {
-    (agent, dispatcher) = agent_and_dispatcher()
+  with_port(ten_hour_rules(), (agent, dispatcher) => {
     jo = licensed("jo", "junior")
     work(agent, dispatcher, jo, 60)
     move_clock(119m)
@@ -264,7 +251,7 @@ test "a ship waits for a pilot's rest, whatever the dispatcher or the admin trie
     job = requested(agent)
     refused = dispatcher.post("{job}/assign", `{"override":true}`)
     expect refused.json_at("pilots.0.reasons") == `["needs_rest"]`
-    expect refused.text_at("pilots.0.rested_at").starts_with("2027-03-01T12:00")
+    expect minute_of(refused, "pilots.0.rested_at") == moment("12:00")
     expect logged_in("jo").get("/pilots").text_at("pilots.0.resting_until")
       == refused.text_at("pilots.0.rested_at")
 
@@ -274,8 +261,7 @@ test "a ship waits for a pilot's rest, whatever the dispatcher or the admin trie
 }
 
 test "a day's work limit counts the job that's being assigned" {
-  with_server(() => {
-    (agent, dispatcher) = agent_and_dispatcher()
+  with_port(ten_hour_rules(), (agent, dispatcher) => {
     work(agent, dispatcher, licensed("jo", "junior"), 480)
     move_clock(2h)
     expect send_assign(dispatcher, requested(agent, JobForm { minutes: 121 }))
@@ -286,16 +272,18 @@ test "a day's work limit counts the job that's being assigned" {
 }
 
 test "a refusal says when the pilot will be rested for that very job" {
-  with_server(() => {
-    (agent, dispatcher) = agent_and_dispatcher()
+  with_port(ten_hour_rules(), (agent, dispatcher) => {
     jo = licensed("jo", "junior")
     work(agent, dispatcher, jo, 480)
-    expect jo.get("/pilots").text_at("pilots.0.resting_until").starts_with("2027-03-01T19:00")
+    expect minute_of(jo.get("/pilots"), "pilots.0.resting_until") == moment("19:00")
 
     // Jo worked from 9:00 to 17:00, and may work ten hours in any day.
     (short, long) = (requested(agent), requested(agent, JobForm { minutes: 240 }))
-    for (job, rested_at) in [(copy short, "2027-03-01T19:00"), (copy long, "2027-03-02T07:00")] {
-      expect send_assign(dispatcher, job).text_at("pilots.0.rested_at").starts_with(rested_at)
+    for (job, rested_at) in [
+      (copy short, moment("19:00")),
+      (copy long, moment("07:00", days_later: 1)),
+    ] {
+      expect minute_of(send_assign(dispatcher, job), "pilots.0.rested_at") == rested_at
     }
 
     endless = send_assign(dispatcher, requested(agent, JobForm { minutes: 601 }))
@@ -311,17 +299,15 @@ test "a refusal says when the pilot will be rested for that very job" {
 }
 
 test "the line shows a pilot as resting only until they could take the shortest job" {
-  with_server(() => {
-    (agent, dispatcher) = agent_and_dispatcher()
+  with_port(ten_hour_rules(), (agent, dispatcher) => {
     jo = licensed("jo", "junior")
     work(agent, dispatcher, jo, 598)
-    expect jo.get("/pilots").text_at("pilots.0.resting_until").starts_with("2027-03-01T20:58")
+    expect minute_of(jo.get("/pilots"), "pilots.0.resting_until") == moment("20:58")
   })
 }
 
 test "a pilot can't board once their license or the rules have changed against it" {
-  with_server(() => {
-    (agent, dispatcher) = agent_and_dispatcher()
+  with_port(ten_hour_rules(), (agent, dispatcher) => {
     sam = licensed("sam", "senior")
     work(agent, dispatcher, sam, 60)
     move_clock(2h)
@@ -339,8 +325,7 @@ test "a pilot can't board once their license or the rules have changed against i
 }
 
 test "a pilot can finish after the clock is set back, and isn't rested any sooner" {
-  with_server(() => {
-    (agent, dispatcher) = agent_and_dispatcher()
+  with_port(ten_hour_rules(), (agent, dispatcher) => {
     jo = licensed("jo", "junior")
     job = requested(agent)
     take_step(dispatcher, job, "assign")
@@ -353,8 +338,7 @@ test "a pilot can finish after the clock is set back, and isn't rested any soone
 }
 
 test "turns that are given back keep their old order, whichever is canceled first" {
-  with_server(() => {
-    (agent, dispatcher) = agent_and_dispatcher()
+  with_port(ten_hour_rules(), (agent, dispatcher) => {
     pilots = ["jo", "kit", "lou", "max"].map(name => licensed(name, "junior"))
     paths = List.filled_by(3, _ => requested(agent))
     for job in paths { take_step(dispatcher, job, "assign") }
@@ -371,8 +355,7 @@ test "turns that are given back keep their old order, whichever is canceled firs
 }
 
 test "after boarding, a cancellation leaves the turn spent, and rest starts once the pilot is off" {
-  with_server(() => {
-    (agent, dispatcher) = agent_and_dispatcher()
+  with_port(ten_hour_rules(), (agent, dispatcher) => {
     (sam, _) = (licensed("sam", "senior"), licensed("jo", "junior"))
     (job, next) = (requested(agent, long_ship), requested(agent, long_ship))
     take_step(dispatcher, job, "assign")
@@ -388,10 +371,9 @@ test "after boarding, a cancellation leaves the turn spent, and rest starts once
 }
 
 test "the history shows what was asked for, and who took each step and when" {
-  with_server(() => {
-    (agent, dispatcher) = agent_and_dispatcher()
+  with_port(ten_hour_rules(), (agent, dispatcher) => {
     jo = licensed("jo", "junior")
-    job = requested(agent)
+    job = requested(agent, JobForm { starts_at: moment("10:00") })
     for (person, step) in [
       (copy dispatcher, "assign"),
       (copy jo, "board"),
@@ -425,15 +407,14 @@ test "the history shows what was asked for, and who took each step and when" {
         ("canceled_at", "09:15"),
         ("finished_at", "09:20"),
       ] {
-        expect shown.text_at("{prefix}{field}").starts_with("2027-03-01T{time}")
+        expect minute_of(shown, "{prefix}{field}") == moment(time)
       }
     }
   })
 }
 
 test "when boarding races with a cancellation, the turn is spent only if the pilot boarded" {
-  with_server(() => {
-    (agent, dispatcher) = agent_and_dispatcher()
+  with_port(ten_hour_rules(), (agent, dispatcher) => {
     (jo, _) = (licensed("jo", "junior"), licensed("sam", "senior"))
     job = requested(agent)
     take_step(dispatcher, job, "assign")

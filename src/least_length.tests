@@ -2,8 +2,8 @@
 import server/scenarios { TestClient, kill, move_clock, run_command, start, write_file }
 import ./port_file { twelve_hour_rules }
 import ./scenes {
-  JobForm, appointed, board_at, dispatched, licensed, minute_of, moment, requested, restart_with,
-  send_assign, set_clock, take_step, time_of, with_rules, write_rules,
+  JobForm, board_at, dispatched, licensed, minute_of, moment, requested, restart_with, send_assign,
+  set_clock, take_step, time_of, with_port, write_rules,
 }
 
 with scenarios
@@ -20,8 +20,7 @@ fn work_ten_hours(agent: TestClient, dispatcher: TestClient, pilot: TestClient) 
 
 test "a short estimate counts as the port's least length" {
   least: Int? = each(none, some(120), some(180))
-  with_rules(twelve_hour_rules().with_least_length(least), () => {
-    (agent, dispatcher) = (appointed("ann", "agent"), appointed("dee", "dispatcher"))
+  with_port(twelve_hour_rules().with_least_length(least), begins: "08:00", (agent, dispatcher) => {
     work_ten_hours(agent, dispatcher, licensed("pia", "senior"))
     set_clock("21:01")
     job = requested(agent, JobForm { minutes: 5 })
@@ -40,8 +39,7 @@ test "a short estimate counts as the port's least length" {
 }
 
 test "the least length counts at boarding too" {
-  with_rules(twelve_hour_rules(), () => {
-    (agent, dispatcher) = (appointed("ann", "agent"), appointed("dee", "dispatcher"))
+  with_port(twelve_hour_rules(), begins: "08:00", (agent, dispatcher) => {
     pia = licensed("pia", "senior")
     work_ten_hours(agent, dispatcher, pia)
     set_clock("21:01")
@@ -56,8 +54,7 @@ test "the least length counts at boarding too" {
 }
 
 test "finished work counts at its real length" {
-  with_rules(twelve_hour_rules().with_least_length(600), () => {
-    (agent, dispatcher) = (appointed("ann", "agent"), appointed("dee", "dispatcher"))
+  with_port(twelve_hour_rules().with_least_length(600), begins: "08:00", (agent, dispatcher) => {
     pia = licensed("pia", "senior")
     job = dispatched(agent, dispatcher, 5)
     set_clock("10:00")
@@ -69,8 +66,7 @@ test "finished work counts at its real length" {
 }
 
 test "the service starts only with a least length that a pilot could work, and shows it" {
-  with_rules(twelve_hour_rules(), () => {
-    agent = appointed("ann", "agent")
+  with_port(twelve_hour_rules(), (agent, _) => {
     expect agent.get("/rules").int_at("rest.least_job_minutes") == 1
     kill()
     for least in [0, 721] {

@@ -4,15 +4,16 @@ import server/scenarios { TestClient, as_user, checkpoint, kill, move_clock, sta
 import ./main
 import ./port_file { example_rules }
 import ./scenes {
-  Example, JobForm, deep_ship, id_of, licensed, logged_in, mark_leave, moment, requested,
-  send_assign, set_clock, set_role, take_step, with_example_port,
+  JobForm, deep_ship, id_of, licensed, logged_in, mark_leave, moment, requested, send_assign,
+  set_clock, set_role, take_step, with_port,
 }
 
 with scenarios
 
 test "a job keeps the pilots whom leave alone cost it, and shows them only to the port" {
-  with_example_port(example => {
-    Example { ann, dee, pia, jo, job } = example
+  with_port(example_rules(), (ann, dee) => {
+    (pia, jo) = (licensed("pia", "first"), licensed("jo", "third"))
+    job = requested(ann, deep_ship)
     (max, eve) = (licensed("max", "first"), licensed("eve", "first"))
     for pilot in [pia, jo, eve] { mark_leave(dee, pilot, true) }
     only_pia = "[{json.object().put("id", id_of(pia)).put("name", "pia").finish()}]"
@@ -46,8 +47,9 @@ test "a job keeps the pilots whom leave alone cost it, and shows them only to th
 }
 
 test "a job keeps them in the line's order when it was assigned, whatever becomes of them" {
-  with_example_port(example => {
-    Example { ann, dee, pia, job, .. } = example
+  with_port(example_rules(), (ann, dee) => {
+    (pia, _) = (licensed("pia", "first"), licensed("jo", "third"))
+    job = requested(ann, deep_ship)
     (max, eve) = (licensed("max", "first"), licensed("eve", "first"))
 
     // This puts Pia behind Max and Eve, who joined after her.

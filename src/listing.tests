@@ -1,7 +1,8 @@
 // Compares every list of jobs that anyone can ask for with a plain ledger of what happened.
 import server/scenarios { TestClient, move_clock }
+import ./port_file { ten_hour_rules }
 import ./scenes {
-  appointed, id_of, licensed, requested, send_assign, set_license, set_role, take_step, with_server,
+  appointed, id_of, licensed, requested, send_assign, set_license, set_role, take_step, with_port,
 }
 
 // Ann and Bob start as agents, and Jo and Kit as pilots.
@@ -82,15 +83,10 @@ fn Ledger.expect_lists(self, viewer: TestClient, visible: [Entry]) {
 test "every list has just the jobs that fit its filters and its viewer" (events: Events)
     with scenarios {
   set_time_limit(5m)
-  with_server(() => {
+  with_port(ten_hour_rules(), (ann, dispatcher) => {
     var ledger = Ledger {
-      dispatcher: appointed("dee", "dispatcher"),
-      people: [
-        appointed("ann", "agent"),
-        appointed("bob", "agent"),
-        licensed("jo", "senior"),
-        licensed("kit", "senior"),
-      ],
+      dispatcher,
+      people: [ann, appointed("bob", "agent"), licensed("jo", "senior"), licensed("kit", "senior")],
       is_agent: [true, true, false, false],
     }
 

@@ -3,9 +3,10 @@ import json
 import server/access_test { Customer }
 import server/request_search
 import server/scenarios { Reply, TestClient, anonymous }
+import ./port_file { ten_hour_rules }
 import ./scenes {
   JobForm, appointed, id_of, joined, licensed, line_seen_by, logged_in, requested, send_assign,
-  with_server,
+  with_port, with_server,
 }
 
 with scenarios
@@ -93,8 +94,7 @@ fn post_once(client: TestClient, path: Str) -> Reply {
 
 // This runs many times, each with a crash, a power loss or a disk fault at a different point.
 test "whatever fails, what was acknowledged is kept, and a retry doesn't spend a second turn" {
-  with_server(() => {
-    (agent, dispatcher) = (appointed("ann", "agent"), appointed("dee", "dispatcher"))
+  with_port(ten_hour_rules(), (agent, dispatcher) => {
     for name in ["jo", "kit", "lou"] { _ = licensed(name, "junior") }
     (first, second) = (requested(agent), requested(agent))
     expect post_once(dispatcher, "{first}/assign").status() == 200

@@ -2,9 +2,10 @@
 // code with it.
 import json
 import server/scenarios { TestClient, checkpoint, kill, move_clock, start }
+import ./port_file { ten_hour_rules }
 import ./scenes {
-  JobForm, appointed, board_at, licensed, line_seen_by, mark_leave, requested, send_assign,
-  take_step, with_server,
+  JobForm, board_at, licensed, line_seen_by, mark_leave, requested, send_assign, take_step,
+  with_port,
 }
 
 // Jo is a junior, and the others are seniors.
@@ -250,14 +251,14 @@ data ShownJob is json.Json { passed_on_leave: List<ShownPilot> = [] }
 
 test "the server agrees with a chalkboard" (steps: Steps) with scenarios {
   set_time_limit(5m)
-  with_server(() => {
+  with_port(ten_hour_rules(), (agent, dispatcher) => {
     var port = Port {
       board: Chalkboard {
         entries: Who.all.map(who => Entry { who }),
         sailors: List.filled(3, Sailor { timesheet: [false] }),
       },
-      agent: appointed("ann", "agent"),
-      dispatcher: appointed("dee", "dispatcher"),
+      agent,
+      dispatcher,
       pilots: [licensed("jo", "junior"), licensed("sam", "senior"), licensed("sue", "senior")],
     }
 

@@ -1,8 +1,9 @@
 import tasks
 import server/scenarios { TestClient, kill, move_clock, start, wait }
+import ./port_file { example_rules, ten_hour_rules }
 import ./scenes {
-  Example, appointed, id_of, joined, licensed, logged_in, requested, set_license, set_role,
-  take_step, with_example_port, with_server,
+  appointed, deep_ship, id_of, joined, licensed, logged_in, requested, set_license, set_role,
+  take_step, with_port, with_server,
 }
 
 with scenarios
@@ -34,8 +35,7 @@ test "nobody chooses their own role" {
 }
 
 test "repeating a request doesn't show what a former role could see" {
-  with_server(() => {
-    (agent, dee) = (appointed("ann", "agent"), appointed("dee", "dispatcher"))
+  with_port(ten_hour_rules(), (agent, dee) => {
     _ = licensed("jo", "junior")
     (path, repeating) = ("{requested(agent)}/assign", dee.with_header("idempotency-key", "1"))
     for _ in 0..2 {
@@ -56,9 +56,8 @@ test "repeating a request doesn't show what a former role could see" {
 }
 
 test "a pilot who only gets a new license can still repeat a report" {
-  with_server(() => {
-    (agent, dee, jo) =
-      (appointed("ann", "agent"), appointed("dee", "dispatcher"), licensed("jo", "junior"))
+  with_port(ten_hour_rules(), (agent, dee) => {
+    jo = licensed("jo", "junior")
     job = requested(agent)
     take_step(dee, job, "assign")
 
@@ -70,8 +69,9 @@ test "a pilot who only gets a new license can still repeat a report" {
 }
 
 test "ending a role ends its tokens for good, and their owner can sign in again" {
-  with_example_port(example => {
-    Example { dee, pia, jo, job, .. } = example
+  with_port(example_rules(), (ann, dee) => {
+    (pia, jo) = (licensed("pia", "first"), licensed("jo", "third"))
+    job = requested(ann, deep_ship)
     stolen = logged_in("pia")
     take_step(dee, job, "assign")
     expect pia.with_header("idempotency-key", "1").post("{job}/board", "").status() == 200
@@ -151,8 +151,9 @@ test "a token works just until its owner's role is next set to unassigned" (even
 }
 
 test "a request that's still being sent doesn't outlast its token" {
-  with_example_port(example => {
-    Example { dee, pia, job, .. } = example
+  with_port(example_rules(), (ann, dee) => {
+    (pia, _) = (licensed("pia", "first"), licensed("jo", "third"))
+    job = requested(ann, deep_ship)
 
     // The admin signs in first, so that both changes are made while the body is being sent.
     (admin, role) = (logged_in("admin"), "/people/{id_of(pia)}/role")

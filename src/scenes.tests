@@ -5,17 +5,27 @@ import server/scenarios {
   Reply, TestClient, anonymous, as_user, checkpoint, move_clock, start, write_file,
 }
 import ./main
-import ./port_file { PortFile, example_rules, ten_hour_rules }
+import ./port_file { PortFile, ten_hour_rules }
 
 pub fn with_server(scene: fn()) { with_rules(ten_hour_rules(), scene) }
 
-pub fn with_rules(rules: PortFile, scene: fn()) {
+fn with_rules(rules: PortFile, scene: fn()) {
   scenarios.run(
     main.main,
     settings: ["ADMIN_NAME=admin", "ADMIN_PASSWORD=admin password"],
     files: [("port-rules.json", rules.contents())],
     scene,
   )
+}
+
+// The scene is given Ann, an agent, and Dee, a dispatcher, and adds its own pilots by `licensed`.
+// It begins at this time of day, as `moment` counts it.
+pub fn with_port(rules: PortFile, begins: Str = "09:00", scene: fn(TestClient, TestClient)) {
+  with_rules(rules, () => {
+    (ann, dee) = (appointed("ann", "agent"), appointed("dee", "dispatcher"))
+    set_clock(begins)
+    scene(ann, dee)
+  })
 }
 
 pub fn write_rules(rules: PortFile) { write_file("port-rules.json", rules.contents()) }
@@ -159,18 +169,4 @@ pub fn board_at(pilot: TestClient, job: Str, at: Moment) -> Reply {
 
 pub fn move_to(person: TestClient, job: Str, starts_at: Moment) -> Reply {
   person.post("{job}/amend", json.object().put("starts_at", "{starts_at}").finish())
-}
-
-pub data Example { ann: TestClient, dee: TestClient, pia: TestClient, jo: TestClient, job: Text }
-
-// It's 09:00 at the example port. The line is Pia, of the first class, and then Jo, of the third.
-// Ann has requested a deep ship's job, for ten hours from 11:00.
-pub fn with_example_port(scene: fn(Example)) {
-  with_rules(example_rules(), () => {
-    (ann, dee) = (appointed("ann", "agent"), appointed("dee", "dispatcher"))
-    (pia, jo) = (licensed("pia", "first"), licensed("jo", "third"))
-    set_clock("09:00")
-    job = requested(ann, deep_ship)
-    scene(Example { ann, dee, pia, jo, job })
-  })
 }
