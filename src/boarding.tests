@@ -1,14 +1,47 @@
-// A pilot who reports boarding late, and says when it was.
+// A pilot's reports of boarding, whether they're made at once or late, and of finishing.
 import json
 import tasks
-import server/scenarios { Reply, TestClient, kill, start }
-import ./port_file { example_rules, stricter_rules, twelve_hour_rules }
+import server/scenarios { Reply, TestClient, kill, move_clock, start }
+import ./port_file { example_rules, stricter_rules, ten_hour_rules, twelve_hour_rules }
 import ./scenes {
-  JobForm, board_at, deep_ship, dispatched, licensed, line_seen_by, minute_of, moment, requested,
-  restart_with, send_assign, set_clock, set_license, take_step, time_of, with_port,
+  JobForm, board_at, deep_ship, dispatched, licensed, line_seen_by, long_ship, minute_of, moment,
+  requested, restart_with, send_assign, set_clock, set_license, take_step, time_of, with_port, work,
 }
 
 with scenarios
+
+test "only the job's pilot reports boarding and then finishing, once each" {
+  with_port(ten_hour_rules(), (agent, dispatcher) => {
+    (jo, sam) = (licensed("jo", "junior"), licensed("sam", "senior"))
+    job = requested(agent)
+    take_step(dispatcher, job, "assign")
+    expect jo.post("{job}/finish", "").text_at("error") == "not_aboard"
+    for (step, status) in [("board", "underway"), ("finish", "finished")] {
+      expect sam.post("{job}/{step}", "").status() == 404
+      expect dispatcher.post("{job}/{step}", "").status() == 403
+      expect jo.post("{job}/{step}", "").text_at("status") == status
+      expect jo.post("{job}/{step}", "").status() == 409
+    }
+  })
+}
+
+test "a pilot can't board once their license or the rules have changed against it" {
+  with_port(ten_hour_rules(), (agent, dispatcher) => {
+    sam = licensed("sam", "senior")
+    work(agent, dispatcher, sam, 60)
+    move_clock(2h)
+    job = requested(agent, long_ship)
+    take_step(dispatcher, job, "assign")
+
+    set_license(sam, "junior")
+    expect sam.post("{job}/board", "").text_at("error") == "not_licensed"
+    set_license(sam, "senior")
+
+    kill()
+    restart_with(stricter_rules())
+    expect sam.post("{job}/board", "").text_at("error") == "needs_rest"
+  })
+}
 
 test "a pilot whose job was canceled before they reported can record their time, and has to rest" {
   with_port(twelve_hour_rules(), (agent, dispatcher) => {

@@ -1,11 +1,123 @@
-// Compares every list of jobs that anyone can ask for with a plain ledger of what happened.
-import server/scenarios { TestClient, move_clock }
+// The history of jobs: what it shows of each, and which ones a list has.
+import server/scenarios { TestClient, kill, move_clock, start }
 import ./port_file { ten_hour_rules }
 import ./scenes {
-  appointed, id_of, licensed, requested, send_assign, set_license, set_role, take_step, with_port,
+  JobForm, appointed, id_of, licensed, minute_of, moment, requested, send_assign, set_license,
+  set_role, take_step, with_port, work,
 }
 
-// Ann and Bob start as agents, and Jo and Kit as pilots.
+with scenarios
+
+test "the history shows what was asked for, and who took each step and when" {
+  with_port(ten_hour_rules(), (agent, dispatcher) => {
+    jo = licensed("jo", "junior")
+    job = requested(agent, JobForm { starts_at: moment("10:00") })
+    for (person, step) in [
+      (copy dispatcher, "assign"),
+      (copy jo, "board"),
+      (dispatcher, "cancel"),
+      (jo, "finish"),
+    ] {
+      move_clock(5m)
+      take_step(person, job, step)
+    }
+
+    kill()
+    start([])
+    for (shown, prefix) in [(agent.get(job), ""), (agent.get("/jobs"), "items.0.")] {
+      expect shown.json_at("{prefix}ship")
+        == `{"name":"Tern","length_m":100.00,"draft_m":7.25,"gross_tonnage":9000}`
+      for (field, text) in [
+        ("from", "sea"),
+        ("to", "berth 4"),
+        ("agent.name", "ann"),
+        ("pilot.name", "jo"),
+        ("canceled_by.name", "dee"),
+      ] {
+        expect shown.text_at("{prefix}{field}") == text
+      }
+
+      for (field, time) in [
+        ("starts_at", "10:00"),
+        ("requested_at", "09:00"),
+        ("assigned_at", "09:05"),
+        ("boarded_at", "09:10"),
+        ("canceled_at", "09:15"),
+        ("finished_at", "09:20"),
+      ] {
+        expect minute_of(shown, "{prefix}{field}") == moment(time)
+      }
+    }
+  })
+}
+
+test "jobs are listed newest first, a page at a time" {
+  with_port(ten_hour_rules(), (ann, dispatcher) => {
+    bob = appointed("bob", "agent")
+    for i, agent in [ann, bob, ann] { _ = requested(agent, JobForm { minutes: i + 1 }) }
+
+    first = dispatcher.get("/jobs?status=open&limit=2")
+    expect first.int_at("items.0.expected_minutes") == 3 and first.int_at("items.size") == 2
+    second = dispatcher.get("/jobs?status=open&limit=2&from={first.text_at("next")}")
+    expect second.int_at("items.0.expected_minutes") == 1 and not second.contains("next")
+    expect dispatcher.get("/jobs?person={id_of(bob)}").int_at("items.size") == 1
+  })
+}
+
+test "a list has just the jobs with the status and the person that were asked for" {
+  with_port(ten_hour_rules(), (agent, dispatcher) => {
+    jo = licensed("jo", "junior")
+    _ = (licensed("kit", "junior"), licensed("lou", "junior"))
+
+    // Each job is told apart by its minutes. Jo has 1 and 4, Kit has 2, and Lou has 3.
+    work(agent, dispatcher, jo, 1)
+    move_clock(2h)
+    paths = [2, 3, 4, 5].map(minutes => requested(agent, JobForm { minutes }))
+    for job in paths[..3] { take_step(dispatcher, job, "assign") }
+    take_step(agent, paths[1], "cancel")
+    take_step(jo, paths[2], "board")
+
+    lists: List<(TestClient, Text, List<Int>)> = [
+      (copy dispatcher, "", [5, 4, 3, 2, 1]),
+      (copy dispatcher, "status=open", [5]),
+      (copy dispatcher, "status=assigned", [2]),
+      (copy dispatcher, "status=underway", [4]),
+      (copy dispatcher, "status=finished", [1]),
+      (copy dispatcher, "status=canceled", [3]),
+      (copy dispatcher, "person={id_of(jo)}", [4, 1]),
+      (copy dispatcher, "person={id_of(jo)}&status=finished", [1]),
+      (agent, "status=canceled", [3]),
+      (copy jo, "", [4, 1]),
+      (jo, "status=open", []),
+    ]
+
+    for (viewer, query, expected) in lists {
+      page = viewer.get("/jobs?{query}")
+      count = page.int_at("items.size")
+      expect List.filled_by(count, i => page.int_at("items.{i}.expected_minutes")) == expected
+    }
+  })
+}
+
+test "an agent can list the jobs that one pilot did for them, and a pilot those for one agent" {
+  with_port(ten_hour_rules(), (ann, dispatcher) => {
+    (bob, jo, _) = (appointed("bob", "agent"), licensed("jo", "junior"), licensed("kit", "junior"))
+
+    // Jo does Ann's job of 1 minute and then Bob's of 3. Kit has Ann's of 2.
+    work(ann, dispatcher, jo, 1)
+    move_clock(2h)
+    for job in [requested(ann, JobForm { minutes: 2 }), requested(bob, JobForm { minutes: 3 })] {
+      take_step(dispatcher, job, "assign")
+    }
+
+    for page in [ann.get("/jobs?person={id_of(jo)}"), jo.get("/jobs?person={id_of(ann)}")] {
+      expect page.int_at("items.size") == 1 and page.int_at("items.0.expected_minutes") == 1
+    }
+  })
+}
+
+// The rest of this file compares every list that anyone can ask for with a plain ledger of what
+// happened. Ann and Bob start as agents, and Jo and Kit as pilots.
 type Who = ann | bob | jo | kit
 
 // How far a job gets.
@@ -80,8 +192,7 @@ fn Ledger.expect_lists(self, viewer: TestClient, visible: [Entry]) {
   }
 }
 
-test "every list has just the jobs that fit its filters and its viewer" (events: Events)
-    with scenarios {
+test "every list has just the jobs that fit its filters and its viewer" (events: Events) {
   set_time_limit(5m)
   with_port(ten_hour_rules(), (ann, dispatcher) => {
     var ledger = Ledger {

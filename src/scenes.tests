@@ -163,6 +163,14 @@ pub fn dispatched(agent: TestClient, dispatcher: TestClient, minutes: Int) -> Te
   job
 }
 
+// Has the pilot, who must be next, work a job of this length.
+pub fn work(agent: TestClient, dispatcher: TestClient, pilot: TestClient, minutes: Int) {
+  job = dispatched(agent, dispatcher, minutes)
+  take_step(pilot, job, "board")
+  move_clock(1m * minutes)
+  take_step(pilot, job, "finish")
+}
+
 pub fn board_at(pilot: TestClient, job: Str, at: Moment) -> Reply {
   pilot.post("{job}/board", json.object().put("at", "{at}").finish())
 }
