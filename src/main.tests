@@ -2,7 +2,7 @@
 import json
 import server/access_test { Customer }
 import server/request_search
-import server/scenarios { Reply, TestClient, anonymous }
+import server/scenarios { Reply, TestClient, anonymous, wait }
 import ./port_file { ten_hour_rules }
 import ./scenes {
   JobForm, appointed, id_of, joined, licensed, line_seen_by, logged_in, requested, send_assign,
@@ -99,8 +99,12 @@ test "whatever fails, what was acknowledged is kept, and a retry doesn't spend a
     (first, second) = (requested(agent), requested(agent))
     expect post_once(dispatcher, "{first}/assign").status() == 200
 
-    (assigned, canceled) =
-      simulate(() => (post_once(dispatcher, "{second}/assign"), post_once(agent, "{first}/cancel")))
+    (assigned, canceled) = simulate(() => {
+      replies = (post_once(dispatcher, "{second}/assign"), post_once(agent, "{first}/cancel"))
+      wait(1s)  // so that faults also meet what the server does in the background afterward
+      replies
+    })
+
     (is_assigned, is_canceled) = (
       agent.get(second).text_at("status") == "assigned",
       agent.get(first).text_at("status") == "canceled",

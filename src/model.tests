@@ -5,7 +5,7 @@ import server/scenarios { TestClient, checkpoint, kill, move_clock, start }
 import ./port_file { ten_hour_rules }
 import ./scenes {
   JobForm, board_at, licensed, line_seen_by, mark_leave, requested, send_assign, take_step,
-  with_port, work,
+  with_port,
 }
 
 // Jo is a junior, and the others are seniors.
