@@ -1,5 +1,6 @@
-import server/scenarios { anonymous, kill, start }
-import ./scenes { joined, logged_in, with_server }
+import server/scenarios { anonymous, kill, move_clock, start }
+import ./port_file { example_rules }
+import ./scenes { joined, licensed, logged_in, with_port, with_server }
 
 with scenarios
 
@@ -30,5 +31,17 @@ test "a new password ends the old tokens" {
     changed = ann.put("/me/password", `{"old_password":"ann password","password":"quite another"}`)
     expect ann.get("/me").status() == 401
     expect anonymous().with_login(changed).get("/me").status() == 200
+  })
+}
+
+test "a token lasts for 30 days, and then its owner signs in again" {
+  with_port(example_rules(), (_, _) => {
+    _ = licensed("pia", "first")
+    pia = logged_in("pia")
+    move_clock(24h * 29)
+    expect pia.get("/me").status() == 200
+    move_clock(24h + 1m)
+    expect pia.get("/me").status() == 401
+    expect logged_in("pia").get("/me").status() == 200
   })
 }

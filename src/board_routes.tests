@@ -1,8 +1,8 @@
 import server/scenarios { kill, run_command, start, write_file }
-import ./port_file { stricter_rules, ten_hour_rules, twelve_hour_rules }
+import ./port_file { example_rules, stricter_rules, ten_hour_rules, twelve_hour_rules }
 import ./scenes {
-  appointed, id_of, joined, licensed, line_seen_by, logged_in, mark_leave, requested, restart_with,
-  send_assign, set_license, set_role, with_port, with_server, write_rules,
+  appointed, deep_ship, id_of, joined, licensed, line_seen_by, logged_in, mark_leave, requested,
+  restart_with, send_assign, set_license, set_role, take_step, with_port, with_server, write_rules,
 }
 
 with scenarios
@@ -79,5 +79,28 @@ test "a pilot needs a license of one of the port's classes" {
       == "unknown_license"
     expect admin.put(role, `{"role":"pilot"}`).status() == 400
     expect line_seen_by(admin) == ""
+  })
+}
+
+test "a renamed class covers no ship until its pilots are given it, and they keep their places" {
+  with_port(example_rules(), (ann, dee) => {
+    (pia, _) = (licensed("pia", "first"), licensed("jo", "third"))
+    job = requested(ann, deep_ship)
+    restart_with(example_rules().with_class_renamed("first", "First"))
+    refused = send_assign(dee, job)
+    expect refused.status() == 409 and refused.text_at("error") == "nobody_qualifies"
+    for i in 0..2 {
+      expect refused.json_at("pilots.{i}.reasons") == `["not_licensed"]`
+    }
+
+    set_license(pia, "First")
+    expect line_seen_by(dee) == "pia jo"
+    take_step(dee, job, "assign")
+  })
+}
+
+test "only a pilot can be put on leave" {
+  with_port(example_rules(), (ann, dee) => {
+    expect dee.put("/pilots/{id_of(ann)}/leave", `{"on_leave":true}`).status() == 404
   })
 }

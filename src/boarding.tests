@@ -25,6 +25,21 @@ test "only the job's pilot reports boarding and then finishing, once each" {
   })
 }
 
+test "a report of finishing can't be backdated" {
+  with_port(example_rules(), (ann, dee) => {
+    (pia, _) = (licensed("pia", "first"), licensed("jo", "third"))
+    job = requested(ann, deep_ship)
+    take_step(dee, job, "assign")
+    take_step(pia, job, "board")
+    set_clock("12:00")
+    reply = pia.post("{job}/finish", json.object().put("at", "{moment("10:00")}").finish())
+    expect reply.status() == 200 and minute_of(reply, "finished_at") == moment("12:00")
+    line = dee.get("/pilots")
+    expect line.text_at("pilots.1.name") == "pia"
+    expect minute_of(line, "pilots.1.resting_until") == moment("14:00")
+  })
+}
+
 test "a pilot can't board once their license or the rules have changed against it" {
   with_port(ten_hour_rules(), (agent, dispatcher) => {
     sam = licensed("sam", "senior")

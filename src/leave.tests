@@ -73,6 +73,24 @@ test "a job keeps them in the line's order when it was assigned, whatever become
   })
 }
 
+test "an assignment that leave alone stopped leaves no mark on the job" {
+  with_port(example_rules(), (ann, dee) => {
+    (pia, _) = (licensed("pia", "first"), licensed("jo", "third"))
+    job = requested(ann, deep_ship)
+    mark_leave(dee, pia, true)
+    refused = send_assign(dee, job)
+    expect refused.status() == 409 and refused.text_at("error") == "nobody_qualifies"
+    for i, (name, reasons) in [("pia", `["on_leave"]`), ("jo", `["not_licensed"]`)] {
+      expect refused.text_at("pilots.{i}.name") == name
+      expect refused.json_at("pilots.{i}.reasons") == reasons
+    }
+
+    mark_leave(dee, pia, false)
+    assigned = send_assign(dee, job)
+    expect assigned.text_at("pilot.name") == "pia" and not assigned.contains("passed_on_leave")
+  })
+}
+
 // What the last build without `passed_on_leave` saved, at 03:30 on 2027-01-07. Ann's job has gone
 // to Max, since Pia was on leave.
 const old_data = embed "../test/before-passed-on-leave/"

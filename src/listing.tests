@@ -1,9 +1,9 @@
 // The history of jobs: what it shows of each, and which ones a list has.
 import server/scenarios { TestClient, kill, move_clock, start }
-import ./port_file { ten_hour_rules }
+import ./port_file { example_rules, ten_hour_rules }
 import ./scenes {
-  JobForm, appointed, id_of, licensed, minute_of, moment, requested, send_assign, set_license,
-  set_role, take_step, with_port, work,
+  JobForm, appointed, deep_ship, id_of, licensed, logged_in, minute_of, moment, requested,
+  send_assign, set_license, set_role, take_step, with_port, work,
 }
 
 with scenarios
@@ -61,6 +61,18 @@ test "jobs are listed newest first, a page at a time" {
     second = dispatcher.get("/jobs?status=open&limit=2&from={first.text_at("next")}")
     expect second.int_at("items.0.expected_minutes") == 1 and not second.contains("next")
     expect dispatcher.get("/jobs?person={id_of(bob)}").int_at("items.size") == 1
+  })
+}
+
+test "a page of jobs or of people has a limit of 1 to 200" {
+  with_port(example_rules(), (ann, _) => {
+    _ = requested(ann, deep_ship)
+    admin = logged_in("admin")
+    for list in ["/jobs", "/people"] {
+      for (limit, status) in [(0, 400), (1, 200), (200, 200), (201, 400)] {
+        expect admin.get("{list}?limit={limit}").status() == status
+      }
+    }
   })
 }
 

@@ -47,6 +47,10 @@ test "each route refuses the roles that README.md doesn't list for it" {
   })
 }
 
+test "anyone may ask whether the service is up" {
+  with_server(() => { expect anonymous().get("/healthz").status() == 200 })
+}
+
 // A customer is a shipping agent, and the port's own people serve them all. This takes a job
 // through each step, so that the generated tests below have a working request for every route.
 fn set_up_customer(name: Str) -> Customer {

@@ -34,6 +34,15 @@ test "nobody chooses their own role" {
   })
 }
 
+test "only the role of pilot comes with a license" {
+  with_port(example_rules(), (_, _) => {
+    pia = licensed("pia", "first")
+    appointment = `{"role":"agent","license":"first"}`
+    expect logged_in("admin").put("/people/{id_of(pia)}/role", appointment).status() == 400
+    expect pia.get("/me").text_at("role") == "pilot"
+  })
+}
+
 test "repeating a request doesn't show what a former role could see" {
   with_port(ten_hour_rules(), (agent, dee) => {
     _ = licensed("jo", "junior")

@@ -1,6 +1,6 @@
 // An agent's request for a movement, and the limits on it.
 import server/scenarios { kill, move_clock, start }
-import ./port_file { ten_hour_rules }
+import ./port_file { example_rules, ten_hour_rules }
 import ./scenes {
   JobForm, appointed, id_of, requested, send_request, take_step, with_port, with_server,
 }
@@ -29,6 +29,17 @@ test "a movement needs a real ship and a real length of time" {
     ann = appointed("ann", "agent")
     for form in [JobForm { length_m: 0 }, JobForm { minutes: 0 }, JobForm { ship: " " }] {
       expect send_request(ann, form).status() == 400
+    }
+  })
+}
+
+test "a ship's or a place's name may have 100 characters, however many bytes they take" {
+  with_port(example_rules(), (ann, _) => {
+    for (size, status) in [(100, 201), (101, 400)] {
+      name = "ø".repeat(size)
+      for form in [JobForm { ship: name }, JobForm { from: name }, JobForm { to: name }] {
+        expect send_request(ann, form).status() == status
+      }
     }
   })
 }

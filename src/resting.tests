@@ -1,9 +1,9 @@
 // The rest rules, as dispatchers and pilots meet them. rest.tests checks their arithmetic.
 import server/scenarios { move_clock }
-import ./port_file { ten_hour_rules }
+import ./port_file { example_rules, ten_hour_rules }
 import ./scenes {
-  JobForm, licensed, logged_in, mark_leave, minute_of, moment, requested, send_assign, set_license,
-  set_role, take_step, with_port, work,
+  JobForm, deep_ship, licensed, logged_in, mark_leave, minute_of, moment, requested, send_assign,
+  set_clock, set_license, set_role, take_step, with_port, work,
 }
 
 with scenarios
@@ -102,5 +102,27 @@ test "a pilot who works every few hours for over a month can go on reporting" {
     }
 
     expect logged_in("jo").get("/jobs?status=finished&limit=200").int_at("items.size") == 105
+  })
+}
+
+test "time aboard counts as work even while the pilot has no role" {
+  with_port(example_rules(), (ann, dee) => {
+    (pia, _) = (licensed("pia", "first"), licensed("jo", "third"))
+    job = requested(ann, deep_ship)
+    take_step(dee, job, "assign")
+    take_step(pia, job, "board")
+    set_clock("10:00")
+    set_role(pia, "unassigned")
+    set_clock("19:00")
+    returning = logged_in("pia")
+    set_license(returning, "first")
+    take_step(returning, job, "finish")
+
+    set_clock("21:01")
+    refused = send_assign(dee, requested(ann, deep_ship))
+    expect refused.status() == 409 and refused.text_at("error") == "nobody_qualifies"
+    expect refused.text_at("pilots.1.name") == "pia"
+    expect refused.json_at("pilots.1.reasons") == `["needs_rest"]`
+    expect minute_of(refused, "pilots.1.rested_at") == moment("07:00", days_later: 1)
   })
 }
