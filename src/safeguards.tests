@@ -16,6 +16,99 @@ fn broken_rule(before: State, user_id: Str, make_edit: fn(edit State)) -> Text {
   if tx.broken_rule is some(broken) { "{broken.text()}" } else { "" }
 }
 
+// Returns the people who may make this edit. Everyone else has to break just this rule.
+fn who_may(take before: State, rule: Str, make_edit: fn(edit State, Str)) -> Text {
+  before.roles.put("bob", :agent)
+  var allowed = List<Text>()
+  for user in ["boss", "dee", "ann", "bob", "pia", "pat", "stranger", ""] {
+    broken = broken_rule(before, user, state => make_edit(edit state, user))
+    if broken == "" { allowed.push(user) } else { expect broken == rule }
+  }
+
+  allowed.join(" ")
+}
+
+const timely = "a job's steps come in order, and are recorded when they happen"
+const by_role = "each step of a job is taken by someone whose role allows it"
+
+// The states that the tests start from.
+
+// Ann has requested job 1.
+fn after_request() -> State {
+  var state = staffed()
+  state.jobs.put("1", new_job())
+  state
+}
+
+// Pia has been given job 1.
+fn after_assignment() -> State {
+  var state = after_request()
+  state.assign_unchecked("1", "pia")
+  state
+}
+
+// Pia boarded job 1 an hour ago.
+fn after_boarding() -> State {
+  var state = after_assignment()
+  state.edit_job("1", job => { job.boarded_at = Moment.epoch() - 1h })
+  state
+}
+
+// Pia was given job 1 three hours ago, and it was canceled an hour ago.
+fn after_cancellation() -> State {
+  var state = after_request()
+  dispatch.assign(edit state, "1", Moment.epoch() - 3h)
+  dispatch.cancel(edit state, "1", Cancellation { by: "dee", at: Moment.epoch() - 1h })
+  state
+}
+
+// The edits that they make, with none of the checks that a route would.
+
+fn State.edit_pilot(edit self, id: Str, change: fn(edit Pilot)) {
+  expect @pilots.update(id, change)
+}
+
+fn State.edit_job(edit self, id: Str, change: fn(edit Job)) { expect @jobs.update(id, change) }
+
+fn State.assign_unchecked(edit self, id: Str, chosen: Str) {
+  (turn, back) = (@pilots.get(chosen)?.turn else panic("no such pilot"), rotation.last_turn(self))
+  @edit_job(id, job => {
+    job.assignment = Assignment { pilot: chosen, at: Moment.epoch(), turn }
+  })
+
+  @edit_pilot(chosen, pilot => { pilot = Pilot { ..pilot, job: id, turn: back } })
+}
+
+fn State.record_as_passed(edit self, id: Str, passed: List<Text>) {
+  @edit_job(id, job => {
+    if edit job.assignment is some(given) { given.passed_on_leave = passed }
+  })
+}
+
+fn board_unchecked(edit state: State) {
+  state.edit_job("1", job => { job.boarded_at = Moment.epoch() })
+}
+
+// Makes a valid late report, and then puts these times in it.
+fn report_late(edit state: State, at: Moment, reported_at: Moment? = Moment.epoch()) {
+  dispatch.board(edit state, "1", Moment.epoch(), at: Moment.epoch() - 1h)
+  state.edit_job("1", job => {
+    job = Job { ..job, boarded_at: at, boarding_reported_at: reported_at }
+  })
+}
+
+fn cancel_unchecked(edit state: State, by: Str, at: Moment = Moment.epoch()) {
+  state.edit_job("1", job => { job.cancellation = Cancellation { by, at } })
+}
+
+fn amend_unchecked(edit state: State, by: Str, draft_m: Meters = 8, at: Moment = Moment.epoch()) {
+  state.edit_job("1", job => {
+    (old_starts_at, old_draft_m) = (job.movement.starts_at, job.movement.ship.draft_m)
+    job.amendments.push(Amendment { by, at, old_starts_at, old_draft_m })
+    job.movement.ship.draft_m = draft_m
+  })
+}
+
 test "only an admin gives roles, and only to other people" {
   var before = State.new()
   before.roles.put("boss", :admin)
@@ -34,10 +127,6 @@ test "no caller changes the port's rules" {
     == "no caller changes the port's rules"
 }
 
-fn State.edit_pilot(edit self, id: Str, change: fn(edit Pilot)) {
-  expect @pilots.update(id, change)
-}
-
 test "a pilot is never forgotten" {
   expect broken_rule(staffed(), "boss", state => state.pilots.remove("pia"))
     == "a pilot is never forgotten"
@@ -51,11 +140,8 @@ test "only an admin gives licenses" {
   }
 }
 
-fn State.edit_job(edit self, id: Str, change: fn(edit Job)) { expect @jobs.update(id, change) }
-
 test "a job's record is only added to" {
-  var before = staffed()
-  before.jobs.put("1", new_job())
+  var before = after_request()
   rule = "a job's record is only added to"
   expect broken_rule(before, "dee", state => state.jobs.remove("1")) == rule
   expect broken_rule(before, "dee", state => state.edit_job("1", job => {
@@ -70,7 +156,7 @@ test "a new job starts in the years 2000 to 2099, and a stored one needn't" {
     == "a new start is in the years 2000 to 2099"
 
   before.jobs.put("1", job)
-  expect broken_rule(before, "dee", state => state.force("1", "pia")) == ""
+  expect broken_rule(before, "dee", state => state.assign_unchecked("1", "pia")) == ""
 }
 
 test "an agent has at most 1,000 open jobs" {
@@ -119,44 +205,27 @@ test "an agent adds at most 2,000 jobs to the history in a day, whatever becomes
     == "You have requested too many jobs today."
 }
 
-// Assigns the job with none of the checks.
-fn State.force(edit self, id: Str, chosen: Str) {
-  (turn, back) = (@pilots.get(chosen)?.turn else panic("no such pilot"), rotation.last_turn(self))
-  @edit_job(id, job => {
-    job.assignment = Assignment { pilot: chosen, at: Moment.epoch(), turn }
-  })
-
-  @edit_pilot(chosen, pilot => { pilot = Pilot { ..pilot, job: id, turn: back } })
-}
-
 test "a job goes to the first pilot who qualifies, who goes to the back" {
-  var before = staffed()
-  before.jobs.put("1", new_job())
+  var before = after_request()
   rule = "a job goes to the first pilot who qualifies, who goes to the back"
-  expect broken_rule(before, "dee", state => state.force("1", "pia")) == ""
-  expect broken_rule(before, "dee", state => state.force("1", "pat")) == rule
+  expect broken_rule(before, "dee", state => state.assign_unchecked("1", "pia")) == ""
+  expect broken_rule(before, "dee", state => state.assign_unchecked("1", "pat")) == rule
   expect broken_rule(before, "dee", state => {
-    state.force("1", "pia")
+    state.assign_unchecked("1", "pia")
     state.edit_pilot("pia", pilot => { pilot.turn = 0 })
   }) == rule
 
   just_finished = Spell { from: Moment.epoch() - 1h, to: Moment.epoch() }
   before.edit_pilot("pia", pilot => { pilot.work = pilot.work.plus(just_finished) })
-  expect broken_rule(before, "dee", state => state.force("1", "pia")) == rule
-}
-
-fn State.record_as_passed(edit self, id: Str, passed: List<Text>) {
-  @edit_job(id, job => {
-    if edit job.assignment is some(given) { given.passed_on_leave = passed }
-  })
+  expect broken_rule(before, "dee", state => state.assign_unchecked("1", "pia")) == rule
 }
 
 test "a job records whom leave alone cost it, for good" {
-  var before = with_open_job()
+  var before = after_request()
   before.edit_pilot("pia", pilot => { pilot.is_on_leave = true })
   passed: List<Text> = each([], ["pia"], ["pat"], ["pia", "pia"])
   expect broken_rule(before, "dee", state => {
-    state.force("1", "pat")
+    state.assign_unchecked("1", "pat")
     state.record_as_passed("1", passed)
   }) == if passed == ["pia"] { "" } else { "a job records whom leave alone cost it" }
 
@@ -165,24 +234,12 @@ test "a job records whom leave alone cost it, for good" {
     == if passed == ["pia"] { "" } else { "a job's record is only added to" }
 }
 
-// Pia has been given job 1.
-fn with_assigned_job() -> State {
-  var state = staffed()
-  state.jobs.put("1", new_job())
-  state.force("1", "pia")
-  state
-}
-
-fn board_unchecked(edit state: State) {
-  state.edit_job("1", job => { job.boarded_at = Moment.epoch() })
-}
-
 test "only a job's own pilot boards, licensed and rested" {
   rule = "only a job's own pilot boards, licensed and rested"
-  expect broken_rule(with_assigned_job(), "pia", board_unchecked) == ""
-  expect broken_rule(with_assigned_job(), "pat", board_unchecked) == rule
+  expect broken_rule(after_assignment(), "pia", board_unchecked) == ""
+  expect broken_rule(after_assignment(), "pat", board_unchecked) == rule
 
-  var unlicensed = with_assigned_job(), tired = with_assigned_job()
+  var unlicensed = after_assignment(), tired = after_assignment()
   unlicensed.edit_pilot("pia", pilot => { pilot.license = "dropped" })
   tired.edit_pilot("pia", pilot => {
     pilot.work = pilot.work.plus(Spell { from: Moment.epoch() - 1h, to: Moment.epoch() })
@@ -193,7 +250,7 @@ test "only a job's own pilot boards, licensed and rested" {
 
 test "a pilot is busy just while a job holds them" {
   for (id, job) in [("pia", none), ("pat", some("1"))] {
-    expect broken_rule(with_assigned_job(), "dee", state => state.edit_pilot(id, pilot => {
+    expect broken_rule(after_assignment(), "dee", state => state.edit_pilot(id, pilot => {
       pilot.job = job
     })) == "a pilot is busy just while a job holds them"
   }
@@ -201,7 +258,7 @@ test "a pilot is busy just while a job holds them" {
 
 test "a pilot's work is logged, and can't be erased" {
   rule = "a pilot's work is logged, and can't be erased"
-  var before = with_assigned_job()
+  var before = after_assignment()
   board_unchecked(edit before)
   expect broken_rule(before, "pia", state => {
     dispatch.finish(edit state, "1", Moment.epoch())
@@ -225,11 +282,11 @@ test "a turn changes only when it's taken or given back" {
     turn: -1,
   })) == rule
 
-  var aboard = with_assigned_job()
+  var aboard = after_assignment()
   board_unchecked(edit aboard)
   for (before, turn, broken) in [
-    (with_assigned_job(), 0, ""),
-    (with_assigned_job(), 2, rule),
+    (after_assignment(), 0, ""),
+    (after_assignment(), 2, rule),
     (copy aboard, 2, ""),
     (aboard, 0, rule),
   ] {
@@ -240,25 +297,6 @@ test "a turn changes only when it's taken or given back" {
   }
 }
 
-fn with_open_job() -> State {
-  var state = staffed()
-  state.jobs.put("1", new_job())
-  state
-}
-
-// Pia boarded job 1 an hour ago.
-fn with_pilot_aboard() -> State {
-  var state = with_assigned_job()
-  state.edit_job("1", job => { job.boarded_at = Moment.epoch() - 1h })
-  state
-}
-
-fn cancel_unchecked(edit state: State, by: Str, at: Moment = Moment.epoch()) {
-  state.edit_job("1", job => { job.cancellation = Cancellation { by, at } })
-}
-
-const timely = "a job's steps come in order, and are recorded when they happen"
-
 test "a step is recorded at the time that it's taken" {
   at = Moment.epoch() + each(-1m, 0m, 1m)
   broken = if at == Moment.epoch() { "" } else { timely }
@@ -267,28 +305,12 @@ test "a step is recorded at the time that it's taken" {
     requested_at: at,
   })) == broken
 
-  expect broken_rule(with_open_job(), "dee", state => dispatch.assign(edit state, "1", at))
+  expect broken_rule(after_request(), "dee", state => dispatch.assign(edit state, "1", at))
     == broken
-  expect broken_rule(with_pilot_aboard(), "pia", state => dispatch.finish(edit state, "1", at))
+  expect broken_rule(after_boarding(), "pia", state => dispatch.finish(edit state, "1", at))
     == broken
-  expect broken_rule(with_open_job(), "dee", state => cancel_unchecked(edit state, "dee", at))
+  expect broken_rule(after_request(), "dee", state => cancel_unchecked(edit state, "dee", at))
     == broken
-}
-
-// Pia was given job 1 three hours ago, and it was canceled an hour ago.
-fn with_canceled_job() -> State {
-  var state = with_open_job()
-  dispatch.assign(edit state, "1", Moment.epoch() - 3h)
-  dispatch.cancel(edit state, "1", Cancellation { by: "dee", at: Moment.epoch() - 1h })
-  state
-}
-
-// Makes a valid late report, and then puts these times in it.
-fn report_late(edit state: State, at: Moment, reported_at: Moment? = Moment.epoch()) {
-  dispatch.board(edit state, "1", Moment.epoch(), at: Moment.epoch() - 1h)
-  state.edit_job("1", job => {
-    job = Job { ..job, boarded_at: at, boarding_reported_at: reported_at }
-  })
 }
 
 test "a late report is recorded as one, and is of a time at which the pilot had the job" {
@@ -304,24 +326,24 @@ test "a late report is recorded as one, and is of a time at which the pilot had 
 
   for (at, reported_at, broken) in reports {
     expect broken_rule(
-      with_canceled_job(),
+      after_cancellation(),
       "pia",
       state => report_late(edit state, at, reported_at),
     ) == broken
   }
 
-  expect broken_rule(with_assigned_job(), "pia", state => state.edit_job("1", job => {
+  expect broken_rule(after_assignment(), "pia", state => state.edit_job("1", job => {
     job.boarded_at = now + 1m
   })) == timely
 
-  expect broken_rule(with_pilot_aboard(), "pia", state => state.edit_job("1", job => {
+  expect broken_rule(after_boarding(), "pia", state => state.edit_job("1", job => {
     job.boarding_reported_at = now
   })) == "a job's record is only added to"
 }
 
 test "a late report spends the turn, and needs rest as of boarding" {
   now = Moment.epoch()
-  var before = with_canceled_job()
+  var before = after_cancellation()
   expect broken_rule(before, "pia", state => {
     report_late(edit state, now - 2h)
     state.edit_pilot("pia", pilot => { pilot.turn = 0 })
@@ -341,39 +363,26 @@ test "a job starts out open, and can't be canceled once it's finished" {
     cancel_unchecked(edit state, "ann")
   }) == timely
 
-  var finished = with_pilot_aboard()
+  var finished = after_boarding()
   dispatch.finish(edit finished, "1", Moment.epoch())
   expect broken_rule(finished, "dee", state => cancel_unchecked(edit state, "dee")) == timely
-}
-
-const by_role = "each step of a job is taken by someone whose role allows it"
-
-// Returns the people who may make this edit. Everyone else has to break just this rule.
-fn who_may(take before: State, rule: Str, make_edit: fn(edit State, Str)) -> Text {
-  before.roles.put("bob", :agent)
-  var allowed = List<Text>()
-  for user in ["boss", "dee", "ann", "bob", "pia", "pat", "stranger", ""] {
-    broken = broken_rule(before, user, state => make_edit(edit state, user))
-    if broken == "" { allowed.push(user) } else { expect broken == rule }
-  }
-
-  allowed.join(" ")
 }
 
 test "each step of a job is taken by someone whose role allows it" {
   now = Moment.epoch()
   expect who_may(staffed(), by_role, (state, _) => state.jobs.put("1", new_job())) == "ann"
-  expect who_may(with_open_job(), by_role, (state, _) => state.force("1", "pia")) == "dee"
-  expect who_may(with_pilot_aboard(), by_role, (state, _) => dispatch.finish(edit state, "1", now))
+  expect who_may(after_request(), by_role, (state, _) => state.assign_unchecked("1", "pia"))
+    == "dee"
+  expect who_may(after_boarding(), by_role, (state, _) => dispatch.finish(edit state, "1", now))
     == "pia"
-  expect who_may(with_pilot_aboard(), by_role, (state, user) => cancel_unchecked(edit state, user))
+  expect who_may(after_boarding(), by_role, (state, user) => cancel_unchecked(edit state, user))
     == "dee ann"
-  expect who_may(with_open_job(), by_role, (state, _) => cancel_unchecked(edit state, "ann"))
+  expect who_may(after_request(), by_role, (state, _) => cancel_unchecked(edit state, "ann"))
     == "ann"
 }
 
 test "a pilot whose role was ended can't board" {
-  var before = with_assigned_job()
+  var before = after_assignment()
   before.roles.put("pia", :unassigned)
   expect broken_rule(before, "pia", board_unchecked) == by_role
 }
@@ -384,19 +393,10 @@ test "only a dispatcher sets leave" {
   }) == "dee"
 }
 
-// Amends job 1's draft with none of the checks.
-fn amend_unchecked(edit state: State, by: Str, draft_m: Meters = 8, at: Moment = Moment.epoch()) {
-  state.edit_job("1", job => {
-    (old_starts_at, old_draft_m) = (job.movement.starts_at, job.movement.ship.draft_m)
-    job.amendments.push(Amendment { by, at, old_starts_at, old_draft_m })
-    job.movement.ship.draft_m = draft_m
-  })
-}
-
 type Slip = unrecorded | wrong_start | wrong_draft | other_field | lost_entry | rewritten_entry
 
 test "an amendment keeps what it replaced, and the amendments before it" {
-  var before = with_open_job()
+  var before = after_request()
   amend_unchecked(edit before, "dee", 6)
   expect broken_rule(before, "ann", state => amend_unchecked(edit state, "ann")) == ""
 
@@ -416,7 +416,7 @@ test "an amendment keeps what it replaced, and the amendments before it" {
 
 test "an amended start is in the years 2000 to 2099, and one that's left alone needn't be" {
   (now, long_ago) = (Moment.epoch(), Moment.epoch() - 24h)
-  var before = with_open_job()
+  var before = after_request()
   expect broken_rule(
     before,
     "ann",
@@ -434,7 +434,7 @@ test "a pilot's ship is made deeper only within their license" {
   // The ship's draft is 7.
   cases: List<(Meters, Meters, Str)> = [(8, 8, ""), (8, 8.01, rule), (5, 6, ""), (5, 7.01, rule)]
   for (max_draft_m, draft_m, broken) in cases {
-    var before = with_assigned_job()
+    var before = after_assignment()
     before.adopt(PortRules {
       ..before.port,
       license_classes: [LicenseClass { name: "any", max_draft_m }],
@@ -447,11 +447,11 @@ test "a pilot's ship is made deeper only within their license" {
 
 test "an amendment is recorded when it's made, and only while the job is open or assigned" {
   for at in [Moment.epoch() - 1m, Moment.epoch() + 1m] {
-    expect broken_rule(with_open_job(), "ann", state => amend_unchecked(edit state, "ann", at: at))
+    expect broken_rule(after_request(), "ann", state => amend_unchecked(edit state, "ann", at: at))
       == timely
   }
 
-  for before in [with_pilot_aboard(), with_canceled_job()] {
+  for before in [after_boarding(), after_cancellation()] {
     expect broken_rule(before, "ann", state => amend_unchecked(edit state, "ann")) == timely
   }
 
@@ -462,8 +462,8 @@ test "an amendment is recorded when it's made, and only while the job is open or
 }
 
 test "only a job's agent or a dispatcher amends it, in their own name" {
-  expect who_may(with_assigned_job(), by_role, (state, user) => amend_unchecked(edit state, user))
+  expect who_may(after_assignment(), by_role, (state, user) => amend_unchecked(edit state, user))
     == "dee ann"
-  expect who_may(with_assigned_job(), by_role, (state, _) => amend_unchecked(edit state, "ann"))
+  expect who_may(after_assignment(), by_role, (state, _) => amend_unchecked(edit state, "ann"))
     == "ann"
 }
