@@ -1,10 +1,10 @@
 // The assigned jobs that a forecast warns of, since their pilots would be refused boarding.
-import server/scenarios { TestClient, checkpoint, move_clock, start, write_file }
+import server/scenarios { TestClient, start }
 import ./port_file { example_rules, rules_with_an_hours_notice }
 import ./scenes {
   JobForm, appointed, deep_ship, dispatched, licensed, logged_in, mark_leave, moment, move_to,
-  requested, restart_with, send_assign, set_clock, set_license, set_role, take_step, time_of,
-  with_port,
+  requested, restart_with, send_assign, set_clock, set_clock_to, set_license, set_role, take_step,
+  time_of, with_port,
 }
 
 with scenarios
@@ -99,7 +99,7 @@ fn Held.refusal(self, dispatcher: TestClient, now: Moment) -> Text? {
   job = dispatcher.get(@job)
   if job.text_at("status") != "assigned" { return none }
   at = max(max(time_of(job, "starts_at"), time_of(job, "assigned_at") + 1h), now)
-  move_clock(at - Moment.from_ms(checkpoint().at))
+  set_clock_to(at)
   reply = logged_in(@pilot).post("{@job}/board", "")
   match reply.status() {
     200 => none

@@ -1,5 +1,5 @@
 // The port's least length for a job, which stops an agent from understating one.
-import server/scenarios { TestClient, kill, move_clock, run_command, start, write_file }
+import server/scenarios { TestClient, kill, move_clock, run_command }
 import ./port_file { twelve_hour_rules }
 import ./scenes {
   JobForm, board_at, dispatched, licensed, minute_of, moment, requested, restart_with, send_assign,

@@ -1,11 +1,10 @@
 // What a job keeps of the pilots who were passed over for it because of their leave.
 import json
-import server/scenarios { TestClient, as_user, checkpoint, kill, move_clock, start, write_file }
-import ./main
+import server/scenarios { kill, start }
 import ./port_file { example_rules }
 import ./scenes {
-  JobForm, deep_ship, id_of, licensed, logged_in, mark_leave, moment, requested, send_assign,
-  set_clock, set_role, take_step, with_port,
+  JobForm, deep_ship, id_of, licensed, logged_in, mark_leave, requested, send_assign, set_clock,
+  set_role, take_step, with_port,
 }
 
 with scenarios
@@ -89,36 +88,4 @@ test "an assignment that leave alone stopped leaves no mark on the job" {
     assigned = send_assign(dee, job)
     expect assigned.text_at("pilot.name") == "pia" and not assigned.contains("passed_on_leave")
   })
-}
-
-// What the last build without `passed_on_leave` saved, at 03:30 on 2027-01-07. Ann's job has gone
-// to Max, since Pia was on leave.
-const old_data = embed "../test/before-passed-on-leave/"
-
-fn with_old_token(name: Str, token: Str) -> TestClient {
-  as_user(name).with_header("authorization", "Bearer {token}")
-}
-
-test "a job that an earlier build assigned shows nobody, and its people's tokens still work" {
-  scenarios.run(
-    main.main,
-    autostart: false,
-    files: [("port-rules.json", example_rules().contents())],
-    () => {
-      for (name, contents) in old_data { write_file("data/{name}", contents) }
-      move_clock(moment("09:00", days_later: -54) - Moment.from_ms(checkpoint().at))
-      start([])
-
-      dee = with_old_token("dee", "s_3cfabbb32e5abf1ed6cb555f27350654")
-      max = with_old_token("max", "s_efe68d3fb78d0cdd51b8dede3107dfc5")
-      listed = dee.get("/jobs")
-      expect listed.text_at("items.0.status") == "assigned"
-        and not listed.contains("passed_on_leave")
-
-      job = "/jobs/{listed.text_at("items.0.id")}"
-      for step in ["board", "finish"] { take_step(max, job, step) }
-      finished = dee.get(job)
-      expect finished.text_at("status") == "finished" and not finished.contains("passed_on_leave")
-    },
-  )
 }

@@ -47,9 +47,9 @@ pub fn time_of(reply: Reply, field: Str) -> Moment {
 // A time in a reply, without the milliseconds that requests take.
 pub fn minute_of(reply: Reply, field: Str) -> Moment { time_of(reply, field).round_down(1m) }
 
-pub fn set_clock(time_of_day: Str) {
-  move_clock(moment(time_of_day) - Moment.from_ms(checkpoint().at))
-}
+pub fn set_clock(time_of_day: Str) { set_clock_to(moment(time_of_day)) }
+
+pub fn set_clock_to(at: Moment) { move_clock(at - Moment.from_ms(checkpoint().at)) }
 
 pub fn joined(name: Str) -> TestClient {
   as_user(name).with_login(anonymous().post("/join", "name={name}&password={name}+password", :form))

@@ -12,6 +12,8 @@ pub data Named is Json { id: Text }
 pub data Amendment is Json { old_starts_at: Text }
 pub data Job is Json { id: Text, pilot: Named?, amendments: List<Amendment>? }
 pub data Jobs is Json { items: List<Job> }
+pub data Entry is Json { starts_at: Text, pilot: Named?, pilots: List<Named>? }
+pub data Forecast is Json { jobs: List<Entry> }
 
 const port_rules: [u8] = embed "../port-rules.json"
 const password = "a long password"

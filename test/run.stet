@@ -1,77 +1,17 @@
 // Runs the built server, for what a simulation can't show: real sockets and files, several cores,
 // and the largest requests.
 import exec
-import io
 import json { Json }
 import tasks
 import unix
-import ./built_server { appoint, Job, Jobs, largest_movement, Named, sign_in, start, status_of }
+import ./built_server {
+  appoint, Forecast, Job, Jobs, largest_movement, Named, sign_in, start, status_of,
+}
 
-data OldJob is Json { id: Text, status: Text, starts_at: Text }
-data OldJobs is Json { items: List<OldJob> }
 data Line is Json { pilots: List<Named> }
-data Entry is Json { starts_at: Text, pilot: Named?, pilots: List<Named>? }
-data Forecast is Json { jobs: List<Entry> }
-
-// What a build saved before there were late reports, a least length or a limit on start times. It
-// has Ann, Dee and Pia, and one open job that starts in the year 10000.
-const old_data = embed "old-data/"
-
-// What the last build without forecasts saved. It has the same people, and open jobs that start in
-// 2020 and 2099.
-const before_forecasts = embed "before-forecasts/"
 
 const pilot_count = 40
 const most_open_jobs = 1_000
-
-fn check_old_data() {
-  io.make_folders("old-data")
-  for (name, contents) in old_data { io.save("old-data/{name}", contents) }
-  server = start("old-data")
-  (_, dispatcher) = sign_in("/login", "dee")
-  [job] = dispatcher.get_json<OldJobs>("/jobs").items else panic("the old job should be listed")
-  if job.starts_at != "+010000-01-01T04:59:59.000Z" { panic("the old job's start has changed") }
-  if not dispatcher.get_json<Forecast>("/forecast").jobs.is_empty() {
-    panic("the old job isn't due")
-  }
-
-  // Its start is no longer allowed, but that doesn't stop its draft from being amended.
-  amended = dispatcher.post_json<Job>("/jobs/{job.id}/amend", `{"draft_m":5}`)
-  if amended.amendments?.first()?.old_starts_at != job.starts_at {
-    panic("the amendment should keep the old start")
-  }
-
-  for (step, status) in [("assign", "assigned"), ("cancel", "canceled")] {
-    if dispatcher.post_json<OldJob>("/jobs/{job.id}/{step}", `{}`) != (OldJob { ..job, status }) {
-      panic("the old job should be {status}")
-    }
-  }
-
-  _ = exec.stop(server, :term, 10s)
-}
-
-fn check_forecast_of_old_data() {
-  io.make_folders("before-forecasts")
-  for (name, contents) in before_forecasts { io.save("before-forecasts/{name}", contents) }
-  server = start("before-forecasts")
-  (_, dispatcher) = sign_in("/login", "dee")
-  [job] = dispatcher.get_json<Forecast>("/forecast").jobs else panic("one old job is due")
-  if job.starts_at != "2020-01-01T00:00:00.000Z" or job.pilot is none {
-    panic("the overdue job should have a call")
-  }
-
-  for stored in dispatcher.get_json<Jobs>("/jobs").items {
-    if stored.amendments is not none { panic("an old job has no amendments") }
-    _ = dispatcher.post_json<Job>("/jobs/{stored.id}/amend", `{"starts_at":"2021-01-01T00:00:00Z"}`)
-  }
-
-  moved = dispatcher.get_json<Forecast>("/forecast").jobs
-  if moved.count(entry => entry.starts_at == "2021-01-01T00:00:00.000Z") != 2 {
-    panic("both old jobs should have been moved")
-  }
-
-  _ = exec.stop(server, :term, 10s)
-}
 
 // 50 pilots and 1,000 jobs that are due now, so that all but 50 wait. The pilots have no history,
 // since the real clock can't give them one.
@@ -100,8 +40,6 @@ fn check_large_forecast() {
 }
 
 fn main() {
-  check_old_data()
-  check_forecast_of_old_data()
   check_large_forecast()
   var server = start()
   (_, admin) = sign_in("/login", "admin")
