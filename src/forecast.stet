@@ -2,10 +2,10 @@
 // dispatch.stet on a copy of the data, so all that's decided here is when each step is tried.
 import ./dispatch
 import ./jobs { Job, Movement, Status }
-import ./passed_over { Standing }
 import ./port_rules { PortRules }
 import ./rest { Minutes }
 import ./rotation
+import ./standings { Standing }
 import ./state { listing_key, State }
 
 pub data Call { pilot: Text, at: Moment, boards_at: Moment, finishes_at: Moment }
@@ -146,7 +146,7 @@ fn DueJob.wait(edit self, state: State, now: Moment) {
 
   claim @is_sound(state, now)
 
-  refusal = passed_over.standings(state, @entry.job.movement, now)
+  refusal = standings.of_line(state, @entry.job.movement, now)
   @entry.refusal = refusal
   @try_at = none
   @chances.clear()
@@ -312,7 +312,7 @@ fn Play.assign(edit self, index: Int) {
     @jobs[index].entry.call is some(call) and call.pilot == chosen and call.at == @now
   } else {
     @jobs[index].entry
-      == Entry { ..was, refusal: passed_over.standings(before.state, was.job.movement, @now) }
+      == Entry { ..was, refusal: standings.of_line(before.state, was.job.movement, @now) }
   }
 
   (id, movement, now) = (copy @jobs[index].entry.id, copy @jobs[index].entry.job.movement, @now)

@@ -160,7 +160,7 @@ fn lived_through(harbor: Harbor, minutes: Int) -> List<Outcome> {
       if outcome.call is not none or now + notice < movement.starts_at { continue }
       outcome.due_at = outcome.due_at else now
       dispatch.assign(edit state, outcome.id, now) catch _ {
-        outcome.refusal = outcome.refusal else passed_over.standings(state, movement, now)
+        outcome.refusal = outcome.refusal else standings.of_line(state, movement, now)
         continue
       }
 

@@ -8,7 +8,7 @@ import ./accounts { Named }
 import ./forecast { Blocked, BlockReason, Entry }
 import ./jobs { Movement }
 import ./licenses { Ship }
-import ./passed_over { PassedOver }
+import ./standings { StandingView }
 import ./state { database }
 
 pub fn add_routes(edit router: http.Router<Text>) {
@@ -26,7 +26,7 @@ data EntryView {
   boards_at: Moment?,
   finishes_at: Moment?,
   late_minutes: Int?,
-  pilots: List<PassedOver>?,
+  pilots: List<StandingView>?,
 }
 
 fn EntryView.of(viewer: Viewer, everyone: Members, entry: Entry) -> EntryView {
@@ -44,7 +44,7 @@ fn EntryView.of(viewer: Viewer, everyone: Members, entry: Entry) -> EntryView {
   claim if viewer.has_role(:dispatcher) or viewer.has_role(:admin) {
     result.pilot?.id == entry.call?.pilot
       and if entry.refusal is some(line) {
-        result.pilots == passed_over.with_names(everyone, line)
+        result.pilots == standings.with_names(everyone, line)
       } else {
         result.pilots is none
       }
@@ -68,7 +68,7 @@ fn EntryView.of(viewer: Viewer, everyone: Members, entry: Entry) -> EntryView {
 
   if viewer.sees_forecast_pilots() {
     view.pilot = entry.call.map(call => Named.of(everyone, call.pilot))
-    view.pilots = entry.refusal.map(line => passed_over.with_names(everyone, line))
+    view.pilots = entry.refusal.map(line => standings.with_names(everyone, line))
   }
 
   view

@@ -11,8 +11,8 @@ import ./dispatch { Refusal }
 import ./jobs { Amendment, Cancellation, is_allowed_start, Job, Movement, Status }
 import ./licenses { Meters, Name, Ship }
 import ./paging { Page, PageSize }
-import ./passed_over { PassedOver }
 import ./rest { Minutes, WorkLog }
+import ./standings { StandingView }
 import ./state { database, listing_key, State }
 
 pub fn add_routes(edit router: http.Router<Text>) {
@@ -278,13 +278,12 @@ fn job_response(viewer: Viewer, state: State, everyone: Members, id: Str) -> Res
 }
 
 // The usual fields of an error, and then what stops each pilot in the line.
-data NoPilot is Json { error: Text, message: Text, pilots: List<PassedOver> }
+data NoPilot is Json { error: Text, message: Text, pilots: List<StandingView> }
 
 fn NoPilot.of(state: State, everyone: Members, movement: Movement, now: Moment) -> NoPilot {
-  claim result.pilots
-    == passed_over.with_names(everyone, passed_over.standings(state, movement, now))
+  claim result.pilots == standings.with_names(everyone, standings.of_line(state, movement, now))
 
-  pilots = passed_over.with_names(everyone, passed_over.standings(state, movement, now))
+  pilots = standings.with_names(everyone, standings.of_line(state, movement, now))
   message = if not state.port.rest.allow(WorkLog {}, now, movement.expected_minutes) {
     "the job is longer than the rest rules let any pilot work"
   } else if pilots.is_empty() {

@@ -11,17 +11,17 @@ import server/members
 import server/rules
 import server/saved_state
 import ./accounts
-import ./board_routes
 import ./forecast_routes
 import ./job_routes
 import ./people
+import ./port_routes
 import ./port_rules
 import ./state { database }
 
 fn add_routes(edit router: http.Router<Text>) {
   accounts.add_routes(edit router)
   people.add_routes(edit router)
-  board_routes.add_routes(edit router)
+  port_routes.add_routes(edit router)
   job_routes.add_routes(edit router)
   forecast_routes.add_routes(edit router)
   router.health("/healthz", () => true)

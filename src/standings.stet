@@ -1,4 +1,5 @@
-// What a dispatcher is told of each pilot when nobody qualifies for a job.
+// What stops each pilot in the line from taking a job. This is shown when an assignment is refused
+// because nobody qualifies, and in a forecast for a job that has to wait.
 import server/members { Members }
 import ./accounts
 import ./jobs { Movement }
@@ -40,7 +41,7 @@ fn Standing.of(
   Standing { id, reasons, rested_at }
 }
 
-pub fn standings(state: State, movement: Movement, now: Moment) -> List<Standing> {
+pub fn of_line(state: State, movement: Movement, now: Moment) -> List<Standing> {
   spec line = rotation.line(state)
   claim result.size == line.size
   claim every i in 0..line.size {
@@ -50,9 +51,10 @@ pub fn standings(state: State, movement: Movement, now: Moment) -> List<Standing
   rotation.line(state).map(((id, pilot)) => Standing.of(id, pilot, state.port, movement, now))
 }
 
-pub data PassedOver { id: Text, name: Text, reasons: List<Obstacle>, rested_at: Moment? }
+// A standing as a reply shows it.
+pub data StandingView { id: Text, name: Text, reasons: List<Obstacle>, rested_at: Moment? }
 
-pub fn with_names(everyone: Members, line: [Standing]) -> List<PassedOver> {
+pub fn with_names(everyone: Members, line: [Standing]) -> List<StandingView> {
   claim result.size == line.size
   claim every i in 0..line.size {
     result[i].id == line[i].id
@@ -62,6 +64,6 @@ pub fn with_names(everyone: Members, line: [Standing]) -> List<PassedOver> {
 
   line.map(standing => {
     Standing { id, reasons, rested_at } = standing
-    PassedOver { id, name: accounts.name_of(everyone, id), reasons, rested_at }
+    StandingView { id, name: accounts.name_of(everyone, id), reasons, rested_at }
   })
 }
