@@ -209,6 +209,8 @@ test "an assigned ship can't be made too deep for its pilot" {
       expect_refused(409, "not_licensed", () => person.post("{a}/amend", both("15:00", 7.51)))
     }
 
+    expect set_draft(ann, a, 7.51).text_at("message")
+      == "the pilot's license wouldn't cover the ship, so cancel the job and request it again"
     expect set_draft(ann, a, 7.5).status() == 200
     take_step(jo, a, "board")
   })

@@ -3,23 +3,10 @@
 import ./jobs { Amendment, Assignment, Cancellation, Job, max_amendments, Movement }
 import ./licenses { Meters, Ship }
 import ./pilots { Pilot }
+import ./refusals { Refusal }
 import ./rest { Spell }
 import ./rotation { Choice }
 import ./state { State }
-
-pub table Refusal     | status: u16 | message: Literal {
-  not_open            | 409         | "the job isn't open"
-  nobody_qualifies    | 409         | "no pilot is free, licensed for this ship and rested"
-  not_assigned        | 409         | "the job isn't waiting for its pilot to board"
-  other_job           | 409         | "the pilot has another job, or has boarded one since this was assigned"
-  bad_time            | 422         | "the time is in the future, before the assignment or after the cancellation"
-  not_licensed        | 409         | "the pilot's license no longer covers this ship"
-  needs_rest          | 409         | "the pilot isn't rested under the port's present rules"
-  not_aboard          | 409         | "the pilot isn't aboard"
-  already_over        | 409         | "the job is already finished or canceled"
-  too_late            | 409         | "the job is already underway, finished or canceled"
-  too_many_amendments | 409         | "the job has as many amendments as it may"
-}
 
 pub fn stored_job(state: State, id: Str) -> Job {
   state.jobs.get(id) else panic("the caller has found this job")
@@ -266,7 +253,7 @@ pub fn amend(
   if job.assignment is some(given)
       and movement.ship.draft_m > old_draft_m
       and not state.port.licenses(stored_pilot(state, given.pilot).license, movement.ship) {
-    fail Refusal.not_licensed
+    fail Refusal.too_deep
   }
 
   job.movement = movement

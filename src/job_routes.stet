@@ -5,14 +5,14 @@ import server/http { Created, Request, Response, SignedIn }
 import server/members { Members }
 import server/verbs { Verbs }
 import ./access { Viewer }
-import ./dispatch { Refusal }
+import ./dispatch
 import ./job_view { JobView }
 import ./jobs { Cancellation, is_allowed_start, Job, Movement, Status }
 import ./licenses { Meters, Name, Ship }
 import ./paging { Page, PageSize }
-import ./rest { Minutes, WorkLog }
+import ./refusals { NoPilot }
+import ./rest { Minutes }
 import ./spare_room { has_room_to_spare, no_room }
-import ./standings { StandingView }
 import ./state { database, listing_key, State }
 
 pub fn add_routes(edit router: http.Router<Text>) {
@@ -81,7 +81,7 @@ fn assign(caller: SignedIn<Text>, request: Request, id: Str) -> Response {
     job = viewer.job(state, id)
     tx.allow_when_full()
     dispatch.assign(edit state, id, tx.now) catch refusal {
-      if refusal is not :nobody_qualifies { fail error_for(refusal) }
+      if refusal is not :nobody_qualifies { fail refusal.to_error() }
       return http.json(409, json.encode(NoPilot.of(state, tx.members, job.movement, tx.now)))
     }
 
@@ -108,7 +108,7 @@ fn board(
     viewer = access.permit(state, tx.user_id, :report_job)
     _ = viewer.job(state, id)
     tx.allow_when_full()
-    dispatch.board(edit state, id, tx.now, at) catch refusal { fail error_for(refusal) }
+    dispatch.board(edit state, id, tx.now, at) catch refusal { fail refusal.to_error() }
     job_response(viewer, state, tx.members, id)
   })
 }
@@ -118,7 +118,7 @@ fn finish(caller: SignedIn<Text>, request: Request, id: Str) -> Response {
     viewer = access.permit(state, tx.user_id, :report_job)
     _ = viewer.job(state, id)
     tx.allow_when_full()
-    dispatch.finish(edit state, id, tx.now) catch refusal { fail error_for(refusal) }
+    dispatch.finish(edit state, id, tx.now) catch refusal { fail refusal.to_error() }
     job_response(viewer, state, tx.members, id)
   })
 }
@@ -129,7 +129,7 @@ fn cancel(caller: SignedIn<Text>, request: Request, id: Str) -> Response {
     _ = viewer.job(state, id)
     cancellation = Cancellation { by: tx.user_id, at: tx.now }
     tx.allow_when_full()
-    dispatch.cancel(edit state, id, cancellation) catch refusal { fail error_for(refusal) }
+    dispatch.cancel(edit state, id, cancellation) catch refusal { fail refusal.to_error() }
     job_response(viewer, state, tx.members, id)
   })
 }
@@ -144,11 +144,7 @@ fn amend(caller: SignedIn<Text>, request: Request, id: Str, changes: Changes) ->
     _ = viewer.job(state, id)
     Changes { starts_at, draft_m } = changes
     dispatch.amend(edit state, id, tx.user_id, tx.now, starts_at, draft_m) catch refusal {
-      if refusal is not :not_licensed { fail error_for(refusal) }
-      fail error.conflict(
-        "the pilot's license wouldn't cover the ship, so cancel the job and request it again",
-        code: "{refusal}",
-      )
+      fail refusal.to_error()
     }
 
     if not has_room { fail no_room() }
@@ -156,30 +152,8 @@ fn amend(caller: SignedIn<Text>, request: Request, id: Str, changes: Changes) ->
   })
 }
 
-fn error_for(refusal: Refusal) -> error.Error {
-  error.new(refusal.status, "{refusal.message}", code: "{refusal}")
-}
-
 fn job_response(viewer: Viewer, state: State, everyone: Members, id: Str) -> Response {
   proved require state.jobs.row(id) is some(job) and viewer.is_entitled_to(job)
 
   http.json_of(200, JobView.of(viewer, everyone, id, dispatch.stored_job(state, id)))
-}
-
-// The usual fields of an error, and then what stops each pilot in the line.
-data NoPilot is Json { error: Text, message: Text, pilots: List<StandingView> }
-
-fn NoPilot.of(state: State, everyone: Members, movement: Movement, now: Moment) -> NoPilot {
-  claim result.pilots == standings.with_names(everyone, standings.of_line(state, movement, now))
-
-  pilots = standings.with_names(everyone, standings.of_line(state, movement, now))
-  message = if not state.port.rest.allow(WorkLog {}, now, movement.expected_minutes) {
-    "the job is longer than the rest rules let any pilot work"
-  } else if pilots.is_empty() {
-    "there are no pilots in the line"
-  } else {
-    "{Refusal.nobody_qualifies.message}"
-  }
-
-  NoPilot { error: Refusal.nobody_qualifies.name, message, pilots }
 }
