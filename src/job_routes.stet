@@ -4,7 +4,7 @@ import json { Json }
 import server/http { Created, Request, Response, SignedIn }
 import server/members { Members }
 import server/verbs { Verbs }
-import ./access { Viewer }
+import ./access { Action, Viewer }
 import ./dispatch
 import ./job_view { JobView }
 import ./jobs { Cancellation, is_allowed_start, Job, Movement, Status }
@@ -65,6 +65,9 @@ fn request_movement(caller: SignedIn<Text>, request: Request, new: NewJob) -> Re
   has_room = has_room_to_spare()
   database.write(request, caller, (state, tx) => {
     viewer = access.permit(state, tx.user_id, :request_job)
+
+    // Lack of room is a handler's last refusal. Unlike an amendment, a request has none that comes
+    // from making the change, and its quotas are checked only once the handler has returned.
     if not has_room { fail no_room() }
     NewJob { ship, from, to, starts_at, expected_minutes } = new
     movement = Movement { ship, from, to, starts_at, expected_minutes }
@@ -74,19 +77,43 @@ fn request_movement(caller: SignedIn<Text>, request: Request, new: NewJob) -> Re
   })
 }
 
-// This has no body, so there's no way to name a pilot or to waive a rule.
-fn assign(caller: SignedIn<Text>, request: Request, id: Str) -> Response {
+// The steps of a job, which even a full store takes. A late report of boarding gives its time.
+type Step = assign | board(at: Moment?) | finish | cancel
+
+fn Step.action(self) -> Action {
+  match self {
+    :assign => :assign_job
+    :board(_) | :finish => :report_job
+    :cancel => :cancel_job
+  }
+}
+
+fn Step.apply(self, edit state: State, id: Str, by: Str, now: Moment) {
+  match self {
+    :assign => dispatch.assign(edit state, id, now)
+    :board(at) => dispatch.board(edit state, id, now, at)
+    :finish => dispatch.finish(edit state, id, now)
+    :cancel => dispatch.cancel(edit state, id, Cancellation { by, at: now })
+  }
+}
+
+fn take_step(caller: SignedIn<Text>, request: Request, id: Str, step: Step) -> Response {
   database.write(request, caller, (state, tx) => {
-    viewer = access.permit(state, tx.user_id, :assign_job)
+    viewer = access.permit(state, tx.user_id, step.action())
     job = viewer.job(state, id)
     tx.allow_when_full()
-    dispatch.assign(edit state, id, tx.now) catch refusal {
+    step.apply(edit state, id, tx.user_id, tx.now) catch refusal {
       if refusal is not :nobody_qualifies { fail refusal.to_error() }
       return http.json(409, json.encode(NoPilot.of(state, tx.members, job.movement, tx.now)))
     }
 
     job_response(viewer, state, tx.members, id)
   })
+}
+
+// This has no body, so there's no way to name a pilot or to waive a rule.
+fn assign(caller: SignedIn<Text>, request: Request, id: Str) -> Response {
+  take_step(caller, request, id, :assign)
 }
 
 data Boarding is Json { at: Moment? }
@@ -104,34 +131,15 @@ fn board(
   }
 
   at = if body.bytes.trim().is_empty() { none } else { boarding.read().at }
-  database.write(request, caller, (state, tx) => {
-    viewer = access.permit(state, tx.user_id, :report_job)
-    _ = viewer.job(state, id)
-    tx.allow_when_full()
-    dispatch.board(edit state, id, tx.now, at) catch refusal { fail refusal.to_error() }
-    job_response(viewer, state, tx.members, id)
-  })
+  take_step(caller, request, id, :board(at))
 }
 
 fn finish(caller: SignedIn<Text>, request: Request, id: Str) -> Response {
-  database.write(request, caller, (state, tx) => {
-    viewer = access.permit(state, tx.user_id, :report_job)
-    _ = viewer.job(state, id)
-    tx.allow_when_full()
-    dispatch.finish(edit state, id, tx.now) catch refusal { fail refusal.to_error() }
-    job_response(viewer, state, tx.members, id)
-  })
+  take_step(caller, request, id, :finish)
 }
 
 fn cancel(caller: SignedIn<Text>, request: Request, id: Str) -> Response {
-  database.write(request, caller, (state, tx) => {
-    viewer = access.permit(state, tx.user_id, :cancel_job)
-    _ = viewer.job(state, id)
-    cancellation = Cancellation { by: tx.user_id, at: tx.now }
-    tx.allow_when_full()
-    dispatch.cancel(edit state, id, cancellation) catch refusal { fail refusal.to_error() }
-    job_response(viewer, state, tx.members, id)
-  })
+  take_step(caller, request, id, :cancel)
 }
 
 data Changes is Json { starts_at: StartTime?, draft_m: Meters? }
@@ -147,6 +155,7 @@ fn amend(caller: SignedIn<Text>, request: Request, id: Str, changes: Changes) ->
       fail refusal.to_error()
     }
 
+    // This follows the change, so that the refusals above come first. Failing discards the change.
     if not has_room { fail no_room() }
     job_response(viewer, state, tx.members, id)
   })
