@@ -87,7 +87,7 @@ pub proof fn rest_follows_every_job(state: State, id: Text, now: Moment, length:
       and job.assignment is some(given)
       and state.pilots.row(given.pilot) is some(pilot)
       and state.port.rest.is_rested(pilot.work, now, length) {
-    now.micros() - finished_at.micros() >= state.port.rest.minutes_after_job * 60_000_000
+    now.micros() - finished_at.micros() >= rest.in_micros(state.port.rest.minutes_after_job)
   }
 }
 
@@ -106,7 +106,7 @@ pub proof fn limits_count_every_job(
       and job.assignment is some(given)
       and state.pilots.row(given.pilot) is some(pilot)
       and state.port.rest.is_rested(pilot.work, now, length)
-      and spell.to.micros() > now.micros() - limit.period_minutes * 60_000_000 {
+      and spell.to.micros() > now.micros() - rest.in_micros(limit.period_minutes) {
     pilot.work.spells.has(spell)
   }
 }

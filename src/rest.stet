@@ -79,7 +79,7 @@ pub fn RestRules.earliest_start(self, work: WorkLog, now: Moment, estimate: Minu
       if is_ahead(start, now) {
         (earliest <= start)
           == ((every spell in work.spells {
-            start.micros() - spell.to.micros() >= @minutes_after_job * 60_000_000
+            start.micros() - spell.to.micros() >= in_micros(@minutes_after_job)
           }) and every i in 0..done { @work_limits[i].has_room(work, start, length) })
       }
     }
@@ -103,8 +103,7 @@ fn WorkLimit.earliest_start(self, work: WorkLog, now: Moment, length: Minutes) -
   // Keep as much of the latest work as fits beside the job. The rest has to leave the period.
   var room = 1m * (@max_work_minutes - length)
   for at, spell in reverse work.spells {
-    invariant room.micros() + total_work(work.spells[at..])
-      == (@max_work_minutes - length) * 60_000_000
+    invariant room.micros() + total_work(work.spells[at..]) == in_micros(@max_work_minutes - length)
 
     if spell.to - spell.from > room {
       prove every start: Moment {
@@ -143,7 +142,7 @@ pub fn WorkLog.plus(self, latest: Spell) -> WorkLog {
   // Any period that a rule can look back to has all the work that it had, and the new spell's.
   claim every opens: Int {
     every closes: Int {
-      if opens >= latest.to.micros() - longest_rule_minutes * 60_000_000 {
+      if opens >= latest.to.micros() - in_micros(longest_rule_minutes) {
         work_in(result.spells, opens, closes)
           == work_in(@spells, opens, closes)
             + overlap(latest.from.micros(), latest.to.micros(), opens, closes)

@@ -2,16 +2,19 @@
 // functions agree with this. None of this runs.
 part of rest
 
+// This doesn't use the code's `micros_per_minute`, so that a slip in either one is caught.
+pub spec fn in_micros(minutes: Int) -> Int { minutes * 60_000_000 }
+
 // The least rest has passed since every spell, and the job fits within every work limit.
 pub spec fn RestRules.is_rested(self, work: WorkLog, start: Moment, estimate: Int) -> Bool {
   length = max(estimate, @least_job_minutes)
-  ends = start.micros() + length * 60_000_000
+  ends = start.micros() + in_micros(length)
   (every spell in work.spells {
-    start.micros() - spell.to.micros() >= @minutes_after_job * 60_000_000
+    start.micros() - spell.to.micros() >= in_micros(@minutes_after_job)
   })
     and (every limit in @work_limits {
-      work_in(work.spells, ends - limit.period_minutes * 60_000_000, ends) + length * 60_000_000
-        <= limit.max_work_minutes * 60_000_000
+      work_in(work.spells, ends - in_micros(limit.period_minutes), ends) + in_micros(length)
+        <= in_micros(limit.max_work_minutes)
     })
 }
 
@@ -34,7 +37,7 @@ pub proof fn rest_is_never_cut_short(
 ) {
   require rules.allow(work, now, length) and boards >= now
   claim every spell in work.spells {
-    boards.micros() - spell.to.micros() >= rules.minutes_after_job * 60_000_000
+    boards.micros() - spell.to.micros() >= in_micros(rules.minutes_after_job)
   }
 }
 
@@ -52,17 +55,17 @@ pub proof fn no_period_is_overworked(
   spec length = max(estimate, rules.least_job_minutes)
 
   require rules.allow(work, now, estimate) and rules.work_limits.has(limit)
-  require job.from >= now and job.to.micros() - job.from.micros() <= length * 60_000_000
+  require job.from >= now and job.to.micros() - job.from.micros() <= in_micros(length)
 
-  spec closes = opens + limit.period_minutes * 60_000_000
+  spec closes = opens + in_micros(limit.period_minutes)
 
   require closes >= job.from.micros()
 
   claim work_in(work.spells, opens, closes)
       + overlap(job.from.micros(), job.to.micros(), opens, closes)
-    <= limit.max_work_minutes * 60_000_000
+    <= in_micros(limit.max_work_minutes)
 
-  spec judged = now.micros() + (length - limit.period_minutes) * micros_per_minute
+  spec judged = now.micros() + in_micros(length - limit.period_minutes)
   earlier_work_fits(work.spells, opens, closes, judged)
 }
 
@@ -101,7 +104,7 @@ pub spec fn WorkLog.accounts_for(self, spell: Spell) -> Bool {
   @spells.last() is some(last)
     and spell.to <= last.to
     and (@spells.has(spell)
-      or last.to.micros() - spell.to.micros() >= longest_rule_minutes * 60_000_000)
+      or last.to.micros() - spell.to.micros() >= in_micros(longest_rule_minutes))
 }
 
 // A pilot with this work who is rested, for any job at any time, would be with the other work too.
