@@ -37,42 +37,9 @@ pub fn entries(state: State, now: Moment, until: Moment) -> List<Entry> {
   play.jobs.map(due => due.entry)
 }
 
-pub type BlockReason = not_a_pilot | not_licensed | needs_rest
-
-// An assigned job whose pilot would be refused boarding.
-pub data Blocked { id: Text, job: Job, pilot: Text, reason: BlockReason }
-
-// Every such job, however far ahead it starts. Nothing that's played forward can change these,
-// since their pilots are busy until they board.
-pub fn blocked(state: State, now: Moment) -> List<Blocked> {
-  jobs_with(state, :assigned)
-    .filter_map(((id, job)) => {
-      given = job.assignment else panic("it's assigned")
-      at = boarding_time(state.port, job.movement, given.at, now)
-      Blocked { id, job, pilot: given.pilot, reason: try why_refused(state, id, given.pilot, at) }
-    })
-    .sorted_by(found => found.job.movement.starts_at)
-}
-
-fn why_refused(state: State, id: Str, pilot: Str, boards_at: Moment) -> BlockReason? {
-  if state.role_of(pilot) is not :pilot { return :not_a_pilot }
-  var trial = copy state
-
-  // allow(lost-edit): a forecast saves nothing.
-  dispatch.board(edit trial, id, boards_at) catch refusal {
-    return match refusal {
-      :not_licensed => :not_licensed
-      :needs_rest => :needs_rest
-      else => panic("nothing else stops a pilot from boarding an assigned job")
-    }
-  }
-
-  none
-}
-
 // These are by id, which is the order requested even if the clock was set back. A sort keeps that
 // for ties.
-fn jobs_with(state: State, status: Status) -> List<(Text, Job)> {
+pub fn jobs_with(state: State, status: Status) -> List<(Text, Job)> {
   state.jobs
     .all_with_key(it => it.listing, listing_key("", "", status.name))
     .map(row => (copy row.key(), without_amendments(row.value())))
@@ -85,7 +52,12 @@ fn due_time(port: PortRules, movement: Movement, now: Moment) -> Moment {
   max(movement.starts_at - 1m * port.notice_minutes, now)
 }
 
-fn boarding_time(port: PortRules, movement: Movement, assigned_at: Moment, now: Moment) -> Moment {
+pub fn boarding_time(
+  port: PortRules,
+  movement: Movement,
+  assigned_at: Moment,
+  now: Moment,
+) -> Moment {
   max(max(movement.starts_at, assigned_at + 1m * port.notice_minutes), now)
 }
 
@@ -135,7 +107,8 @@ fn DueJob.drop_chance(edit self, pilot: Str) {
     if (old self).is_tried_in_time(now) and @is_waiting() { @is_tried_in_time(now) }
   }
 
-  if @chances.swap_remove(pilot) == @try_at { @try_at = @chances.values().min() }
+  dropped = @chances.swap_remove(pilot)
+  if dropped == @try_at { @try_at = @chances.values().min() }
 }
 
 // A job is refused once at most, since it's tried again only when someone qualifies.
@@ -300,6 +273,8 @@ fn Play.finish(edit self, id: Str) {
 }
 
 fn Play.assign(edit self, index: Int) {
+  // The claims here go by the entry's copy of the job, which has no amendments, and
+  // `dispatch.assign` by the stored one. It isn't proved that they agree, so each call checks it.
   require without_amendments(dispatch.stored_job(@state, @jobs[index].entry.id))
     == @jobs[index].entry.job
   proved require @is_sound()

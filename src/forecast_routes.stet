@@ -5,7 +5,8 @@ import server/members { Members }
 import server/verbs { Verbs }
 import ./access { Viewer }
 import ./accounts { Named }
-import ./forecast { Blocked, BlockReason, Entry }
+import ./blocked_jobs { Blocked, BlockReason }
+import ./forecast { Entry }
 import ./jobs { Movement }
 import ./licenses { Ship }
 import ./standings { StandingView }
@@ -178,7 +179,7 @@ fn show(caller: SignedIn<Text>, request: Request, wanted: Wanted) -> Response {
   until = now + 1h * wanted.hours
   request.compute(() => {
     entries = forecast.entries(state, now, until)
-    blocked = forecast.blocked(state, now)
+    blocked = blocked_jobs.all(state, now)
     http.json_of(200, ForecastView.of(viewer, everyone, entries, blocked, now, until))
   })
 }
