@@ -1,15 +1,56 @@
 # Pilot Rotation Board
 
-An HTTP service that assigns harbor pilots to ship movements in turn. An agent requests a movement, a
-dispatcher has the service assign it, and the pilot reports boarding and finishing. The job goes to the
-first pilot in line who is free, licensed for the ship and rested, and nobody can override that.
-Anyone can make an account, but it can do nothing until an admin gives it a role.
-NOTES.md has the rules, and the choices that SPEC.md left open.
+Harbor pilots board ships to guide them in and out of port, and they take jobs in turn. This HTTP service keeps
+their rotation and the history of their jobs. An agent requests a ship movement, a dispatcher has the service assign
+it, and the pilot reports boarding and finishing. The job goes to the first pilot in line who is free, licensed for
+the ship and rested, and nobody can override that.
 
-## Running it
+This page says how to use the service, and its last section says what's proved and what's only tested.
+NOTES.md has the rules that must always hold, the choices that SPEC.md left open, and the limits.
+
+## Trying it
+
+Build the service and start it, from the top of this project. It keeps its data in a new folder named `data`.
 
     stet build
     ADMIN_NAME=admin ADMIN_PASSWORD='a long password' tmp/main
+
+Run the rest in bash, in a second terminal. It needs curl and Python 3, and begins with four helpers:
+
+    call() { curl -s -X "$2" "127.0.0.1:8080$3" -H "Authorization: Bearer $1" ${4:+--json "$4"}; echo; }
+    field() { python3 -c "import json, sys; print(json.load(sys.stdin)['$1'])"; }
+    enter() { curl -s "127.0.0.1:8080/$1" -d "name=$2&password=a+long+password" | field token; }
+    appoint() { call "$admin" PUT "/people/$(call "$1" GET /me | field id)/role" "$2"; }
+
+Anyone can make an account, but it can do nothing until an admin gives it a role. Here Ann becomes an agent, Dee a
+dispatcher and Pia a pilot:
+
+    admin=$(enter login admin) ann=$(enter join ann) dee=$(enter join dee) pia=$(enter join pia)
+    appoint "$ann" '{"role": "agent"}'
+    appoint "$dee" '{"role": "dispatcher"}'
+    appoint "$pia" '{"role": "pilot", "license": "second"}'
+
+Ann requests a movement, Dee has it assigned, and Pia works it. Each step prints the job, whose `status` goes from
+`assigned` to `underway` to `finished`:
+
+    movement='{"ship": {"name": "Tern", "length_m": 180, "draft_m": 9.5, "gross_tonnage": 24000},
+      "from": "sea", "to": "berth 4", "starts_at": "2027-03-01T10:00:00Z", "expected_minutes": 90}'
+    job=$(call "$ann" POST /jobs "$movement" | field id)
+    call "$dee" POST "/jobs/$job/assign"
+    call "$pia" POST "/jobs/$job/board"
+    call "$pia" POST "/jobs/$job/finish"
+
+Pia now has to rest, so a second job can't be assigned:
+
+    job=$(call "$ann" POST /jobs "$movement" | field id)
+    call "$dee" POST "/jobs/$job/assign"
+
+That job stays open, and Dee gets 409 with the reason:
+
+    {"error": "nobody_qualifies", "message": "no pilot is free, licensed for this ship and rested",
+     "pilots": [{"id": "…", "name": "pia", "reasons": ["needs_rest"], "rested_at": "…"}]}
+
+## Settings
 
 | Setting | Default | What it is |
 |-|-|-|
@@ -25,39 +66,10 @@ period of that length, up to 31 days. A license class has no limit on a measure 
 
 `rest` may also have `least_job_minutes`, from 1 to 44,640 and no more than any `max_work_minutes`. It's 1 if
 it's left out. Wherever rest is judged, a job counts as at least that long, whatever its `expected_minutes`.
-**Longer estimates are still taken on trust,** so a job that outlasts both can take its pilot over a work limit.
+**Longer estimates are taken on trust,** so a job that outlasts both can take its pilot over a work limit.
 
 The file may have a top-level `notice_minutes`, the time from a pilot's call to boarding, from 0 to 1,440.
 It's 0 if it's left out, and only the forecast uses it.
-
-## Trying it
-
-    call() { curl -s -X "$2" "127.0.0.1:8080$3" -H "Authorization: Bearer $1" ${4:+--json "$4"}; echo; }
-    field() { python3 -c "import json, sys; print(json.load(sys.stdin)['$1'])"; }
-    enter() { curl -s "127.0.0.1:8080/$1" -d "name=$2&password=a+long+password" | field token; }
-    appoint() { call "$admin" PUT "/people/$(call "$1" GET /me | field id)/role" "$2"; }
-
-    admin=$(enter login admin) ann=$(enter join ann) dee=$(enter join dee) pia=$(enter join pia)
-    appoint "$ann" '{"role": "agent"}'
-    appoint "$dee" '{"role": "dispatcher"}'
-    appoint "$pia" '{"role": "pilot", "license": "second"}'
-
-    movement='{"ship": {"name": "Tern", "length_m": 180, "draft_m": 9.5, "gross_tonnage": 24000},
-      "from": "sea", "to": "berth 4", "starts_at": "2027-03-01T10:00:00Z", "expected_minutes": 90}'
-    job=$(call "$ann" POST /jobs "$movement" | field id)
-    call "$dee" POST "/jobs/$job/assign"
-    call "$pia" POST "/jobs/$job/board"
-    call "$pia" POST "/jobs/$job/finish"
-
-    job=$(call "$ann" POST /jobs "$movement" | field id)
-    call "$dee" POST "/jobs/$job/assign"
-
-Pia now has to rest, so that last call gets 409, and the job stays open:
-
-    {"error": "nobody_qualifies", "message": "no pilot is free, licensed for this ship and rested",
-     "pilots": [{"id": "…", "name": "pia", "reasons": ["needs_rest"], "rested_at": "…"}]}
-
-The other reasons are `busy`, `not_licensed` and `on_leave`.
 
 ## Routes
 
@@ -85,23 +97,37 @@ The other reasons are `busy`, `not_licensed` and `on_leave`.
 `person`, the id of the job's agent or pilot. It and `GET /people` return `items`, up to a `limit` of 200,
 and a `next` to pass as `from`. To retry a write safely, send an `Idempotency-Key` header.
 
-## Stopping a stolen token
+## A job's steps
 
-Setting someone's role to `unassigned`, even if it already is, ends every token that they have. Those get 401 for
-good, even on a repeated request, and the person may sign in again. No other change of role or license ends a token.
-**This doesn't stop a thief who knows the password,** who can sign in again too.
+1. **An agent requests a movement,** with the fields that the example shows, and the job is `open`. A request gets
+   409 if the agent is over a quota, and 507 if the store is full.
+2. **A dispatcher has it assigned,** and can't name the pilot. The job is then `assigned`, and its pilot goes to the
+   back of the line. If nobody qualifies, the reply lists every pilot in line with their `reasons`, which may be
+   `on_leave`, `busy`, `not_licensed` and `needs_rest`.
+3. **The pilot reports boarding,** and the job is `underway`. Their license and their rest are checked again.
+4. **The pilot reports finishing,** and the job is `finished`. Their rest starts then, and a time in the body is ignored.
 
-## Pilots who were on leave
+Its agent or a dispatcher may cancel a job that isn't over. Before boarding, that gives the pilot their turn back.
+After boarding, the turn stays spent, and the pilot is busy until they report finishing.
 
-A job keeps the pilots who were ahead of its pilot when it was assigned, and would have qualified but for their
-leave. They're in the line's order then, and stay on the job whatever happens later:
+### Reporting boarding late
 
-    "passed_on_leave": [{"id": "…", "name": "pia"}]
+A pilot who couldn't report at once sends `{"at": "2027-03-01T09:30:00Z"}` to `/board`. Their work counts from
+then, and the job shows the time of the report as `boarding_reported_at`. If the job was canceled meanwhile, it
+stays canceled, but the pilot is busy until they report finishing, and goes to the back of the line.
 
-Only dispatchers and admins are shown this, wherever they get the job itself, so not in a forecast. It's left out when
-it's empty, and on jobs that were assigned by a build that didn't keep it.
+No body, `{}` and an `at` of null all mean now. A report gets 400 for any other field, any query parameter, a body
+that isn't JSON or an unreadable time, and otherwise the first of these that applies:
 
-## Amending a job
+| Refusal | When |
+|-|-|
+| 409 `not_assigned` | A boarding is already recorded |
+| 409 `other_job` | The job is canceled, and the pilot holds another, or has boarded one since this was assigned |
+| 422 `bad_time` | `at` is before `assigned_at`, after any `canceled_at`, or in the future |
+| 409 `not_licensed` | The pilot's present license doesn't cover the ship |
+| 409 `needs_rest` | The pilot wasn't rested as of `at` |
+
+### Amending a job
 
 Send `starts_at`, `draft_m` or both to `/amend`, with the same limits as in a request. One that's left out or null
 stays as it was. The job keeps its id, any pilot, and its place in the order requested. From then on it also shows
@@ -118,25 +144,19 @@ gets 400, and otherwise the first of these that applies:
 | 409 `too_late` | The job is underway, finished or canceled |
 | 409 `too_many_amendments` | It has 50 entries, and this would add another |
 | 409 `not_licensed` | It's assigned, the draft would be deeper, and its pilot's license wouldn't cover the ship |
+| 507 | The store is full, even if the job already has these values |
 
 **A ship that's too deep for its pilot needs another,** so cancel that job and request it again.
 
-## Reporting boarding late
+### Pilots who were on leave
 
-A pilot who couldn't report at once sends `{"at": "2027-03-01T09:30:00Z"}` to `/board`. Their work counts from
-then, and the job shows the time of the report as `boarding_reported_at`. If the job was canceled meanwhile, it
-stays canceled, but the pilot is busy until they report finishing, and goes to the back of the line.
+A job keeps the pilots who were ahead of its pilot when it was assigned, and would have qualified but for their
+leave. They're in the line's order then, and stay on the job whatever happens later:
 
-No body, `{}` and an `at` of null all mean now. A report gets 400 for any other field, any query parameter, a body
-that isn't JSON or an unreadable time, and otherwise the first of these that applies:
+    "passed_on_leave": [{"id": "…", "name": "pia"}]
 
-| Refusal | When |
-|-|-|
-| 409 `not_assigned` | A boarding is already recorded |
-| 409 `other_job` | The job is canceled, and the pilot holds another, or has boarded one since this was assigned |
-| 422 `bad_time` | `at` is before `assigned_at`, after any `canceled_at`, or in the future |
-| 409 `not_licensed` | The pilot's present license doesn't cover the ship |
-| 409 `needs_rest` | The pilot wasn't rested as of `at` |
+Only dispatchers and admins are shown this, wherever they get the job itself, so not in a forecast. It's left out when
+it's empty, and on jobs that were assigned by a build that didn't keep it.
 
 ## The forecast
 
@@ -179,95 +199,96 @@ In both lists, an agent gets only their own jobs, without `pilot`, `pilots` or `
 `until` and `next_call_at`, which is left out if they have no call. The times that they see may depend on other
 people's jobs.
 
-## What's proved, and what isn't
+## Stopping a stolen token
 
-**Proved for every route,** and checked again on each change as it runs (src/safeguards.stet):
-- A job goes only to the first pilot in line who is free, licensed, rested and not on leave, and they go
-  to the back. A boarding is recorded only if the pilot is licensed now, and was rested when they boarded.
-- A job that's assigned records just the pilots ahead of its own who would have qualified but for their leave.
-- An assigned ship's draft is made deeper only if its pilot's license then covers the ship.
-- A job's record is only added to, except that an amendment changes its start and draft. That happens only while
-  it's open or assigned, and adds an entry with the caller, the time and both old values. So what was first
-  requested, and who changed it when, is never lost.
-- A job's steps come in order, and each is recorded with the server's time. A late report also gives an earlier
-  time of boarding, at which the pilot had the job. If the clock is set back, finishing is still recorded as no
-  earlier than the report of boarding.
-- A new or changed `starts_at` has passed the check of its year. That this allows just 2000 to 2099 is only tested.
-- Only an agent requests a job, only a dispatcher assigns it or sets leave, only its pilot boards and
-  finishes, and only its agent or a dispatcher amends or cancels it.
-- Only an admin gives licenses and roles, apart from the admin who comes from the settings. Nobody who is
-  signed in changes the port's rules, and no pilot is forgotten.
+Setting someone's role to `unassigned`, even if it already is, ends every token that they have. Those get 401 for
+good, even on a repeated request, and the person may sign in again. No other change of role or license ends a token.
+**This doesn't stop a thief who knows the password,** who can sign in again too.
+
+## What's proved, and what's only tested
+
+`stet prove --thorough` checks the proofs, and `stet test --thorough --scripts` runs the tests. In short:
+
+- **The rotation is proved for every route.** A job goes only to the first pilot in line who is free, licensed and
+  rested. Nobody has two jobs, a turn comes back only on a cancellation before boarding, no record is lost, and only
+  the right role takes each step.
+- **Rest, refusals and who sees a job are proved** of the functions that the routes call.
+- **That each route passes on what it was sent is only tested,** as are lists, tokens, a full store, races and crashes.
+- **That a forecast matches what would really happen is only tested.**
+- **No proof covers what people don't report,** or report falsely.
+
+The rest of this section gives the exact scope.
+
+### Proved for every route
+
+These are the rules in src/safeguards.stet, which also checks them on each change as it runs.
+
+- A job goes only to the first pilot in line who is free, licensed, rested and not on leave, and they go to the back.
+  It records just the pilots ahead who would have qualified but for their leave.
+- A boarding is recorded only if the pilot is licensed now, and was rested when they boarded. An assigned ship's draft
+  is made deeper only if its pilot's license then covers the ship.
+- A job's record is only added to, except that an amendment changes its start and draft while it's open or assigned.
+  That adds an entry with the caller, the time and both old values.
+- A job's steps come in order, and each is recorded with the server's time. A late report also gives a time at which
+  the pilot had the job, and finishing is never recorded as earlier than the report of boarding.
+- Each step, amendment, change of leave, license and role is made by someone whom the table of routes allows, apart
+  from the admin who comes from the settings. No caller changes the port's rules, and no pilot is forgotten.
 - Nobody has two jobs. Finishing logs the time aboard as work, and nothing else changes a pilot's log.
-- A cancellation before boarding gives back the turn that was spent. Nothing else moves a turn, apart from
-  taking a job or reporting a canceled one late, and both send the pilot to the back.
+- A cancellation before boarding gives back the turn that was spent. Nothing else moves a turn, apart from taking a
+  job or reporting a canceled one late, and both send the pilot to the back.
 
-The last two assume that the data is consistent (src/consistency.stet): no two pilots share a turn, nobody else
-holds one that may be given back, and a pilot's log has every job that they finished within 31 days of their latest.
-It's proved that a new store starts that way and every route keeps it so, but nothing checks data from elsewhere.
+The last two assume that the data is consistent, as src/consistency.stet defines it. It's proved that a new store
+starts that way and every route keeps it so, but nothing checks data from elsewhere.
 
-**Proved of the functions that the routes call:**
-- A pilot counts as rested only if `minutes_after_job` has passed since every job that they've finished, and their
-  logged work and the new job fit within every work limit. The new job counts at its `expected_minutes` or the
-  port's `least_job_minutes`, whichever is more, so one that runs longer can still go over a limit.
-- No estimate makes a pilot count as rested who wouldn't be for a job of the port's least length.
-- Reporting boarding late and then finishing never makes anyone rested sooner than reporting without `at` would,
-  or than not reporting at all.
-- A valid step isn't refused, unless the caller's role has ended or the change can't be saved. A step that's
-  refused changes nothing.
-  - Assigning an open job is refused only if nobody qualifies.
-  - Boarding an assigned job now is refused only if its pilot is no longer licensed or rested.
-  - A late report is refused exactly when the table under "Reporting boarding late" says so.
-  - A pilot who is aboard can finish, and a job that isn't over can be canceled.
-- An amendment sets the values that it's given, and changes nothing else but that job's list of amendments. It's
-  refused exactly when the table under "Amending a job" says so, and then changes nothing.
-- A pilot who could report boarding their job just before it's amended still can just after. If their license or
-  the port's rules change later, a deeper draft may stop them where the old one wouldn't have.
-- Each role is allowed just the actions that the table of routes lists for it.
-- Every route that replies with a job does so only for its agent, its pilot, a dispatcher or an admin.
-  Looking up someone else's job by its id gets the same refusal as if it didn't exist.
-- A job's reply has the ship, places, ids, times and amendments that were recorded, each in its own field.
-- It has `passed_on_leave` just when that isn't empty and the caller is a dispatcher or an admin.
-- When nobody qualifies, the reply lists each pilot in line with exactly the reasons that apply.
-- `rested_at` is the first moment that a pilot is rested for the refused job, and the line's `resting_until` is the
-  same for a job of the least length. Both count only finished work, so a busy pilot may need longer.
-- A forecast calls the first pilot in line who qualifies on its own copy of the board. It never moves past a moment
-  when someone there qualifies for a job that's due. That the copy has the right jobs, times, turns and work, and is
-  played through to `until`, is only tested. **So it isn't proved that a forecast matches what would really happen.**
-- A forecast lists for an agent only their own jobs, open or blocked, and gives them no pilot or reason. A pilot
-  gets no jobs, and only the time of their own earliest call.
-- When someone's role changes, the store is told not to replay their earlier replies if they repeat a request.
-- The store is told to end someone's tokens whenever their role is set to `unassigned`, and not for another role.
+### Proved of the functions that the routes call
 
-**Where the proofs stop:**
-- They take the store, sign-in and the clock on trust, and a ship's size as it was entered.
+- **Rest.** A pilot counts as rested only if `minutes_after_job` has passed since every job that they've finished, and
+  their logged work and the new job fit within every work limit. No estimate makes a pilot count as rested who wouldn't
+  be for a job of the least length. A late report never makes anyone rested sooner than one without `at`, or none,
+  would. `rested_at` is the first moment that a pilot is rested for the refused job, and the line's `resting_until` is
+  the same for a job of the least length. Both count only finished work.
+- **Steps.** Given the right role and room to save, an open job is assigned unless nobody qualifies, and its pilot can
+  board unless they're no longer licensed or rested. A pilot who is aboard can finish, a job that isn't over can be
+  canceled, and a late report is refused exactly when its table above says so. A refused step changes nothing. When
+  nobody qualifies, the reply lists each pilot in line with exactly the reasons that apply.
+- **Amendments.** An amendment sets the values that it's given, and changes nothing else but that job's list of
+  amendments. Apart from a full store, it's refused exactly when its table above says so, and then changes nothing.
+  A pilot who could report boarding just before it still can just after.
+- **Access.** Each role is allowed just the actions in the table of routes. A job is shown only to its agent, its
+  pilot, a dispatcher or an admin, and someone else's gets the same refusal as one that doesn't exist. Its reply has
+  the ship, places, ids, times and amendments that were recorded, and has `passed_on_leave` just when that isn't empty
+  and the caller is a dispatcher or an admin.
+- **Roles.** When someone's role changes, the store is told not to replay their earlier replies. It's told to end their
+  tokens just when their role is set to `unassigned`.
+- **The forecast.** On its own copy of the board, it calls the first pilot in line who qualifies, and never moves past
+  a moment when someone qualifies for a job that's due. An agent gets only their own jobs, with no pilot or reason, and
+  a pilot only the time of their own earliest call. The compiler checks that a forecast saves nothing.
+
+### Where the proofs stop
+
+- They take the store, sign-in, the clock, a ship's size and a job's estimate on trust.
 - To them a pilot is an account, and work is what that account has reported. So they don't cover unreported time,
   time whose report was refused, an `at` that isn't true or a second account.
 - They don't rule out a panic, but a request that panics saves nothing.
-- Those about replies end at the record that's turned into JSON.
-- A new route is outside the proof of who sees a job unless it uses `JobView.of`, `EntryView.of` or `BlockedView.of`,
-  and outside the ones about repeated requests and tokens unless it sets roles by `give_role`.
+- Those about replies end at the record that's turned into JSON. A new route is outside those about access and roles
+  unless it uses the functions that AGENTS.md names.
+- An agent's quotas of 1,000 open jobs and 2,000 requests a day are only checked at run time. So is the fact that a
+  forecast's entry matches the job that it assigns.
 
-**Checked by the compiler:** asking for a forecast saves nothing.
+### Only tested
 
-**Only checked at run time:** an agent's limits of 1,000 open jobs and 2,000 requests a day.
-
-**Only tested:**
-- That each route asks for the right action as the real caller, passes on the right job and time, and saves
-  the movement, amendment, role, license or leave that was sent.
-- Which refusal a late report or an amendment gets, which bodies get 400, and that data from an earlier build
-  still opens.
-- That no field or parameter of an accepted report of boarding is ignored.
-- That an ended token gets 401 for good, and that other tokens go on working.
-- That `passed_on_leave` is in the line's order, and has nobody twice.
-- That a list has just the jobs that fit its filters, in order, and that people's names in replies are right.
-- That no reply to another agent or pilot depends on whether an agent's open job exists, apart from the times in
-  a forecast, and that a retry after a change of role shows nothing.
-- That a forecast lists the right jobs in order, with the right times, and that looking further ahead changes no
-  call. It's compared with a dispatcher and pilots who take the real steps, a minute at a time.
-- That `blocked` has the right jobs and reasons, in order. It's compared with pilots who really try to board.
-- That a forecast for 50 pilots and 1,000 jobs takes under two seconds. With a month's history, that was measured
-  by hand: 0.3 s with 6,000 past jobs, and 1.4 to 1.9 s with 62,000.
-- That a job's four steps work when requests first get 507. That's tried on the built server, with jobs of many sizes.
-- Reading the port's file, requests that race, and recovery from crashes and disk faults.
-
-One test also compares the whole server with a plain model.
+- Each route asks for the right action as the real caller, passes on the right job and time, and saves what was sent.
+  One test compares the whole server with a plain model.
+- A bad body gets 400, a refusal has the right code, and no field or parameter of an accepted report of boarding is
+  ignored. It's proved that each new `starts_at` passes a check, but only tested that this allows just 2000 to 2099.
+- A list has just the jobs that fit its filters, in order. Names in replies are right, and `passed_on_leave` is in the
+  line's order, with nobody twice.
+- An ended token gets 401 for good, others go on working, and a retry after a change of role shows nothing. No reply to
+  another agent or pilot depends on whether an agent's open job exists, apart from the times in a forecast.
+- A forecast has the right jobs, times and `blocked` list, and looking further ahead changes no call. It's compared
+  with people who take the real steps.
+- A forecast for 50 pilots and 1,000 jobs takes under two seconds. With a month's history, that was measured by hand:
+  0.3 s with 6,000 past jobs, and 1.4 to 1.9 s with 62,000.
+- A job's four steps work when requests first get 507, and data from earlier builds still opens.
+- The port's file is read correctly, requests that race keep the rules, and the store recovers from crashes and disk
+  faults.
